@@ -1,0 +1,70 @@
+// What a first-time viewer has been told, and the margin notes that follow from it. These functions
+// take all of a film's scenes in order, lifted ones too, and a position among them.
+import ./scene { Fact, Scene }
+
+// A fact that a scene relies on too soon, and the positions of the other scenes that reveal it.
+pub data Note { key fact: Fact, suppliers: List<Size> }
+
+pub spec fn was_told(scenes: [Scene], at: Int, fact: Fact) -> Bool {
+  any earlier in 0..at {
+    not scenes[earlier].is_lifted and scenes[earlier].reveals.has(fact)
+  }
+}
+
+// The position of the scene from which viewers learn a fact.
+pub fn first_telling(scenes: [Scene], fact: Fact) -> Size? {
+  claim (result is none) == not was_told(scenes, scenes.size, fact)
+  claim if result is some(at) {
+    at < scenes.size and was_told(scenes, at + 1, fact) and not was_told(scenes, at, fact)
+  }
+
+  scenes.find_where(scene => not scene.is_lifted and scene.reveals.has(fact))
+}
+
+// Whether viewers know a fact as the scene at this position begins.
+pub fn knows(scenes: [Scene], at: Size, fact: Fact) -> Bool {
+  require at <= scenes.size
+  claim result == was_told(scenes, at, fact)
+
+  first_telling(scenes, fact) is some(telling) and telling < at
+}
+
+// Nobody sees a lifted scene, so it has no notes until it's restored.
+pub fn notes(scenes: [Scene], at: Size) -> List<Note> {
+  require at < scenes.size
+  claim every fact: Fact {
+    result.any(note => note.fact == fact)
+      == (not scenes[at].is_lifted
+        and scenes[at].relies_on.has(fact)
+        and not was_told(scenes, at, fact))
+  }
+
+  claim every note in result { are_suppliers(scenes, at, note.fact, note.suppliers) }
+
+  // The editor is never sent to a scene that viewers have already seen.
+  claim every note in result {
+    every other in note.suppliers { other > at or scenes[other].is_lifted }
+  }
+
+  if scenes[at].is_lifted { return [] }
+  untold = scenes[at].relies_on.filter(fact => not knows(scenes, at, fact))
+  untold.map(fact => Note { fact, suppliers: suppliers(scenes, at, fact) })
+}
+
+// Whether `named` has every scene that reveals the fact, apart from the one at `at`, and no more.
+pub spec fn are_suppliers(scenes: [Scene], at: Int, fact: Fact, named: [Size]) -> Bool {
+  named.all(other => other < scenes.size) and every other in 0..scenes.size {
+    named.has(other) == (other != at and scenes[other].reveals.has(fact))
+  }
+}
+
+fn suppliers(scenes: [Scene], at: Size, fact: Fact) -> List<Size> {
+  claim are_suppliers(scenes, at, fact, result)
+
+  var found = List<Size>()
+  for other, scene in scenes {
+    if other != at and scene.reveals.has(fact) { found.push(other) }
+  }
+
+  found
+}
