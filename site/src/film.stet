@@ -1,0 +1,93 @@
+// The outline. Acts own their sequences and sequences own their scenes, so nothing can be moved
+// without what's inside it.
+import ./scene { Scene }
+import ./timecode { Seconds }
+
+pub data Sequence { key id: Int, title: Text = "", scenes: List<Scene> = [] }
+pub data Act { key id: Int, title: Text = "", sequences: List<Sequence> = [] }
+
+// `slot` is the length that the film has to come down to.
+pub data Film { title: Text, slot: Seconds, acts: List<Act> }
+
+pub type Level = act | sequence | scene
+pub type Part = act(Act) | sequence(Sequence) | scene(Scene)
+
+// Where a part is, by its index at each level from the act down.
+pub type Place = act(Size) | sequence(Size, Size) | scene(Size, Size, Size)
+
+pub fn Part.level(self) -> Level {
+  match self {
+    :act(_) => :act
+    :sequence(_) => :sequence
+    :scene(_) => :scene
+  }
+}
+
+pub fn Place.level(self) -> Level {
+  match self {
+    :act(_) => :act
+    :sequence(_, _) => :sequence
+    :scene(_, _, _) => :scene
+  }
+}
+
+// Every scene in order, including those that are lifted.
+pub fn Film.scenes(self) -> List<Scene> { @acts.flat_map(act => act.scenes()) }
+pub fn Act.scenes(self) -> List<Scene> { @sequences.flat_map(sequence => sequence.scenes) }
+
+pub fn Film.has(self, place: Place) -> Bool {
+  match place {
+    :act(a) => a < @acts.size
+    :sequence(a, q) => a < @acts.size and q < @acts[a].sequences.size
+    :scene(a, q, s) =>
+      a < @acts.size and q < @acts[a].sequences.size and s < @acts[a].sequences[q].scenes.size
+  }
+}
+
+// A part can be put wherever there is one, and also after the last.
+pub fn Film.has_room_at(self, place: Place) -> Bool {
+  match place {
+    :act(a) => a <= @acts.size
+    :sequence(a, q) => @has(:act(a)) and q <= @acts[a].sequences.size
+    :scene(a, q, s) => @has(:sequence(a, q)) and s <= @acts[a].sequences[q].scenes.size
+  }
+}
+
+pub fn Film.part_at(self, place: Place) -> Part {
+  require @has(place)
+
+  match place {
+    :act(a) => :act(@acts[a])
+    :sequence(a, q) => :sequence(@acts[a].sequences[q])
+    :scene(a, q, s) => :scene(@acts[a].sequences[q].scenes[s])
+  }
+}
+
+pub fn Film.remove(edit self, place: Place) {
+  require @has(place)
+
+  match place {
+    :act(a) => _ = @acts.remove(a)
+    :sequence(a, q) => _ = @acts[a].sequences.remove(q)
+    :scene(a, q, s) => _ = @acts[a].sequences[q].scenes.remove(s)
+  }
+}
+
+pub fn Film.insert(edit self, place: Place, take part: Part) {
+  require @has_room_at(place) and part.level() == place.level()
+
+  match (place, part) {
+    (:act(a), :act(act)) => @acts.insert(a, act)
+    (:sequence(a, q), :sequence(sequence)) => @acts[a].sequences.insert(q, sequence)
+    (:scene(a, q, s), :scene(added)) => @acts[a].sequences[q].scenes.insert(s, added)
+    else => panic("the levels were required to match")
+  }
+}
+
+pub fn Film.without(self, place: Place) -> Film {
+  require @has(place)
+
+  var rest = self
+  rest.remove(place)
+  rest
+}
