@@ -1,0 +1,29 @@
+// Taking a scene out of the cut, and putting it back.
+import ./film { Film, Part, Place }
+import ./scene { Scene }
+
+// Does nothing unless there's a scene at this place.
+pub fn set_lifted(edit film: Film, place: Place, is_lifted: Bool) {
+  // The scene stays where it is with all that was noted on it, and nothing else changes.
+  claim if old film.has(place) and old film.part_at(place) is :scene(was) {
+    film.part_at(place) == Part.scene(Scene { ..was, is_lifted })
+      and film.without(place) == old film.without(place)
+  } else {
+    film == old film
+  }
+
+  if film.has(place) and place is :scene(a, q, s) {
+    film.acts[a].sequences[q].scenes[s].is_lifted = is_lifted
+  }
+}
+
+fn lifted_and_restored(take film: Film, place: Place) -> Film {
+  set_lifted(edit film, place, true)
+  set_lifted(edit film, place, false)
+  film
+}
+
+pub proof fn restoring_loses_nothing(film: Film, place: Place) {
+  require film.has(place) and film.part_at(place) is :scene(found) and not found.is_lifted
+  claim lifted_and_restored(film, place) == film
+}
