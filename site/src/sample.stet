@@ -1,7 +1,7 @@
 // The film that the page opens with. It's made up, and is twelve minutes too long.
-import ./film { Act, Film, Sequence }
-import ./scene { Fact, Scene }
-import ./timecode
+import ./rules/film { Act, Film, Sequence }
+import ./rules/scene { Fact, Scene }
+import ./rules/timecode
 
 const cracked = "the town’s bell is cracked"
 const father = "their father cast the old bell"
