@@ -1,0 +1,9 @@
+// What the editor has in front of her. Every view draws from these values.
+import ./project
+import ./rules/contents
+
+pub live scenes = project.film.scenes()
+pub live lines = contents.lines(project.film)
+
+// The line of each of `scenes`, at the same position.
+pub live scene_lines = @lines.filter(line => line.level() == :scene)

@@ -1,0 +1,31 @@
+.line {
+  display: grid;
+  grid-template-columns: var(--gutter) minmax(0, 1fr) var(--margin);
+  align-items: start;
+}
+
+.entry { grid-column: 2; display: block; padding: .25rem .5rem; line-height: 1.3 }
+.heading { display: flex; align-items: baseline; align-items: last baseline; gap: .55rem }
+.title { overflow-wrap: anywhere }
+.numeral { flex: none; align-self: baseline; color: var(--faint) }
+.length { color: var(--faint); font-size: .85rem }
+.start { font-size: 1.05rem }
+
+.is-act { padding-top: 1.6rem }
+.is-act .entry { border-bottom: 1px solid var(--ink) }
+.is-act .title { font-size: 1.5rem }
+.is-act .leader { visibility: hidden }
+
+.is-sequence { padding-top: .7rem }
+.is-sequence .numeral { min-width: .95rem }
+.is-sequence :is(.title, .start) { font-size: 1.1rem; font-weight: 700 }
+
+.is-scene .entry { padding-left: 2rem }
+.is-scene .title { font-size: 1.08rem }
+
+.gloss { display: block; padding-right: 3rem; color: var(--faint); font-size: .85rem; font-style: italic; overflow-wrap: anywhere }
+.gloss > span { margin-right: .5rem }
+.gloss b { font-size: .62rem; font-style: normal; font-weight: 400; letter-spacing: .09em; text-transform: uppercase; white-space: nowrap }
+
+.lifted :is(.heading, .gloss) { opacity: .45 }
+.lifted .start { font-style: italic }

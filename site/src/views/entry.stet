@@ -1,0 +1,48 @@
+// One line of the contents.
+import ../desk
+import ../rules/contents { Line }
+import ../rules/scene { Fact }
+import ../rules/timecode
+
+pub view Entry(line: Line) {
+  live is_lifted = line.is_lifted(desk.scenes)
+
+  <li id="line-{line.id}" class="line is-{line.level().name}" class.lifted={@is_lifted}>
+    <div class="entry">
+      <span class="heading">
+        match line.level() {
+          :act => <span class="numeral small-caps">"Act {in_words(line.number)}"</span>
+          :sequence => <span class="numeral">"{line.number}"</span>
+          :scene => {}
+        }
+        <span class="title">{line.name()}</span>
+        <span class="length time">{timecode.write(shown_length(line))}</span>
+        <span class="leader"></span>
+        <span class="start time">
+          if @is_lifted { "lifted" } else { {timecode.write(line.start(desk.scenes))} }
+        </span>
+      </span>
+      if line.level() == :scene {
+        scene = desk.scenes[line.first]
+        <span class="gloss">
+          <Facts label="reveals" facts={scene.reveals}/>
+          <Facts label="relies on" facts={scene.relies_on}/>
+        </span>
+      }
+    </div>
+  </li>
+}
+
+fn in_words(number: Int) -> Text {
+  words: List<Text> = ["One", "Two", "Three", "Four", "Five", "Six", "Seven", "Eight", "Nine"]
+  words.get(number - 1) else "{number}"
+}
+
+// A lifted scene still shows its length, which is what restoring it would cost.
+fn shown_length(line: Line) -> Int {
+  if line.level() == :scene { desk.scenes[line.first].length } else { line.length(desk.scenes) }
+}
+
+view Facts(label: Str, facts: [Fact]) {
+  if not facts.is_empty() { <span><b>{label}</b>" {facts.join("; ")}"</span>" " }
+}

@@ -1,0 +1,14 @@
+.paper {
+  padding-block: 2.25rem 3rem;
+  background: var(--paper);
+  box-shadow: 0 1px 2px #4a3a1e33, 0 10px 30px #4a3a1e22;
+}
+
+header, .finis { margin-inline: var(--gutter) var(--margin) }
+header { display: grid; gap: .5rem; text-align: center }
+header p { color: var(--faint) }
+h1 { font-size: 2.4rem; font-weight: 400; line-height: 1.15; overflow-wrap: anywhere }
+
+ol { margin: 0; padding: 0; list-style: none }
+
+.finis { display: flex; align-items: baseline; gap: .6rem; padding: 2rem .5rem 0; font-size: 1.1rem }
