@@ -17,12 +17,15 @@
   --font-size: 1rem;
   --radius: 3px;
 
-  /* The paper's left and right margins. */
-  --gutter: 4rem;
-  --margin: 17.5rem;
+  /* Across the paper come the gutter, the contents, each line's button, and the margin. */
+  --gutter: 3.5rem;
+  --tools: 2.4rem;
+  --margin: 19rem;
 }
 
-body { background: var(--desk); color: var(--ink) }
+body, .light { background: var(--desk); color: var(--ink) }
+h1, h2, h3, p { margin: 0 }
+h1, h2 { letter-spacing: 0 }
 
 .desk {
   display: grid;
@@ -40,10 +43,10 @@ body { background: var(--desk); color: var(--ink) }
 .leader {
   flex: 1 0 1rem;
   height: 3px;
-  background: radial-gradient(circle, #9d8f78 .8px, transparent 1.2px) right / 8px 3px repeat-x;
+  background: radial-gradient(circle, #9d8f78 .9px, transparent 1.4px) right / 9px 3px repeat-x;
 }
 
 @media screen and (max-width: 46rem) {
-  :root { --gutter: 1.5rem; --margin: .5rem }
+  :root { --gutter: 1.5rem; --margin: 0rem }
   .desk { padding: 0 0 2rem }
 }

@@ -1,7 +1,9 @@
+import widgets/tooltips
 import ./views/outline { Outline }
 
 view Page() {
   <div class="light">
     <div class="desk"><Outline/></div>
+    <tooltips.Tooltips/>
   </div>
 }

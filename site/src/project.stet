@@ -1,4 +1,10 @@
 // The film that's being edited.
+import ./rules/film { Place }
+import ./rules/lifting
 import ./sample
 
-pub var film = sample.harrow_and_sons()
+pub var current = sample.harrow_and_sons()
+
+pub fn set_lifted(places: [Place], is_lifted: Bool) {
+  for place in places { lifting.set_lifted(edit @current, place, is_lifted) }
+}

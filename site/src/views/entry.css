@@ -1,13 +1,13 @@
 .line {
   display: grid;
-  grid-template-columns: var(--gutter) minmax(0, 1fr) var(--margin);
+  grid-template-columns: var(--gutter) minmax(0, 1fr) var(--tools) var(--margin);
   align-items: start;
 }
 
 .entry { grid-column: 2; display: block; padding: .25rem .5rem; line-height: 1.3 }
 .heading { display: flex; align-items: baseline; align-items: last baseline; gap: .55rem }
 .title { overflow-wrap: anywhere }
-.numeral { flex: none; align-self: baseline; color: var(--faint) }
+.numeral { flex: none; color: var(--faint) }
 .length { color: var(--faint); font-size: .85rem }
 .start { font-size: 1.05rem }
 
@@ -29,3 +29,7 @@
 
 .lifted :is(.heading, .gloss) { opacity: .45 }
 .lifted .start { font-style: italic }
+
+.tool { display: grid; place-items: center; width: 2rem; height: 2rem; min-height: 0; border-radius: 50%; color: #8c7e68 }
+.line:hover .tool, .tool:focus-visible { color: var(--blue) }
+.tool:hover { background: #2f567318 }

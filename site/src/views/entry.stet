@@ -1,8 +1,11 @@
 // One line of the contents.
+import icons { Icon }
 import ../desk
+import ../project
 import ../rules/contents { Line }
 import ../rules/scene { Fact }
 import ../rules/timecode
+import ./margin { Margin }
 
 pub view Entry(line: Line) {
   live is_lifted = line.is_lifted(desk.scenes)
@@ -30,7 +33,24 @@ pub view Entry(line: Line) {
         </span>
       }
     </div>
+    if line.level() == :scene {
+      <LiftButton line={line} is_lifted={@is_lifted}/>
+      <Margin at={line.first}/>
+    }
   </li>
+}
+
+view LiftButton(line: Line, is_lifted: Bool) {
+  verb = if is_lifted { "Restore" } else { "Lift" }
+
+  <button
+    class="plain tool"
+    aria-label="{verb} {line.name()}"
+    data-tip="{verb} this scene"
+    on.click={project.set_lifted([line.place], not is_lifted)}
+  >
+    <Icon name={if is_lifted { icons.corner_down_left } else { icons.scissors }}/>
+  </button>
 }
 
 fn in_words(number: Int) -> Text {

@@ -4,7 +4,7 @@
   box-shadow: 0 1px 2px #4a3a1e33, 0 10px 30px #4a3a1e22;
 }
 
-header, .finis { margin-inline: var(--gutter) var(--margin) }
+header, .finis { margin-inline: var(--gutter) calc(var(--tools) + var(--margin)) }
 header { display: grid; gap: .5rem; text-align: center }
 header p { color: var(--faint) }
 h1 { font-size: 2.4rem; font-weight: 400; line-height: 1.15; overflow-wrap: anywhere }

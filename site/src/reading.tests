@@ -1,0 +1,17 @@
+// Ways for the page's tests to read the outline back.
+import test_tabs { BrowserTab, css }
+
+// Each sentence in the margin beside one scene.
+pub fn notes_beside(tab: BrowserTab, id: Int) -> List<Text> {
+  tab.texts(css("#line-{id} .untold, #line-{id} .supplier span"))
+}
+
+pub fn titles(tab: BrowserTab, level: Str = "scene") -> List<Text> {
+  tab.texts(css(".is-{level} .title"))
+}
+
+pub fn starts(tab: BrowserTab, level: Str = "scene") -> List<Text> {
+  tab.texts(css(".is-{level} .start"))
+}
+
+pub fn end_time(tab: BrowserTab) -> Text { tab.texts(css(".finis .time")).join("") }

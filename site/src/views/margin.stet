@@ -1,0 +1,38 @@
+// The notes in red pencil beside a scene.
+import ../desk
+import ../rules/audience { Note }
+import ../rules/timecode
+
+pub view Margin(at: Size) {
+  <div class="margin">
+    for note in audience.notes(desk.scenes, at) { <MarginNote at={at} note={note}/> }
+  </div>
+}
+
+view MarginNote(at: Size, note: Note) {
+  <div class="note" role="note">
+    <p class="untold">"Not yet told: " <b>{note.fact}</b></p>
+    for supplier in note.suppliers {
+      <p class="supplier">
+        <span>"“{desk.scene_lines[supplier].name()}” {whereabouts(supplier, at)}."</span>
+      </p>
+    }
+
+    if note.suppliers.is_empty() {
+      is_own = desk.scenes[at].reveals.has(note.fact)
+      <p class="supplier">
+        <span>
+          if is_own { "Only this scene itself reveals it." } else { "No scene reveals it." }
+        </span>
+      </p>
+    }
+  </div>
+}
+
+fn whereabouts(supplier: Size, at: Size) -> Text {
+  if desk.scenes[supplier].is_lifted {
+    return if supplier < at { "is lifted" } else { "is lifted, and comes later" }
+  }
+
+  "comes later, at {timecode.write(desk.scene_lines[supplier].start(desk.scenes))}"
+}
