@@ -1,9 +1,41 @@
-// What the editor has in front of her. Every view draws from these values.
+// What the editor has in front of her. Every view draws from these values, so during a drag the
+// whole page shows what a drop would do.
 import ./project
-import ./rules/contents
+import ./rules/contents { Line }
+import ./rules/film { Film, Place }
+import ./rules/moves
 
-pub live scenes = project.current.scenes()
-pub live lines = contents.lines(project.current)
+// A part that's being dragged. The film itself doesn't change until it's dropped.
+pub data Held { id: Int, from: Place, to: Place }
+
+pub var held: Held? = none
+
+live shown = preview(project.current, @held)
+pub live scenes = @shown.scenes()
+pub live lines = contents.lines(@shown)
 
 // The line of each of `scenes`, at the same position.
 pub live scene_lines = @lines.filter(line => line.level() == :scene)
+
+fn preview(take outline: Film, held: Held?) -> Film {
+  if held is some(part) { moves.move(edit outline, part.from, part.to) }
+  outline
+}
+
+pub fn line_with(id: Int) -> Line? { @lines.first_where(line => line.id == id) }
+
+pub fn is_held(line: Line) -> Bool { @held is some(part) and part.to.contains(line.place) }
+
+pub fn pick_up(id: Int) {
+  @held = line_with(id).map(line => Held { id, from: line.place, to: line.place })
+}
+
+pub fn hold_over(to: Place) {
+  if edit @held is some(part) { part.to = to }
+}
+
+pub fn put_down() {
+  if @held.take() is some(part) { project.move(part.from, part.to) }
+}
+
+pub fn put_back() { @held = none }

@@ -31,6 +31,19 @@ pub fn Place.level(self) -> Level {
   }
 }
 
+// Whether the other place is this one, or lies inside it.
+pub fn Place.contains(self, other: Place) -> Bool {
+  self == other or (other.parent() is some(parent) and @contains(parent))
+}
+
+fn Place.parent(self) -> Place? {
+  match self {
+    :act(_) => none
+    :sequence(a, _) => Place.act(a)
+    :scene(a, q, _) => Place.sequence(a, q)
+  }
+}
+
 // Every scene in order, including those that are lifted.
 pub fn Film.scenes(self) -> List<Scene> { @acts.flat_map(act => act.scenes()) }
 pub fn Act.scenes(self) -> List<Scene> { @sequences.flat_map(sequence => sequence.scenes) }

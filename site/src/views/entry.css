@@ -4,7 +4,28 @@
   align-items: start;
 }
 
-.entry { grid-column: 2; display: block; padding: .25rem .5rem; line-height: 1.3 }
+.entry {
+  grid-area: 1 / 2;
+  display: block;
+  padding: .25rem .5rem;
+  line-height: 1.3;
+  cursor: grab;
+  -webkit-user-select: none;
+  user-select: none;
+}
+
+.entry:hover { background: #2f56730a }
+.held .entry { background: #2f56731c; box-shadow: inset 2px 0 var(--blue) }
+
+/* A finger on the grip drags at once. Anywhere else it scrolls, unless it rests first. */
+.grip { grid-area: 1 / 1; justify-self: end; z-index: 1; padding: .3rem .2rem; color: #8c7e68; cursor: grab; touch-action: none }
+.is-scene .grip { grid-column: 2; justify-self: start; padding-inline: .4rem }
+.is-act .grip { align-self: center }
+
+@media (hover: hover) {
+  .line:not(:hover) .grip { opacity: .25 }
+}
+
 .heading { display: flex; align-items: baseline; align-items: last baseline; gap: .55rem }
 .title { overflow-wrap: anywhere }
 .numeral { flex: none; color: var(--faint) }

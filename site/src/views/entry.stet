@@ -1,6 +1,7 @@
 // One line of the contents.
 import icons { Icon }
 import ../desk
+import ../gesture
 import ../project
 import ../rules/contents { Line }
 import ../rules/scene { Fact }
@@ -10,8 +11,16 @@ import ./margin { Margin }
 pub view Entry(line: Line) {
   live is_lifted = line.is_lifted(desk.scenes)
 
-  <li id="line-{line.id}" class="line is-{line.level().name}" class.lifted={@is_lifted}>
-    <div class="entry">
+  <li
+    id="line-{line.id}"
+    class="line is-{line.level().name}"
+    class.lifted={@is_lifted}
+    class.held={desk.is_held(line)}
+  >
+    <span class="grip" on.pointerdown={gesture.press(line.id, event, true)}>
+      <Icon name={icons.grip_vertical}/>
+    </span>
+    <div class="entry" on.pointerdown={gesture.press(line.id, event, not event.touch)}>
       <span class="heading">
         match line.level() {
           :act => <span class="numeral small-caps">"Act {in_words(line.number)}"</span>

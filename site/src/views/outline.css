@@ -12,3 +12,22 @@ h1 { font-size: 2.4rem; font-weight: 400; line-height: 1.15; overflow-wrap: anyw
 ol { margin: 0; padding: 0; list-style: none }
 
 .finis { display: flex; align-items: baseline; gap: .6rem; padding: 2rem .5rem 0; font-size: 1.1rem }
+
+.dragging { overflow-anchor: none }
+.dragging, .dragging :global(*) { cursor: grabbing }
+
+.slip {
+  position: fixed;
+  z-index: 5;
+  max-width: 20rem;
+  padding: .2rem .7rem;
+  overflow: hidden;
+  border-radius: var(--radius);
+  background: var(--blue);
+  box-shadow: 0 4px 12px #2b241c44;
+  color: var(--paper);
+  text-overflow: ellipsis;
+  white-space: nowrap;
+  transform: translate(1rem, -130%) rotate(-1.5deg);
+  pointer-events: none;
+}

@@ -1,5 +1,6 @@
 // The sheet of paper, with the film's contents on it.
 import ../desk
+import ../gesture
 import ../project
 import ../rules/scene { running_time }
 import ../rules/timecode
@@ -11,7 +12,12 @@ pub view Outline() {
       <h1>{project.current.title}</h1>
       <p class="small-caps">"Contents"</p>
     </header>
-    <ol id="contents" aria-label="Contents">
+    <ol
+      id="contents"
+      aria-label="Contents"
+      class.dragging={gesture.drag.is_lifted}
+      on.touchmove={if gesture.drag.is_lifted { event.prevent_default() }}
+    >
       for line in desk.lines { <Entry line={line}/> }
     </ol>
     <p class="finis">
@@ -19,5 +25,19 @@ pub view Outline() {
       <span class="leader"></span>
       <span class="time">{timecode.write(running_time(desk.scenes))}</span>
     </p>
+    <HeldSlip/>
   </main>
+}
+
+// Follows the pointer, to say what's in hand.
+view HeldSlip() {
+  held = desk.held else return
+  line = desk.line_with(held.id) else return
+
+  <p class="slip" style.left="{gesture.drag.pointer.x}px" style.top="{gesture.drag.pointer.y}px">
+    {line.name()}
+    if line.level() != :scene {
+      ", with {(line.end - line.first).with_noun("scene", "scenes")}"
+    }
+  </p>
 }

@@ -1,0 +1,75 @@
+import test_tabs { BrowserTab, css, open_blank_tab, open_tab, wait }
+import ./reading { end_time, notes_beside, starts, titles }
+
+with test_tabs
+
+// Takes hold of a line, and moves it this many pixels down without letting go.
+fn hold(tab: BrowserTab, id: Int, down: F64) {
+  tab.point_at(css("#line-{id} .entry"), 100.0, 10.0)
+  tab.pointer_down()
+  tab.point_at(css("#line-{id} .entry"), 100.0, 10.0 + down)
+  wait(50ms)
+}
+
+test "notes and start times follow a scene while it's still being dragged" {
+  tab = open_tab("/")
+  hold(tab, 111, 50.0)
+  note: List<Text> = [
+    "Not yet told: the town’s bell is cracked",
+    "“Sunday, and no bell” comes later, at 3:05.",
+  ]
+  expect notes_beside(tab, 112) == note
+  expect starts(tab)[..3] == ["0:00", "3:05", "5:15"]
+  tab.pointer_up()
+  expect titles(tab)[..2] == ["Up the ladder with the verger", "Sunday, and no bell"]
+  expect notes_beside(tab, 112) == note
+  expect tab.count(css(".held")) == 0
+}
+
+test "a dragged sequence brings all its scenes, and the running time stays the same" {
+  tab = open_tab("/")
+  hold(tab, 120, -180.0)
+  expect tab.texts(css(".slip")) == ["The Foundry, with 4 scenes"]
+  expect tab.count(css(".held")) == 5
+  tab.pointer_up()
+  expect titles(tab, level: "sequence")[..2] == ["The Foundry", "A Silent Tower"]
+  expect titles(tab)[..5] == [
+    "Martin opens the yard",
+    "A name painted out",
+    "Two Christmas dinners",
+    "Nia does the books",
+    "Sunday, and no bell",
+  ]
+  expect starts(tab)[..5] == ["0:00", "lifted", "2:30", "4:50", "7:45"]
+  expect end_time(tab) == "1:04:00"
+}
+
+test "Escape puts a dragged scene back" {
+  tab = open_tab("/")
+  before = titles(tab)
+  hold(tab, 111, 200.0)
+  expect titles(tab) != before
+  tab.press("escape")
+  tab.pointer_up()
+  expect titles(tab) == before
+}
+
+test "a scene held at the bottom of the window is scrolled to the end of the film" {
+  tab = open_tab("/")
+  hold(tab, 111, 785.0 - tab.bounding_box(css("#line-111")).y)
+  wait(5s)
+  tab.pointer_up()
+  expect titles(tab).last() == "Sunday, and no bell"
+}
+
+test "a finger drags by the grip, and a touch that's interrupted moves nothing" {
+  is_interrupted = each(false, true)
+  tab = open_blank_tab()
+  tab.add_touch_screen()
+  tab.visit("/")
+  tab.finger_down(css("#line-111 .grip"), 10.0, 10.0)
+  tab.finger_move(css("#line-111 .grip"), 10.0, 60.0)
+  expect titles(tab)[1] == "Sunday, and no bell"
+  if is_interrupted { tab.cancel_touch() } else { tab.finger_up() }
+  expect titles(tab)[if is_interrupted { 0 } else { 1 }] == "Sunday, and no bell"
+}
