@@ -1,13 +1,59 @@
-// The film that's being edited.
-import ./rules/film { Place }
+// The film that's being edited. Each change is saved in the browser at once, and can be undone.
+import storage
+import extra/undo { History }
+import ./rules/film { Film, Place }
 import ./rules/lifting
 import ./rules/moves
+import ./rules/saving
 import ./sample
 
-pub var current = sample.harrow_and_sons()
+var history = History<Film>.new(max_steps: 200)
 
-pub fn set_lifted(places: [Place], is_lifted: Bool) {
-  for place in places { lifting.set_lifted(edit @current, place, is_lifted) }
+// Another tab's change clears the history, or Undo would erase that tab's work.
+live saved = storage.slot(
+  "film",
+  sample.harrow_and_sons(),
+  from_text: saving.parse,
+  to_text: saving.write,
+  on.outside_change: @history.clear(),
+)
+
+pub live current = @saved.value
+pub live is_unreadable = @saved.is_unreadable
+pub live can_undo = @history.can_undo()
+pub live can_redo = @history.can_redo()
+
+// A tab that has been asleep may have missed another's work. It then catches up, and drops what
+// was asked of it, since that was meant for a film that's out of date.
+fn was_behind() -> Bool {
+  seen = copy @current
+  @saved.read_again()
+  @current != seen
 }
 
-pub fn move(from: Place, to: Place) { moves.move(edit @current, from, to) }
+pub fn change(make_change: fn(edit Film)) {
+  if was_behind() { return }
+  var changed = copy @current
+  make_change(edit changed)
+  if changed == @current { return }
+  @history.record(@current)
+  @saved.set(changed)
+}
+
+pub fn step_back() {
+  if was_behind() { return }
+  var earlier = copy @current
+  if @history.undo(edit earlier) { @saved.set(earlier) }
+}
+
+pub fn step_forward() {
+  if was_behind() { return }
+  var later = copy @current
+  if @history.redo(edit later) { @saved.set(later) }
+}
+
+pub fn set_lifted(places: [Place], is_lifted: Bool) {
+  change(it => for place in places { lifting.set_lifted(edit it, place, is_lifted) })
+}
+
+pub fn move(from: Place, to: Place) { change(it => _ = moves.move(edit it, from, to)) }

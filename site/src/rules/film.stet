@@ -1,5 +1,6 @@
 // The outline. Acts own their sequences and sequences own their scenes, so nothing can be moved
 // without what's inside it.
+import json { Json }
 import ./scene { Scene }
 import ./timecode { Seconds }
 
@@ -8,6 +9,7 @@ pub data Act { key id: Int, title: Text = "", sequences: List<Sequence> = [] }
 
 // `slot` is the length that the film has to come down to.
 pub data Film { title: Text, slot: Seconds, acts: List<Act> }
+pub Film is Json { is_saved = true }
 
 pub type Level = act | sequence | scene
 pub type Part = act(Act) | sequence(Sequence) | scene(Scene)

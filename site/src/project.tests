@@ -1,0 +1,45 @@
+import test_tabs { css, open_blank_tab, open_tab }
+import ./reading { end_time }
+
+with test_tabs
+
+test "changes can be undone and redone, and outlast a reload" {
+  tab = open_tab("/")
+  expect tab.is_disabled("Undo")
+  tab.click("Lift The parish votes")
+  tab.click("Lift A short history of bronze")
+  tab.click("Undo")
+  expect end_time(tab) == "1:01:15"
+  tab.click("Redo")
+  expect tab.is_disabled("Redo")
+  tab.reload()
+  expect end_time(tab) == "57:45"
+}
+
+test "two tabs share the film, and neither can undo the other's work" {
+  (first, second) = (open_tab("/"), open_tab("/"))
+  first.click("Lift The parish votes")
+  second.click("Lift A short history of bronze")
+  expect end_time(first) == "57:45" and end_time(second) == "57:45"
+  expect first.is_disabled("Undo")
+}
+
+test "a tab that slept through another's change doesn't write over it" {
+  tab = open_tab("/")
+  tab.click("Lift The parish votes")
+  newer = saving.write(Film { title: "Newer", slot: 60, acts: [] })
+  tab.store(:local, "film", newer, is_heard: false)
+  tab.click(each("Undo", "Lift The hearing test"))
+  expect tab.texts(css("h1")) == ["Newer"]
+  expect tab.stored(:local, "film") == newer
+  expect tab.is_disabled("Undo")
+}
+
+test "a saved film that can't be read is reported, and kept aside" {
+  tab = open_blank_tab()
+  tab.store(:local, "film", "torn")
+  tab.visit("/")
+  expect tab.has_text(css(".alert"), "couldn’t be read")
+  tab.click("Lift The parish votes")
+  expect tab.stored(:local, "film.unread") == "torn"
+}

@@ -1,0 +1,16 @@
+// A film as text, for the browser's storage and for files.
+import json
+import ./contents
+import ./film { Film }
+
+pub fn write(film: Film) -> Text { json.encode(film) }
+
+// The page tells parts apart by id, and a scene's facts by their words, so repeats are refused.
+pub fn parse(text: Str) -> Film? {
+  found = try json.try_decode<Film>(text)
+  has_repeats = repeats(contents.lines(found).map(line => line.id))
+    or found.scenes().any(scene => repeats(scene.reveals) or repeats(scene.relies_on))
+  if has_repeats { none } else { found }
+}
+
+fn repeats<T: Key + Copy>(items: [T]) -> Bool { Set.of(items).size < items.size }

@@ -1,0 +1,15 @@
+.bar {
+  position: sticky;
+  top: 0;
+  z-index: 3;
+  display: flex;
+  flex-wrap: wrap;
+  align-items: center;
+  gap: .3rem 2.5rem;
+  padding: .5rem max(1.5rem, 50vw - 42rem) .6rem;
+  border-bottom: 1px solid #c9bb9e;
+  background: #f1e9d5;
+}
+
+.masthead { font-size: 1.2rem; font-style: italic }
+.buttons { display: flex; margin-left: auto }
