@@ -23,6 +23,8 @@
   --margin: 19rem;
 }
 
+/* A line that's scrolled to has to clear the bar. */
+html { scroll-padding-block: 9.5rem 2rem }
 body, .light { background: var(--desk); color: var(--ink) }
 h1, h2, h3, p { margin: 0 }
 h1, h2 { letter-spacing: 0 }

@@ -16,3 +16,38 @@ test "the sample reads like a book's contents, with start times for page numbers
   expect tab.texts(css("#line-213 .gloss"))
     == ["reveals Nia visits her uncle in secret relies on the brothers no longer speak"]
 }
+
+test "the tally follows the cut down to its slot" {
+  tab = open_tab("/")
+  expect tab.texts(css(".tally p"))
+    == ["1:04:00 running time", "12:00 to come out", "1:50 lifted", "2 margin notes"]
+  for title in ["Two Christmas dinners", "A short history of bronze", "The bank says no"] {
+    tab.click("Lift {title}")
+  }
+
+  expect tab.texts(css(".tally p"))
+    == ["55:55 running time", "3:55 to come out", "9:55 lifted", "1 margin note"]
+  for title in ["Nia does the books", "Martin calls it perfect"] { tab.click("Lift {title}") }
+  expect tab.texts(css(".tally p"))
+    == ["51:35 running time", "0:25 to spare", "14:15 lifted", "0 margin notes"]
+}
+
+test "a scene that lacks two facts counts for two notes" {
+  tab = open_tab("/")
+  tab.click("Lift The first strike")
+  expect tab.count(css(".note")) == 4 and tab.is_visible("4 margin notes")
+}
+
+test "the reel draws the scenes in the cut to scale, and leads to them" {
+  tab = open_tab("/")
+  expect tab.count(css(".clip")) == 23
+  reel = tab.bounding_box(css(".reel"))
+  second = reel.width / 3840.0
+  noted = tab.bounding_boxes(css(".clip.noted"))
+  expect noted.map(box => ((box.x - reel.x) / second).round()) == [630.0, 2465.0]
+  expect noted.map(box => (box.width / second).round()) == [140.0, 85.0]
+  expect (tab.bounding_box(css(".slot")).width / second).round() == 3120.0
+  expect (tab.bounding_box(css(".overrun")).width / second).round() == 720.0
+  tab.click(css(".clip[data-tip='The hearing test, at 42:30']"))
+  expect tab.texts(css(".entry[aria-pressed=true] .title")) == ["The hearing test"]
+}

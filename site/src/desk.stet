@@ -1,21 +1,27 @@
 // What the editor has in front of her. Every view draws from these values, so during a drag the
 // whole page shows what a drop would do.
 import ./project
+import ./rules/audience
 import ./rules/contents { Line }
 import ./rules/film { Film, Place }
 import ./rules/moves
+import ./rules/scene
 
 // A part that's being dragged. The film itself doesn't change until it's dropped.
 pub data Held { id: Int, from: Place, to: Place }
 
 pub var held: Held? = none
+var selected_id: Int? = none
 
 live shown = preview(project.current, @held)
 pub live scenes = @shown.scenes()
 pub live lines = contents.lines(@shown)
+pub live running_time = scene.running_time(@scenes)
+pub live selected: Line? = @lines.first_where(line => line.id == @selected_id)
 
-// The line of each of `scenes`, at the same position.
+// These two have an item for each of `scenes`, at the same position.
 pub live scene_lines = @lines.filter(line => line.level() == :scene)
+pub live notes = @scene_lines.map(line => audience.notes(@scenes, line.first))
 
 fn preview(take outline: Film, held: Held?) -> Film {
   if held is some(part) { moves.move(edit outline, part.from, part.to) }
@@ -23,6 +29,19 @@ fn preview(take outline: Film, held: Held?) -> Film {
 }
 
 pub fn line_with(id: Int) -> Line? { @lines.first_where(line => line.id == id) }
+
+pub fn select(id: Int?) { @selected_id = id }
+
+// Selects a line that may be out of sight.
+pub fn turn_to(id: Int) {
+  select(id)
+  Window.scroll_into_view("line-{id}")
+  Window.focus("entry-{id}")
+}
+
+pub fn is_within_selected(line: Line) -> Bool {
+  @selected is some(selected) and selected.place.contains(line.place)
+}
 
 pub fn is_held(line: Line) -> Bool { @held is some(part) and part.to.contains(line.place) }
 

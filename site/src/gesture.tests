@@ -23,7 +23,7 @@ test "notes and start times follow a scene while it's still being dragged" {
   tab.pointer_up()
   expect titles(tab)[..2] == ["Up the ladder with the verger", "Sunday, and no bell"]
   expect notes_beside(tab, 112) == note
-  expect tab.count(css(".held")) == 0
+  expect tab.count(css(".held, .entry[aria-pressed=true]")) == 0
 }
 
 test "a dragged sequence brings all its scenes, and the running time stays the same" {

@@ -43,3 +43,15 @@ test "a saved film that can't be read is reported, and kept aside" {
   tab.click("Lift The parish votes")
   expect tab.stored(:local, "film.unread") == "torn"
 }
+
+test "work goes on while the storage is full, and is saved once there's room" {
+  tab = open_tab("/")
+  tab.set_storage_full(true)
+  tab.click("Lift The parish votes")
+  tab.click("Lift A short history of bronze")
+  expect end_time(tab) == "57:45"
+  tab.set_storage_full(false)
+  tab.click("Lift The bank says no")
+  tab.reload()
+  expect end_time(tab) == "55:30"
+}

@@ -6,7 +6,7 @@
   flex-wrap: wrap;
   align-items: center;
   gap: .3rem 2.5rem;
-  padding: .5rem max(1.5rem, 50vw - 42rem) .6rem;
+  padding: .5rem max(1.5rem, 50vw - 42rem) .3rem;
   border-bottom: 1px solid #c9bb9e;
   background: #f1e9d5;
 }

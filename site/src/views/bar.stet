@@ -1,10 +1,14 @@
 // The bar that stays at the top of the window.
 import icons { Icon }
 import ../project
+import ./reel { Reel }
+import ./tally { Tally }
 
 pub view Bar() {
   <header class="bar">
     <p class="masthead">"What the Audience Knows"</p>
+    <Tally/>
+    <Reel/>
     <div class="buttons">
       <button
         class="ghost icon"

@@ -8,6 +8,7 @@
   grid-area: 1 / 2;
   display: block;
   padding: .25rem .5rem;
+  border-radius: 0;
   line-height: 1.3;
   cursor: grab;
   -webkit-user-select: none;
@@ -15,7 +16,7 @@
 }
 
 .entry:hover { background: #2f56730a }
-.held .entry { background: #2f56731c; box-shadow: inset 2px 0 var(--blue) }
+.entry[aria-pressed=true], .held .entry { background: #2f56731c; box-shadow: inset 2px 0 var(--blue) }
 
 /* A finger on the grip drags at once. Anywhere else it scrolls, unless it rests first. */
 .grip { grid-area: 1 / 1; justify-self: end; z-index: 1; padding: .3rem .2rem; color: #8c7e68; cursor: grab; touch-action: none }

@@ -10,6 +10,7 @@ import ./margin { Margin }
 
 pub view Entry(line: Line) {
   live is_lifted = line.is_lifted(desk.scenes)
+  live is_selected = desk.selected?.id == line.id
 
   <li
     id="line-{line.id}"
@@ -20,7 +21,13 @@ pub view Entry(line: Line) {
     <span class="grip" on.pointerdown={gesture.press(line.id, event, true)}>
       <Icon name={icons.grip_vertical}/>
     </span>
-    <div class="entry" on.pointerdown={gesture.press(line.id, event, not event.touch)}>
+    <button
+      id="entry-{line.id}"
+      class="plain entry"
+      aria-pressed={@is_selected}
+      on.click={if @is_selected { desk.select(none) } else { desk.turn_to(line.id) }}
+      on.pointerdown={gesture.press(line.id, event, not event.touch)}
+    >
       <span class="heading">
         match line.level() {
           :act => <span class="numeral small-caps">"Act {in_words(line.number)}"</span>
@@ -41,7 +48,7 @@ pub view Entry(line: Line) {
           <Facts label="relies on" facts={scene.relies_on}/>
         </span>
       }
-    </div>
+    </button>
     if line.level() == :scene {
       <LiftButton line={line} is_lifted={@is_lifted}/>
       <Margin at={line.first}/>

@@ -5,7 +5,7 @@ import ../rules/timecode
 
 pub view Margin(at: Size) {
   <div class="margin">
-    for note in audience.notes(desk.scenes, at) { <MarginNote at={at} note={note}/> }
+    for note in desk.notes[at] { <MarginNote at={at} note={note}/> }
   </div>
 }
 

@@ -2,7 +2,6 @@
 import ../desk
 import ../gesture
 import ../project
-import ../rules/scene { running_time }
 import ../rules/timecode
 import ./entry { Entry }
 
@@ -23,7 +22,7 @@ pub view Outline() {
     <p class="finis">
       <span class="small-caps">"The End"</span>
       <span class="leader"></span>
-      <span class="time">{timecode.write(running_time(desk.scenes))}</span>
+      <span class="time">{timecode.write(desk.running_time)}</span>
     </p>
     <HeldSlip/>
   </main>
