@@ -31,7 +31,7 @@ h1, h2 { letter-spacing: 0 }
 
 .desk {
   display: grid;
-  grid-template-columns: minmax(0, 60rem);
+  grid-template-columns: minmax(0, 61rem) 21.5rem;
   justify-content: center;
   align-items: start;
   gap: 1.5rem;
@@ -46,6 +46,36 @@ h1, h2 { letter-spacing: 0 }
   flex: 1 0 1rem;
   height: 3px;
   background: radial-gradient(circle, #9d8f78 .9px, transparent 1.4px) right / 9px 3px repeat-x;
+}
+
+.index-card {
+  display: grid;
+  grid-template-columns: minmax(0, 1fr);
+  gap: .8rem;
+  padding: .5rem 1rem 1rem;
+  background: #fffdf7;
+  box-shadow: 0 1px 2px #4a3a1e44;
+  font-size: .95rem;
+  line-height: 1.3;
+  overflow-wrap: anywhere;
+}
+
+.index-card > header { display: flex; align-items: center; min-height: 2.3rem; border-bottom: 1px solid #d9a79b }
+.index-card h2 { flex: 1 }
+.index-card label { gap: .2rem; margin: 0 }
+.index-card :is(label .small-caps, label.small-caps, h3) { color: var(--faint); font-size: .68rem }
+
+/* A title, with a time beside it if there is one. */
+.fields { display: grid; grid-template-columns: minmax(0, 1fr) 5rem; gap: .5rem }
+.fields input { width: 100%; min-width: 0 }
+.fields > :is(:only-child, .refusal) { grid-column: 1 / -1 }
+.refusal { color: var(--red); font-size: .88rem }
+
+@media screen and (max-width: 68rem) {
+  .desk { grid-template-columns: minmax(0, 1fr) }
+
+  /* The selected line's card covers the bottom of the window. */
+  html:has(.selection) { padding-bottom: 45dvh; scroll-padding-bottom: 47dvh }
 }
 
 @media screen and (max-width: 46rem) {

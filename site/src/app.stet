@@ -2,6 +2,7 @@ import widgets/tooltips
 import ./project
 import ./views/bar { Bar }
 import ./views/outline { Outline }
+import ./views/side { Side }
 
 view Page() {
   <div class="light">
@@ -11,7 +12,7 @@ view Page() {
         "The film saved in this browser couldn’t be read, so this is the sample."
       </p>
     }
-    <div class="desk"><Outline/></div>
+    <div class="desk"><Outline/><Side/></div>
     <tooltips.Tooltips/>
   </div>
 }

@@ -4,7 +4,7 @@ import ./project
 import ./rules/audience
 import ./rules/contents { Line }
 import ./rules/film { Film, Place }
-import ./rules/moves
+import ./rules/moves { Direction }
 import ./rules/scene
 
 // A part that's being dragged. The film itself doesn't change until it's dropped.
@@ -30,13 +30,24 @@ fn preview(take outline: Film, held: Held?) -> Film {
 
 pub fn line_with(id: Int) -> Line? { @lines.first_where(line => line.id == id) }
 
-pub fn select(id: Int?) { @selected_id = id }
-
-// Selects a line that may be out of sight.
+// Selects a line, and brings it into sight.
 pub fn turn_to(id: Int) {
-  select(id)
+  @selected_id = id
   Window.scroll_into_view("line-{id}")
   Window.focus("entry-{id}")
+}
+
+pub fn deselect() {
+  if @selected_id.take() is some(id) { Window.focus("entry-{id}") }
+}
+
+pub fn next_place(line: Line, direction: Direction) -> Place? {
+  if @held is none { moves.step(@shown, line.place, direction) } else { none }
+}
+
+pub fn step(line: Line, direction: Direction) {
+  project.move(line.place, next_place(line, direction) else return)
+  Window.scroll_into_view("line-{line.id}")
 }
 
 pub fn is_within_selected(line: Line) -> Bool {

@@ -1,13 +1,18 @@
 // The film that's being edited. Each change is saved in the browser at once, and can be undone.
 import storage
 import extra/undo { History }
+import ./rules/edits
 import ./rules/film { Film, Place }
 import ./rules/lifting
 import ./rules/moves
 import ./rules/saving
+import ./rules/scene { Scene }
 import ./sample
 
 var history = History<Film>.new(max_steps: 200)
+
+// The field that made the latest change, if it was typed.
+var last_field: Text? = none
 
 // Another tab's change clears the history, or Undo would erase that tab's work.
 live saved = storage.slot(
@@ -15,13 +20,18 @@ live saved = storage.slot(
   sample.harrow_and_sons(),
   from_text: saving.parse,
   to_text: saving.write,
-  on.outside_change: @history.clear(),
+  on.outside_change: forget_history(),
 )
 
 pub live current = @saved.value
 pub live is_unreadable = @saved.is_unreadable
 pub live can_undo = @history.can_undo()
 pub live can_redo = @history.can_redo()
+
+fn forget_history() {
+  @history.clear()
+  @last_field = none
+}
 
 // A tab that has been asleep may have missed another's work. It then catches up, and drops what
 // was asked of it, since that was meant for a film that's out of date.
@@ -31,17 +41,20 @@ fn was_behind() -> Bool {
   @current != seen
 }
 
-pub fn change(make_change: fn(edit Film)) {
+// A run of typing in one `field` is a single step to undo.
+pub fn change(make_change: fn(edit Film), field: Text? = none) {
   if was_behind() { return }
   var changed = copy @current
   make_change(edit changed)
   if changed == @current { return }
-  @history.record(@current)
+  if field is none or field != @last_field { @history.record(@current) }
+  @last_field = field
   @saved.set(changed)
 }
 
 pub fn step_back() {
   if was_behind() { return }
+  @last_field = none
   var earlier = copy @current
   if @history.undo(edit earlier) { @saved.set(earlier) }
 }
@@ -57,3 +70,7 @@ pub fn set_lifted(places: [Place], is_lifted: Bool) {
 }
 
 pub fn move(from: Place, to: Place) { change(it => _ = moves.move(edit it, from, to)) }
+
+pub fn change_scene(place: Place, make_change: fn(edit Scene)) {
+  change(it => edits.change_scene(edit it, place, make_change))
+}

@@ -1,4 +1,4 @@
-// Ways for the page's tests to read the outline back.
+// Ways for the page's tests to choose a line, and to read the outline back.
 import test_tabs { BrowserTab, css }
 
 // Each sentence in the margin beside one scene.
@@ -15,3 +15,5 @@ pub fn starts(tab: BrowserTab, level: Str = "scene") -> List<Text> {
 }
 
 pub fn end_time(tab: BrowserTab) -> Text { tab.texts(css(".finis .time")).join("") }
+
+pub fn choose(tab: BrowserTab, id: Int) { tab.click(css("#entry-{id}")) }

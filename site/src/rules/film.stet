@@ -46,6 +46,10 @@ fn Place.parent(self) -> Place? {
   }
 }
 
+pub fn Film.name(self) -> Text {
+  if @title.is_blank() { "Untitled film" } else { @title }
+}
+
 // Every scene in order, including those that are lifted.
 pub fn Film.scenes(self) -> List<Scene> { @acts.flat_map(act => act.scenes()) }
 pub fn Act.scenes(self) -> List<Scene> { @sequences.flat_map(sequence => sequence.scenes) }

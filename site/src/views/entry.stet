@@ -25,7 +25,7 @@ pub view Entry(line: Line) {
       id="entry-{line.id}"
       class="plain entry"
       aria-pressed={@is_selected}
-      on.click={if @is_selected { desk.select(none) } else { desk.turn_to(line.id) }}
+      on.click={if @is_selected { desk.deselect() } else { desk.turn_to(line.id) }}
       on.pointerdown={gesture.press(line.id, event, not event.touch)}
     >
       <span class="heading">

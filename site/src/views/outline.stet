@@ -8,7 +8,7 @@ import ./entry { Entry }
 pub view Outline() {
   <main class="paper">
     <header>
-      <h1>{project.current.title}</h1>
+      <h1>{project.current.name()}</h1>
       <p class="small-caps">"Contents"</p>
     </header>
     <ol

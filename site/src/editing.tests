@@ -1,0 +1,59 @@
+import test_tabs { css, open_tab }
+import ./reading { choose, end_time, notes_beside, starts, titles }
+
+with test_tabs
+
+test "a new length moves every later start, even if the field is only left" {
+  tab = open_tab("/")
+  choose(tab, 111)
+  tab.type("Length", "1:05")
+  choose(tab, 112)
+  expect starts(tab)[..3] == ["0:00", "1:05", "4:10"]
+  expect tab.value("Length") == "3:05" and tab.is_visible("The scene at 1:05")
+}
+
+test "a length that can't be read changes nothing, and says so" {
+  tab = open_tab("/")
+  choose(tab, 111)
+  tab.type("Length", "2:75")
+  tab.press("enter")
+  expect tab.has_text(css(".refusal"), "still 2:10") and end_time(tab) == "1:04:00"
+  tab.type("Length", "3")
+  tab.press("enter")
+  expect tab.count(css(".refusal")) == 0
+  expect tab.value("Length") == "3:00" and end_time(tab) == "1:04:50"
+}
+
+test "typing a title is one step to undo" {
+  tab = open_tab("/")
+  choose(tab, 110)
+  tab.type("Title", "Silence")
+  choose(tab, 120)
+  tab.type("Title", "")
+  expect titles(tab, level: "sequence")[..2] == ["Silence", "Untitled sequence"]
+  tab.click("Undo")
+  tab.type("Title", "The Yard")
+  tab.click("Undo")
+  expect titles(tab, level: "sequence")[..2] == ["Silence", "The Foundry"]
+  tab.click("Undo")
+  expect tab.is_disabled("Undo")
+}
+
+test "the buttons move a whole act, and stop at the top" {
+  tab = open_tab("/")
+  choose(tab, 200)
+  tab.click("Move earlier")
+  expect titles(tab, level: "act") == ["The Mold", "The Crack", "The Note"]
+  expect starts(tab, level: "act") == ["0:00", "29:35", "45:20"]
+  expect notes_beside(tab, 123) == []
+  expect notes_beside(tab, 223)[1] == "“Nia does the books” comes later, at 42:25."
+  expect tab.is_disabled("Move earlier")
+}
+
+test "the film's title and slot can be changed" {
+  tab = open_tab("/")
+  tab.type("Title", "The Bell")
+  tab.type("Slot", "60")
+  tab.press("enter")
+  expect tab.texts(css("h1")) == ["The Bell"] and tab.is_visible("4:00 to come out")
+}

@@ -1,0 +1,66 @@
+// The card on which the selected act, sequence or scene is edited.
+import icons { Icon }
+import ../desk
+import ../project
+import ../rules/contents { Line }
+import ../rules/edits
+import ../rules/moves { Direction }
+import ../rules/timecode
+import ./time_field { TimeField }
+
+pub view Card(line: Line) {
+  <section class="index-card" aria-label="Selected {line.level().name}">
+    <header>
+      <h2 class="small-caps">{heading(line)}</h2>
+      <StepButton line={line} direction={:earlier}/>
+      <StepButton line={line} direction={:later}/>
+      <button
+        class="ghost icon small"
+        aria-label="Close"
+        data-tip="Close"
+        on.click={desk.deselect()}
+      >
+        <Icon name={icons.x}/>
+      </button>
+    </header>
+    <div class="fields">
+      <label>
+        <span class="small-caps">"Title"</span>
+        <input
+          id="title"
+          autocomplete="off"
+          placeholder="Untitled {line.level().name}"
+          value={line.title}
+          on.input={project.change(
+            it => edits.retitle(edit it, line.place, value),
+            field: "title {line.id}",
+          )}
+        />
+      </label>
+      if line.level() == :scene {
+        <TimeField
+          label="Length"
+          seconds={desk.scenes[line.first].length}
+          on.enter={project.change_scene(line.place, it => it.length = value)}
+        />
+      }
+    </div>
+  </section>
+}
+
+fn heading(line: Line) -> Text {
+  if line.is_lifted(desk.scenes) { return "Lifted {line.level().name}" }
+  "The {line.level().name} at {timecode.write(line.start(desk.scenes))}"
+}
+
+view StepButton(line: Line, direction: Direction) {
+  <button
+    class="ghost icon small"
+    aria-label="Move {direction.name}"
+    data-tip="Move {direction.name}"
+    disabled={desk.next_place(line, direction) is none}
+    on.click={desk.step(line, direction)}
+  >
+    <Icon name={if direction == :earlier { icons.arrow_up } else { icons.arrow_down }}/>
+  </button>
+}

@@ -1,0 +1,37 @@
+// The card that shows while nothing is selected.
+import icons { Icon }
+import ../project
+import ./time_field { TimeField }
+
+pub view FilmCard() {
+  <section class="index-card">
+    <header><h2 class="small-caps">"The film"</h2></header>
+    <div class="fields">
+      <label>
+        <span class="small-caps">"Title"</span>
+        <input
+          id="title"
+          autocomplete="off"
+          placeholder="Untitled film"
+          value={project.current.title}
+          on.input={project.change(it => it.title = copy value, field: "film title")}
+        />
+      </label>
+      <TimeField
+        label="Slot"
+        seconds={project.current.slot}
+        on.enter={project.change(it => it.slot = value)}
+      />
+    </div>
+    <p>
+      <b>"Drag"</b>
+      " any line to move it, or "
+      <b>"choose"</b>
+      " it to edit. The scissors "
+      <Icon name={icons.scissors}/>" "
+      <b>"lift"</b>
+      " a scene out. "
+      "If that leaves viewers in the dark, the margin says so."
+    </p>
+  </section>
+}

@@ -1,0 +1,12 @@
+// The cards beside the paper. On a narrow screen, the selected line's rise from the bottom.
+import ../desk
+import ./card { Card }
+import ./film_card { FilmCard }
+
+pub view Side() {
+  if desk.selected is some(line) {
+    <aside class="selection" key={line.id}><Card line={line}/></aside>
+  } else {
+    <aside><FilmCard/></aside>
+  }
+}

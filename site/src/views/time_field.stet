@@ -1,0 +1,36 @@
+import page
+import ../rules/timecode { Seconds }
+
+// A time is taken at Enter or when the field is left, since half of one may mean something else.
+pub view TimeField(label: Str, seconds: Seconds, on.enter: Seconds) {
+  var id = page.uuid()
+  var typed: Text? = none
+  var is_refused = false
+
+  fn enter(text: Str) {
+    parsed = timecode.parse(text)
+    @is_refused = parsed is none
+    if parsed is some(entered) {
+      @typed = none
+      on.enter(entered)
+    }
+  }
+
+  <label>
+    <span class="small-caps">{label}</span>
+    <input
+      class="time"
+      autocomplete="off"
+      aria-invalid={@is_refused}
+      aria-describedby="refusal-{@id}"
+      value={@typed else timecode.write(seconds)}
+      on.input={@typed = value}
+      on.change={enter(value)}
+    />
+  </label>
+  if @is_refused {
+    <p id="refusal-{@id}" class="refusal" role="alert">
+      "Write minutes and seconds, such as 3:20. For now it’s still {timecode.write(seconds)}."
+    </p>
+  }
+}
