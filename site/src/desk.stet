@@ -3,6 +3,7 @@
 import ./project
 import ./rules/audience
 import ./rules/contents { Line }
+import ./rules/facts
 import ./rules/film { Film, Place }
 import ./rules/moves { Direction }
 import ./rules/scene
@@ -17,6 +18,7 @@ live shown = preview(project.current, @held)
 pub live scenes = @shown.scenes()
 pub live lines = contents.lines(@shown)
 pub live running_time = scene.running_time(@scenes)
+pub live all_facts = facts.mentioned(@scenes)
 pub live selected: Line? = @lines.first_where(line => line.id == @selected_id)
 
 // These two have an item for each of `scenes`, at the same position.

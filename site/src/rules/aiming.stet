@@ -6,8 +6,7 @@ pub data Row { level: Level, height: F64 }
 
 // Returns an index into `moves.destinations`. `top` is how far down the list the part is held.
 pub fn nearest_gap(level: Level, rows: [Row], top: F64) -> Size? {
-  distances = gaps(level, rows).map(offset => (offset - top).abs())
-  distances.find(try distances.min())
+  gaps(level, rows).find_min_by(offset => (offset - top).abs())
 }
 
 // How far down the list each place is that can take a part of this level.

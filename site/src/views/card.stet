@@ -2,10 +2,12 @@
 import icons { Icon }
 import ../desk
 import ../project
+import ../rules/audience
 import ../rules/contents { Line }
 import ../rules/edits
 import ../rules/moves { Direction }
 import ../rules/timecode
+import ./fact_field { FactField }
 import ./time_field { TimeField }
 
 pub view Card(line: Line) {
@@ -45,7 +47,26 @@ pub view Card(line: Line) {
         />
       }
     </div>
+    if line.level() == :scene { <SceneFacts line={line}/> }
   </section>
+}
+
+view SceneFacts(line: Line) {
+  scene = desk.scenes[line.first]
+
+  <FactField
+    id="reveals"
+    label="Reveals"
+    chosen={scene.reveals}
+    on.change={project.change_scene(line.place, it => it.reveals = copy value)}
+  />
+  <FactField
+    id="relies-on"
+    label="Relies on"
+    chosen={scene.relies_on}
+    untold={scene.relies_on.filter(fact => not audience.knows(desk.scenes, line.first, fact))}
+    on.change={project.change_scene(line.place, it => it.relies_on = copy value)}
+  />
 }
 
 fn heading(line: Line) -> Text {

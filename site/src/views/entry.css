@@ -45,13 +45,13 @@
 .is-scene .entry { padding-left: 2rem }
 .is-scene .title { font-size: 1.08rem }
 
-.gloss { display: block; padding-right: 3rem; color: var(--faint); font-size: .85rem; font-style: italic; overflow-wrap: anywhere }
-.gloss > span { margin-right: .5rem }
+.gloss { display: block; color: var(--faint); font-size: .85rem; font-style: italic; overflow-wrap: anywhere }
+.gloss > span { display: inline-block; margin-right: .5rem }
 .gloss b { font-size: .62rem; font-style: normal; font-weight: 400; letter-spacing: .09em; text-transform: uppercase; white-space: nowrap }
 
 .lifted :is(.heading, .gloss) { opacity: .45 }
 .lifted .start { font-style: italic }
 
-.tool { display: grid; place-items: center; width: 2rem; height: 2rem; min-height: 0; border-radius: 50%; color: #8c7e68 }
+.tool { grid-area: 1 / 3; display: grid; place-items: center; width: 2rem; height: 2rem; min-height: 0; border-radius: 50%; color: #8c7e68 }
 .line:hover .tool, .tool:focus-visible { color: var(--blue) }
 .tool:hover { background: #2f567318 }

@@ -1,0 +1,62 @@
+import test_tabs { BrowserTab, css, open_tab, role }
+import ./reading { choose, notes_beside }
+
+with test_tabs
+
+fn enter(tab: BrowserTab, field: Str, words: Str) {
+  tab.type(field, words)
+  tab.press("enter")
+}
+
+test "a new fact has a note until an earlier scene reveals it" {
+  tab = open_tab("/")
+  choose(tab, 222)
+  enter(tab, "Relies on", "In 1961, the tower burned.")
+  expect notes_beside(tab, 222)
+    == ["Not yet told: In 1961, the tower burned", "No scene reveals it."]
+  expect tab.count(css(".not-told")) == 1
+  enter(tab, "Reveals", "burned")
+  expect notes_beside(tab, 222)[1] == "Only this scene itself reveals it."
+  choose(tab, 111)
+  enter(tab, "Reveals", "in 1961, the TOWER burned")
+  expect notes_beside(tab, 222) == []
+}
+
+test "a fact can't be noted twice on one scene" {
+  tab = open_tab("/")
+  choose(tab, 111)
+  enter(tab, "Reveals", "The town's bell is cracked")
+  expect tab.texts(css("#line-111 .gloss")) == ["reveals the town’s bell is cracked"]
+}
+
+test "a click in the field offers the film's facts" {
+  tab = open_tab("/")
+  choose(tab, 222)
+  tab.click("Relies on")
+  expect tab.count(role(:option)) == 12
+  tab.click(role(:option, "Col has come back"))
+  expect notes_beside(tab, 222)[1] == "“Col at the gate” comes later, at 51:40."
+}
+
+test "pressing Enter twice adds just the one fact" {
+  tab = open_tab("/")
+  choose(tab, 222)
+  enter(tab, "Reveals", "bronze is copper and tin")
+  tab.press("enter")
+  expect tab.texts(css("#line-222 .gloss")) == ["reveals bronze is copper and tin"]
+}
+
+test "taking a fact off the scene that reveals it brings notes to those that need it" {
+  tab = open_tab("/")
+  choose(tab, 124)
+  tab.click(css(".chip-remove"))
+  expect notes_beside(tab, 223) == ["Not yet told: the foundry is in debt", "No scene reveals it."]
+}
+
+test "half a fact doesn't follow the editor to another scene" {
+  tab = open_tab("/")
+  choose(tab, 111)
+  tab.type("Reveals", "the verger")
+  choose(tab, 112)
+  expect tab.value("Reveals") == ""
+}

@@ -1,0 +1,39 @@
+// Entering facts. A fact is just its words, so these steer the editor to the words she used before.
+import unicode
+import ./scene { Fact, Scene }
+
+// Every fact that's mentioned, once each, in order of first mention.
+pub fn mentioned(scenes: [Scene]) -> List<Fact> {
+  var found = List<Fact>()
+  for scene in scenes {
+    for fact in scene.relies_on + scene.reveals { found.push_unique(fact) }
+  }
+
+  found
+}
+
+// Drops stray spaces and a closing period.
+pub fn tidy(typed: Str) -> Fact {
+  words = unicode.trim(typed)
+  (words.strip_suffix(".") else words).words().list().join(" ")
+}
+
+fn spelling_key(fact: Str) -> Text { unicode.name_key(tidy(fact).replace("’", "'")) }
+
+// The known fact that these words spell, whatever their case or apostrophes.
+pub fn spelled(known: [Fact], typed: Str) -> Fact? {
+  wanted = spelling_key(typed)
+  known.first_where(fact => spelling_key(fact) == wanted)
+}
+
+// The known facts that have every typed word. The words themselves come first if they're a known
+// fact, and last if they'd be a new one.
+pub fn suggestions(known: [Fact], typed: Str) -> List<Fact> {
+  wanted = spelling_key(typed)
+  if wanted.is_empty() { return known }
+  matches = known.filter(fact => wanted.words().all(word => spelling_key(fact).contains(word)))
+  match spelled(known, typed) {
+    some(exact) => [exact] + matches.filter(fact => fact != exact)
+    none => matches + [tidy(typed)]
+  }
+}
