@@ -61,6 +61,7 @@ h1, h2 { letter-spacing: 0 }
 }
 
 .index-card > header { display: flex; align-items: center; min-height: 2.3rem; border-bottom: 1px solid #d9a79b }
+.index-card > footer { display: flex; justify-content: space-between; margin: -.2rem -.5rem -.5rem }
 .index-card h2 { flex: 1 }
 .index-card label { gap: .2rem; margin: 0 }
 .index-card :is(label .small-caps, label.small-caps, h3) { color: var(--faint); font-size: .68rem }

@@ -1,3 +1,4 @@
+import widgets/dialog
 import widgets/tooltips
 import ./project
 import ./views/bar { Bar }
@@ -13,6 +14,7 @@ view Page() {
       </p>
     }
     <div class="desk"><Outline/><Side/></div>
+    <dialog.ConfirmDialog/>
     <tooltips.Tooltips/>
   </div>
 }

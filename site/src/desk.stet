@@ -1,10 +1,12 @@
 // What the editor has in front of her. Every view draws from these values, so during a drag the
 // whole page shows what a drop would do.
+import widgets/dialog
 import ./project
 import ./rules/audience
 import ./rules/contents { Line }
+import ./rules/edits
 import ./rules/facts
-import ./rules/film { Film, Place }
+import ./rules/film { Film, Level, Place }
 import ./rules/moves { Direction }
 import ./rules/scene
 
@@ -50,6 +52,35 @@ pub fn next_place(line: Line, direction: Direction) -> Place? {
 pub fn step(line: Line, direction: Direction) {
   project.move(line.place, next_place(line, direction) else return)
   Window.scroll_into_view("line-{line.id}")
+}
+
+pub fn add(place: Place) {
+  id = edits.unused_id(project.current)
+  project.change(it => edits.add_blank(edit it, place, id))
+  turn_to(id)
+  Window.focus("title")
+}
+
+pub fn add_near(line: Line, level: Level) {
+  add(edits.place_for(project.current, level, line.place) else return)
+}
+
+pub action delete(line: Line) {
+  skip if running
+
+  is_sure = await dialog.confirm(
+    "Delete {line.name_with_count()}?",
+    detail: "To take a scene out of the cut and still keep it, lift it instead.",
+    accept: "Delete the {line.level().name}",
+    decline: "Keep it",
+    is_destructive: true,
+  )
+
+  // Another tab may have moved the part while the question was open.
+  if is_sure and line_with(line.id) is some(found) {
+    project.change(it => it.remove(found.place))
+    @selected_id = none
+  }
 }
 
 pub fn is_within_selected(line: Line) -> Bool {

@@ -29,7 +29,7 @@ test "notes and start times follow a scene while it's still being dragged" {
 test "a dragged sequence brings all its scenes, and the running time stays the same" {
   tab = open_tab("/")
   hold(tab, 120, -180.0)
-  expect tab.texts(css(".slip")) == ["The Foundry, with 4 scenes"]
+  expect tab.texts(css(".slip")) == ["“The Foundry” with its 4 scenes"]
   expect tab.count(css(".held")) == 5
   tab.pointer_up()
   expect titles(tab, level: "sequence")[..2] == ["The Foundry", "A Silent Tower"]

@@ -19,6 +19,11 @@ pub fn Line.name(self) -> Text {
   if @title.is_blank() { "Untitled {@level().name}" } else { @title }
 }
 
+pub fn Line.name_with_count(self) -> Text {
+  if @level() == :scene or @first == @end { return "“{@name()}”" }
+  "“{@name()}” with its {(@end - @first).with_noun("scene", "scenes")}"
+}
+
 pub fn Line.start(self, scenes: [Scene]) -> Int { start_time(scenes, @first) }
 pub fn Line.length(self, scenes: [Scene]) -> Int { running_time(scenes[@first..@end]) }
 

@@ -1,6 +1,9 @@
 // Writing in the outline.
-import ./film { Film, Place }
+import ./contents
+import ./film { Act, Film, Level, Part, Place, Sequence }
 import ./scene { Scene }
+
+const new_scene_length = 60
 
 pub fn retitle(edit film: Film, place: Place, title: Str) {
   match place {
@@ -13,4 +16,33 @@ pub fn retitle(edit film: Film, place: Place, title: Str) {
 pub fn change_scene(edit film: Film, place: Place, change: fn(edit Scene)) {
   :scene(a, q, s) = place else panic("this isn't a scene's place")
   change(edit film.acts[a].sequences[q].scenes[s])
+}
+
+// Where a new part goes: after a part of its own level, or at the end of one that can hold it.
+pub fn place_for(film: Film, level: Level, near: Place) -> Place? {
+  match (level, near) {
+    (:act, :act(a)) => Place.act(a + 1)
+    (:sequence, :act(a)) => Place.sequence(a, film.acts[a].sequences.size)
+    (:sequence, :sequence(a, q)) => Place.sequence(a, q + 1)
+    (:scene, :sequence(a, q)) => Place.scene(a, q, film.acts[a].sequences[q].scenes.size)
+    (:scene, :scene(a, q, s)) => Place.scene(a, q, s + 1)
+    else => none
+  }
+}
+
+pub fn unused_id(film: Film) -> Int {
+  used = Set.of(contents.lines(film).map(line => line.id))
+  var id = 1
+  while used.has(id) { id += 1 }
+  id
+}
+
+pub fn add_blank(edit film: Film, place: Place, id: Int) {
+  blank: Part = match place.level() {
+    :act => :act(Act { id })
+    :sequence => :sequence(Sequence { id })
+    :scene => :scene(Scene { id, length: new_scene_length })
+  }
+
+  film.insert(place, blank)
 }

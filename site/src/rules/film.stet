@@ -11,7 +11,12 @@ pub data Act { key id: Int, title: Text = "", sequences: List<Sequence> = [] }
 pub data Film { title: Text, slot: Seconds, acts: List<Act> }
 pub Film is Json { is_saved = true }
 
-pub type Level = act | sequence | scene
+pub table Level | with_article: Str {
+  act           | "an act"
+  sequence      | "a sequence"
+  scene         | "a scene"
+}
+
 pub type Part = act(Act) | sequence(Sequence) | scene(Scene)
 
 // Where a part is, by its index at each level from the act down.

@@ -48,6 +48,14 @@ pub view Card(line: Line) {
       }
     </div>
     if line.level() == :scene { <SceneFacts line={line}/> }
+    <footer>
+      <button class="ghost small" on.click={desk.add_near(line, line.level())}>
+        <Icon name={icons.plus}/>"Add {line.level().with_article} after"
+      </button>
+      <button class="ghost small" on.click={desk.delete(line)}>
+        <Icon name={icons.trash}/>"Delete"
+      </button>
+    </footer>
   </section>
 }
 

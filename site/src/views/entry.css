@@ -21,7 +21,7 @@
 /* A finger on the grip drags at once. Anywhere else it scrolls, unless it rests first. */
 .grip { grid-area: 1 / 1; justify-self: end; z-index: 1; padding: .3rem .2rem; color: #8c7e68; cursor: grab; touch-action: none }
 .is-scene .grip { grid-column: 2; justify-self: start; padding-inline: .4rem }
-.is-act .grip { align-self: center }
+.is-act :is(.grip, .tool) { align-self: center }
 
 @media (hover: hover) {
   .line:not(:hover) .grip { opacity: .25 }

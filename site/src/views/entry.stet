@@ -4,6 +4,7 @@ import ../desk
 import ../gesture
 import ../project
 import ../rules/contents { Line }
+import ../rules/film { Level }
 import ../rules/scene { Fact }
 import ../rules/timecode
 import ./margin { Margin }
@@ -49,11 +50,26 @@ pub view Entry(line: Line) {
         </span>
       }
     </button>
-    if line.level() == :scene {
-      <LiftButton line={line} is_lifted={@is_lifted}/>
-      <Margin at={line.first}/>
+    match line.level() {
+      :act => <AddButton line={line} level={:sequence}/>
+      :sequence => <AddButton line={line} level={:scene}/>
+      :scene => {
+        <LiftButton line={line} is_lifted={@is_lifted}/>
+        <Margin at={line.first}/>
+      }
     }
   </li>
+}
+
+view AddButton(line: Line, level: Level) {
+  <button
+    class="plain tool"
+    aria-label="Add {level.with_article} to {line.name()}"
+    data-tip="Add {level.with_article}"
+    on.click={desk.add_near(line, level)}
+  >
+    <Icon name={icons.plus}/>
+  </button>
 }
 
 view LiftButton(line: Line, is_lifted: Bool) {

@@ -1,4 +1,5 @@
 // The sheet of paper, with the film's contents on it.
+import icons { Icon }
 import ../desk
 import ../gesture
 import ../project
@@ -24,6 +25,9 @@ pub view Outline() {
       <span class="leader"></span>
       <span class="time">{timecode.write(desk.running_time)}</span>
     </p>
+    <button class="ghost add-act" on.click={desk.add(:act(project.current.acts.size))}>
+      <Icon name={icons.plus}/>"Add an act"
+    </button>
     <HeldSlip/>
   </main>
 }
@@ -34,9 +38,6 @@ view HeldSlip() {
   line = desk.line_with(held.id) else return
 
   <p class="slip" style.left="{gesture.drag.pointer.x}px" style.top="{gesture.drag.pointer.y}px">
-    {line.name()}
-    if line.level() != :scene {
-      ", with {(line.end - line.first).with_noun("scene", "scenes")}"
-    }
+    {line.name_with_count()}
   </p>
 }

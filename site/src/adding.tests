@@ -1,0 +1,51 @@
+import test_tabs { css, open_tab }
+import ./reading { choose, end_time, notes_beside, starts, titles }
+
+with test_tabs
+
+test "an act, a sequence and a scene can be added, each ready for its title" {
+  tab = open_tab("/")
+  tab.click("Add an act")
+  expect tab.is_focused("Title")
+  tab.type("Title", "Afterward")
+  tab.click("Add a sequence to Afterward")
+  tab.type("Title", "A Year On")
+  tab.click("Add a scene to A Year On")
+  expect tab.is_focused("Title")
+  expect titles(tab).last() == "Untitled scene" and starts(tab).last() == "1:04:00"
+  expect end_time(tab) == "1:05:00"
+}
+
+test "a scene is added after the selected one, and Undo takes its card away too" {
+  tab = open_tab("/")
+  choose(tab, 111)
+  tab.click("Add a scene after")
+  expect titles(tab)[..2] == ["Sunday, and no bell", "Untitled scene"]
+  tab.click("Undo")
+  expect titles(tab).size == 24 and tab.value("Title") == "Harrow & Sons"
+}
+
+test "deleting asks first, takes what's inside, and can be undone" {
+  tab = open_tab("/")
+  choose(tab, 120)
+  tab.click("Delete")
+  expect tab.has_text(css("dialog"), "4 scenes")
+  tab.click("Keep it")
+  expect titles(tab).size == 24
+  tab.click("Delete")
+  tab.click("Delete the sequence")
+  expect titles(tab).size == 20 and end_time(tab) == "56:15"
+  expect notes_beside(tab, 223)[1] == "No scene reveals it."
+  tab.click("Undo")
+  expect titles(tab).size == 24
+}
+
+test "the right scene is deleted, though another tab moves it while the question is open" {
+  (tab, other) = (open_tab("/"), open_tab("/"))
+  choose(tab, 111)
+  tab.click("Delete")
+  choose(other, 111)
+  other.click("Move later")
+  tab.click("Delete the scene")
+  expect titles(tab)[..2] == ["Up the ladder with the verger", "The parish votes"]
+}
