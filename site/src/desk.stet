@@ -54,6 +54,11 @@ pub fn step(line: Line, direction: Direction) {
   Window.scroll_into_view("line-{line.id}")
 }
 
+pub fn lift_or_restore(line: Line) {
+  inside = @scene_lines[line.first..line.end]
+  project.set_lifted(inside.map(it => it.place), not line.is_lifted(@scenes))
+}
+
 pub fn add(place: Place) {
   id = edits.unused_id(project.current)
   project.change(it => edits.add_blank(edit it, place, id))

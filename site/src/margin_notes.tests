@@ -1,5 +1,5 @@
 import test_tabs { css, open_tab }
-import ./reading { end_time, notes_beside, starts, titles }
+import ./reading { choose, end_time, notes_beside, starts, titles }
 
 with test_tabs
 
@@ -34,4 +34,28 @@ test "a note goes when its own scene is lifted" {
   tab = open_tab("/")
   tab.click("Lift Two Christmas dinners")
   expect tab.texts(css(".untold")) == ["Not yet told: Martin is going deaf"]
+}
+
+test "the card says beforehand what lifting a scene would cost" {
+  tab = open_tab("/")
+  choose(tab, 124)
+  expect tab.texts(css(".cost p"))
+    == ["Lifting it saves 2:55, but adds a note to “The bank says no”."]
+  tab.click("Lift The bank says no")
+  expect tab.texts(css(".cost p")) == ["Lifting it saves 2:55, and adds no notes."]
+
+  // “Martin calls it perfect” has its note already, so it isn't named.
+  choose(tab, 234)
+  expect tab.texts(css(".cost p"))
+    == ["Lifting it saves 2:50, but adds a note to “A hand on the bronze”."]
+}
+
+test "a whole sequence can be lifted and restored" {
+  tab = open_tab("/")
+  choose(tab, 220)
+  tab.click("Lift all its scenes")
+  expect starts(tab, level: "sequence")[3..5] == ["lifted", "25:15"]
+  expect tab.texts(css(".cost p")) == ["Restoring it adds 9:25."]
+  tab.click("Restore all its scenes")
+  expect end_time(tab) == "1:04:00"
 }

@@ -68,3 +68,16 @@ fn suppliers(scenes: [Scene], at: Size, fact: Fact) -> List<Size> {
 
   found
 }
+
+// The positions of the scenes that would gain a note if those in first..end were lifted.
+pub fn stranded_by_lifting(scenes: [Scene], first: Size, end: Size) -> List<Size> {
+  var after = scenes.list()
+  for at in first..end { after[at].is_lifted = true }
+
+  var stranded = List<Size>()
+  for at in end..scenes.size {
+    if notes(after, at).size > notes(scenes, at).size { stranded.push(at) }
+  }
+
+  stranded
+}

@@ -8,6 +8,7 @@ import ../rules/edits
 import ../rules/moves { Direction }
 import ../rules/timecode
 import ./fact_field { FactField }
+import ./lifting_cost { LiftingCost }
 import ./time_field { TimeField }
 
 pub view Card(line: Line) {
@@ -48,6 +49,7 @@ pub view Card(line: Line) {
       }
     </div>
     if line.level() == :scene { <SceneFacts line={line}/> }
+    <LiftingCost line={line}/>
     <footer>
       <button class="ghost small" on.click={desk.add_near(line, line.level())}>
         <Icon name={icons.plus}/>"Add {line.level().with_article} after"

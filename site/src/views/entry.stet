@@ -2,7 +2,6 @@
 import icons { Icon }
 import ../desk
 import ../gesture
-import ../project
 import ../rules/contents { Line }
 import ../rules/film { Level }
 import ../rules/scene { Fact }
@@ -79,7 +78,7 @@ view LiftButton(line: Line, is_lifted: Bool) {
     class="plain tool"
     aria-label="{verb} {line.name()}"
     data-tip="{verb} this scene"
-    on.click={project.set_lifted([line.place], not is_lifted)}
+    on.click={desk.lift_or_restore(line)}
   >
     <Icon name={if is_lifted { icons.corner_down_left } else { icons.scissors }}/>
   </button>

@@ -1,0 +1,3 @@
+.cost { display: grid; gap: .5rem }
+.harmless { color: var(--green) }
+.harmful { color: var(--red) }
