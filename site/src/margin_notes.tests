@@ -59,3 +59,21 @@ test "a whole sequence can be lifted and restored" {
   tab.click("Restore all its scenes")
   expect end_time(tab) == "1:04:00"
 }
+
+test "a note can be answered by restoring the scene that it names" {
+  tab = open_tab("/")
+  order = titles(tab)
+  tab.click("Restore it: A name painted out")
+  expect notes_beside(tab, 123) == []
+  expect titles(tab) == order and end_time(tab) == "1:05:50"
+}
+
+test "a note can be answered by bringing a later scene forward, even a lifted one" {
+  is_lifted = each(false, true)
+  tab = open_tab("/")
+  if is_lifted { tab.click("Lift Col’s side of it") }
+  tab.click(css("#line-123 [aria-label='Bring it here: Col’s side of it']"))
+  expect notes_beside(tab, 123) == []
+  expect titles(tab)[5..7] == ["Col’s side of it", "Two Christmas dinners"]
+  expect starts(tab)[5..7] == ["10:30", "14:40"]
+}

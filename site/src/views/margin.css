@@ -12,6 +12,12 @@
 }
 
 .untold { font-size: .93rem; font-style: italic }
+.remedy { display: inline; width: auto; min-height: 0; color: var(--blue); text-decoration: underline dotted; text-underline-offset: 2px; white-space: nowrap }
+.remedy:hover { text-decoration-style: solid }
+
+@media (pointer: coarse) {
+  .remedy { padding-block: .3rem }
+}
 
 @media (prefers-reduced-motion: no-preference) {
   .note { animation: pencil-in .25s ease-out }

@@ -1,7 +1,10 @@
 // The notes in red pencil beside a scene.
 import ../desk
+import ../project
 import ../rules/audience { Note }
+import ../rules/remedies
 import ../rules/timecode
+import ../rules/contents
 
 pub view Margin(at: Size) {
   <div class="margin">
@@ -15,6 +18,8 @@ view MarginNote(at: Size, note: Note) {
     for supplier in note.suppliers {
       <p class="supplier">
         <span>"“{desk.scene_lines[supplier].name()}” {whereabouts(supplier, at)}."</span>
+        " "
+        <Remedy supplier={desk.scene_lines[supplier]} noted={desk.scene_lines[at]}/>
       </p>
     }
 
@@ -27,6 +32,18 @@ view MarginNote(at: Size, note: Note) {
       </p>
     }
   </div>
+}
+
+view Remedy(supplier: contents.Line, noted: contents.Line) {
+  label = if supplier.first < noted.first { "Restore it" } else { "Bring it here" }
+
+  <button
+    class="plain remedy"
+    aria-label="{label}: {supplier.name()}"
+    on.click={project.change(it => remedies.tell_first(edit it, supplier, noted))}
+  >
+    {label}
+  </button>
 }
 
 fn whereabouts(supplier: Size, at: Size) -> Text {

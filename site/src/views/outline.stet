@@ -15,6 +15,7 @@ pub view Outline() {
     <ol
       id="contents"
       aria-label="Contents"
+      tabindex="-1"
       class.dragging={gesture.drag.is_lifted}
       on.touchmove={if gesture.drag.is_lifted { event.prevent_default() }}
     >
