@@ -1,15 +1,17 @@
 // Entering facts. A fact is just its words, so these steer the editor to the words she used before.
 import unicode
+import ./audience
 import ./scene { Fact, Scene }
 
-// Every fact that's mentioned, once each, in order of first mention.
+// Every fact that's mentioned, once each, in the order that viewers learn them. Those that they
+// never learn come last.
 pub fn mentioned(scenes: [Scene]) -> List<Fact> {
   var found = List<Fact>()
   for scene in scenes {
     for fact in scene.relies_on + scene.reveals { found.push_unique(fact) }
   }
 
-  found
+  found.sorted_by(fact => audience.first_telling(scenes, fact) else scenes.size)
 }
 
 // Drops stray spaces and a closing period.

@@ -2,9 +2,9 @@
 import ../desk
 import ../project
 import ../rules/audience { Note }
+import ../rules/contents { Line }
 import ../rules/remedies
 import ../rules/timecode
-import ../rules/contents
 
 pub view Margin(at: Size) {
   <div class="margin">
@@ -34,7 +34,7 @@ view MarginNote(at: Size, note: Note) {
   </div>
 }
 
-view Remedy(supplier: contents.Line, noted: contents.Line) {
+view Remedy(supplier: Line, noted: Line) {
   label = if supplier.first < noted.first { "Restore it" } else { "Bring it here" }
 
   <button

@@ -2,11 +2,12 @@
 import ../desk
 import ./card { Card }
 import ./film_card { FilmCard }
+import ./knowledge { Index, Knowledge }
 
 pub view Side() {
   if desk.selected is some(line) {
-    <aside class="selection" key={line.id}><Card line={line}/></aside>
+    <aside class="selection" key={line.id}><Card line={line}/><Knowledge line={line}/></aside>
   } else {
-    <aside><FilmCard/></aside>
+    <aside><FilmCard/><Index/></aside>
   }
 }
