@@ -1,4 +1,6 @@
 .line {
+  grid-column: 1 / -1;
+  margin: 0;
   display: grid;
   grid-template-columns: var(--gutter) minmax(0, 1fr) var(--tools) var(--margin);
   align-items: start;

@@ -9,7 +9,15 @@ header { display: grid; gap: .5rem; text-align: center }
 header p { color: var(--faint) }
 h1 { font-size: 2.4rem; font-weight: 400; line-height: 1.15; overflow-wrap: anywhere }
 
-ol { margin: 0; padding: 0; list-style: none; outline: none }
+ol {
+  position: relative;
+  display: grid;
+  grid-template-columns: var(--gutter) minmax(0, 1fr);
+  margin: 0;
+  padding: 0;
+  list-style: none;
+  outline: none;
+}
 
 .finis { display: flex; align-items: baseline; gap: .6rem; padding: 2rem .5rem 0; font-size: 1.1rem }
 .add-act { margin: 1.25rem var(--gutter) 0; color: var(--faint) }

@@ -5,6 +5,7 @@ import ../gesture
 import ../project
 import ../rules/timecode
 import ./entry { Entry }
+import ./gutter { Gutter }
 
 pub view Outline() {
   <main class="paper">
@@ -20,6 +21,7 @@ pub view Outline() {
       on.touchmove={if gesture.drag.is_lifted { event.prevent_default() }}
     >
       for line in desk.lines { <Entry line={line}/> }
+      <Gutter/>
     </ol>
     <p class="finis">
       <span class="small-caps">"The End"</span>
