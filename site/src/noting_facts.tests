@@ -60,3 +60,23 @@ test "half a fact doesn't follow the editor to another scene" {
   choose(tab, 112)
   expect tab.value("Reveals") == ""
 }
+
+test "a fact is reworded in every scene at once, but never to nothing" {
+  tab = open_tab("/")
+  tab.click("Reword: Martin is going deaf")
+  enter(tab, "Wording", " ")
+  expect tab.is_disabled(css("dialog .primary"))
+  enter(tab, "Wording", "Martin can’t hear")
+  expect notes_beside(tab, 233)
+    == ["Not yet told: Martin can’t hear", "“The hearing test” comes later, at 42:30."]
+  expect tab.count(css(".note")) == 2 and tab.count(css("dialog")) == 0
+}
+
+test "rewording a fact as another merges the two" {
+  tab = open_tab("/")
+  tab.click("Reword: Martin is going deaf")
+  tab.type("Wording", "The new bell is out of tune")
+  tab.click("Merge")
+  expect tab.texts(css("#line-233 .gloss")) == ["relies on the new bell is out of tune"]
+  expect notes_beside(tab, 233) == [] and tab.count(css(".index li")) == 11
+}

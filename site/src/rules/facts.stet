@@ -1,6 +1,7 @@
 // Entering facts. A fact is just its words, so these steer the editor to the words she used before.
 import unicode
 import ./audience
+import ./film { Film }
 import ./scene { Fact, Scene }
 
 // Every fact that's mentioned, once each, in the order that viewers learn them. Those that they
@@ -38,4 +39,25 @@ pub fn suggestions(known: [Fact], typed: Str) -> List<Fact> {
     some(exact) => [exact] + matches.filter(fact => fact != exact)
     none => matches + [tidy(typed)]
   }
+}
+
+// If the film already has the fact `to`, the two become one.
+pub fn reword(edit film: Film, from: Fact, to: Fact) {
+  for edit act in film.acts {
+    for edit sequence in act.sequences {
+      for edit scene in sequence.scenes {
+        scene.reveals = reworded(scene.reveals, from, to)
+        scene.relies_on = reworded(scene.relies_on, from, to)
+      }
+    }
+  }
+}
+
+fn reworded(facts: [Fact], from: Fact, to: Fact) -> List<Fact> {
+  var kept = List<Fact>()
+  for fact in facts {
+    kept.push_unique(if fact == from { to } else { fact })
+  }
+
+  kept
 }

@@ -4,6 +4,7 @@ import ../rules/audience
 import ../rules/contents { Line }
 import ../rules/scene { Fact }
 import ../rules/timecode
+import ./rewording { Rewording }
 
 pub view Knowledge(line: Line) {
   known = desk.all_facts.filter(fact => audience.knows(desk.scenes, line.first, fact))
@@ -34,10 +35,19 @@ pub view Index() {
 }
 
 view FactList(facts: [Fact], ...ul) {
+  var rewording: Fact? = none
+
   <ul ...>
     for fact in facts {
       <li>
-        <i>{fact}</i>
+        <button
+          class="plain"
+          aria-label="Reword: {fact}"
+          data-tip="Reword"
+          on.click={@rewording = fact}
+        >
+          <i>{fact}</i>
+        </button>
         <span class="leader"></span>
         if audience.first_telling(desk.scenes, fact) is some(at) {
           teller = desk.scene_lines[at]
@@ -54,4 +64,5 @@ view FactList(facts: [Fact], ...ul) {
       </li>
     }
   </ul>
+  if @rewording is some(fact) { <Rewording fact={fact} on.close={@rewording = none}/> }
 }
