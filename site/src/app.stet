@@ -1,12 +1,14 @@
 import widgets/dialog
+import widgets/shortcuts
 import widgets/tooltips
+import ./commands
 import ./project
 import ./views/bar { Bar }
 import ./views/outline { Outline }
 import ./views/side { Side }
 
 view Page() {
-  <div class="light">
+  <div class="light" on.keydown={commands.press(event)}>
     <Bar/>
     if project.is_unreadable {
       <p class="alert warning" role="alert">
@@ -14,7 +16,16 @@ view Page() {
       </p>
     }
     <div class="desk"><Outline/><Side/></div>
+    if commands.shows_help { <KeysHelp/> }
     <dialog.ConfirmDialog/>
     <tooltips.Tooltips/>
   </div>
+}
+
+view KeysHelp() {
+  <dialog.Dialog aria-label="Keys" on.close={commands.set_help(false)}>
+    <h2>"Keys"</h2>
+    <shortcuts.Sheet commands={commands.all}/>
+    <footer><button on.click={commands.set_help(false)}>"Done"</button></footer>
+  </dialog.Dialog>
 }
