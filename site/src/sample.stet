@@ -1,7 +1,9 @@
-// The film that the page opens with. It's made up, and is twelve minutes too long.
+// Films to start from. The page opens with one that's made up, and is twelve minutes too long.
 import ./rules/film { Act, Film, Sequence }
 import ./rules/scene { Fact, Scene }
 import ./rules/timecode
+
+const television_hour = 52 * 60
 
 const cracked = "the town’s bell is cracked"
 const father = "their father cast the old bell"
@@ -16,10 +18,15 @@ const deaf = "Martin is going deaf"
 const care = "the forks paid for their father’s care"
 const back = "Col has come back"
 
+pub fn blank() -> Film {
+  sequence = Sequence { id: 2, scenes: [Scene { id: 3, length: 60 }] }
+  Film { title: "", slot: television_hour, acts: [Act { id: 1, sequences: [sequence] }] }
+}
+
 pub fn harrow_and_sons() -> Film {
   Film {
     title: "Harrow & Sons",
-    slot: 52 * 60,
+    slot: television_hour,
     acts: [
       Act { id: 100, title: "The Crack", sequences: first_act() },
       Act { id: 200, title: "The Mold", sequences: second_act() },

@@ -1,6 +1,7 @@
 // The bar that stays at the top of the window.
 import icons { Icon }
 import ../project
+import ./film_menu { FilmMenu }
 import ./reel { Reel }
 import ./tally { Tally }
 
@@ -28,6 +29,7 @@ pub view Bar() {
       >
         <Icon name={icons.redo_2}/>
       </button>
+      <FilmMenu/>
     </div>
   </header>
 }

@@ -1,0 +1,72 @@
+// What can be done with the film as a whole.
+import browser
+import icons { Icon }
+import json
+import uploads { DropZone, FileButton }
+import widgets/dialog { Dialog }
+import widgets/menus { Menu, MenuItem }
+import ../commands
+import ../desk
+import ../project
+import ../rules/film { Film }
+import ../rules/saving
+import ../sample
+
+pub view FilmMenu() {
+  var is_changing_film = false
+
+  <Menu class="ghost icon" aria-label="Menu">
+    view label() { <Icon name={icons.menu}/> }
+    <MenuItem on.click={@is_changing_film = true}>"Start or open another film…"</MenuItem>
+    <MenuItem on.click={download()}>"Download this film"</MenuItem>
+    <MenuItem on.click={commands.set_help(true)}>"Show the keys"</MenuItem>
+  </Menu>
+  if @is_changing_film { <AnotherFilm on.close={@is_changing_film = false}/> }
+}
+
+fn download() {
+  Files.download(
+    File([json.pretty(saving.write(project.current))], "{project.current.name()}.json")
+  )
+}
+
+view AnotherFilm(on.close) {
+  var refused_name: Text? = none
+
+  fn change_to(next: Film) {
+    desk.deselect()
+    project.change(it => it = copy next)
+    on.close()
+  }
+
+  action open(file: File) {
+    restart if running
+
+    text = await Files.read_text(file)
+    match saving.parse(text else "") {
+      some(opened) => change_to(opened)
+      none => @refused_name = Files.name(file)
+    }
+  }
+
+  <Dialog aria-label="Another film" on.close={on.close()}>
+    <DropZone class="stack" on.files={for file in value { open(file) }}>
+      <h2>"Another film"</h2>
+      <p>
+        "This browser keeps one film, so the next takes the place of “{project.current.name()}”. To keep that, "
+        <button class="link" on.click={download()}>"download it first"</button>"."
+      </p>
+      <button on.click={change_to(sample.blank())}>"Start a blank outline"</button>
+      <FileButton accept=".json" multiple={false} on.files={for file in value { open(file) }}>
+        "Open a downloaded film"
+      </FileButton>
+      <button on.click={change_to(sample.harrow_and_sons())}>"Start over with the sample"</button>
+      if @refused_name is some(name) {
+        <p class="refusal" role="alert">
+          "{name} couldn’t be read as an outline, so nothing has changed."
+        </p>
+      }
+    </DropZone>
+    <footer><button class="ghost" on.click={on.close()}>"Cancel"</button></footer>
+  </Dialog>
+}

@@ -1,0 +1,49 @@
+import test_tabs { BrowserTab, css, open_tab }
+import ../reading { end_time, titles }
+
+with test_tabs
+
+fn ask_for_another(tab: BrowserTab) {
+  tab.click("Menu")
+  tab.click("Start or open another film…")
+}
+
+fn drop_file(tab: BrowserTab, contents: [u8]) {
+  ask_for_another(tab)
+  tab.add_file("film.json", "application/json", contents)
+  tab.drop_files(css(".drop-zone"), ["film.json"])
+}
+
+test "a downloaded film opens the same in another browser" {
+  tab = open_tab("/")
+  tab.click("Lift The parish votes")
+  tab.click("Menu")
+  tab.click("Download this film")
+  expect tab.downloads().map(file => file.name) == ["Harrow & Sons.json"]
+  other = open_tab("/", browser: "other")
+  drop_file(other, tab.downloads()[0].body)
+  expect other.texts(css(".line")) == tab.texts(css(".line"))
+}
+
+test "a file that isn't an outline changes nothing" {
+  tab = open_tab("/")
+  drop_file(tab, "[1, 2]")
+  expect tab.has_text(css(".refusal"), "film.json couldn’t be read")
+  tab.click("Cancel")
+  expect tab.is_disabled("Undo")
+}
+
+test "a blank outline can be emptied altogether, and the sample brought back" {
+  tab = open_tab("/")
+  ask_for_another(tab)
+  tab.click("Start a blank outline")
+  expect titles(tab) == ["Untitled scene"]
+  expect tab.has_text(css("aside"), "There are no facts yet.")
+  tab.click(css(".is-act .entry"))
+  tab.click("Delete")
+  tab.click("Delete the act")
+  expect end_time(tab) == "0:00" and tab.is_visible("52:00 to spare")
+  ask_for_another(tab)
+  tab.click("Start over with the sample")
+  expect end_time(tab) == "1:04:00"
+}
