@@ -8,7 +8,6 @@
   --paper: #fbf5e4;
   --ink: #2b241c;
   --faint: #6d6252;
-  --rule: #d8cbb0;
   --red: #a8321f;
   --blue: #2f5673;
   --green: #3c6638;
@@ -25,7 +24,8 @@
 
 /* A line that's scrolled to has to clear the bar. */
 html { scroll-padding-block: 9.5rem 2rem }
-body, .light { background: var(--desk); color: var(--ink) }
+html, body, .light { background: var(--desk); color: var(--ink) }
+.light { --popover: #fffdf7; --card: #fffdf7; --secondary: #efe7d3; --accent: var(--desk) }
 h1, h2, h3, p { margin: 0 }
 h1, h2 { letter-spacing: 0 }
 
@@ -53,7 +53,7 @@ h1, h2 { letter-spacing: 0 }
   grid-template-columns: minmax(0, 1fr);
   gap: .8rem;
   padding: .5rem 1rem 1rem;
-  background: #fffdf7;
+  background: var(--card);
   box-shadow: 0 1px 2px #4a3a1e44;
   font-size: .95rem;
   line-height: 1.3;
@@ -70,7 +70,12 @@ h1, h2 { letter-spacing: 0 }
 .fields { display: grid; grid-template-columns: minmax(0, 1fr) 5rem; gap: .5rem }
 .fields input { width: 100%; min-width: 0 }
 .fields > :is(:only-child, .refusal) { grid-column: 1 / -1 }
+.drop-zone > button { width: 100% }
 .refusal { color: var(--red); font-size: .88rem }
+
+@media (max-height: 30rem) {
+  html { scroll-padding-top: 0 }
+}
 
 @media screen and (max-width: 68rem) {
   .desk { grid-template-columns: minmax(0, 1fr) }
@@ -82,4 +87,14 @@ h1, h2 { letter-spacing: 0 }
 @media screen and (max-width: 46rem) {
   :root { --gutter: 1.5rem; --margin: 0rem }
   .desk { padding: 0 0 2rem }
+}
+
+@media print {
+  :root { --gutter: 2.5rem; --tools: .5rem; --margin: 12rem }
+  html, body, .light { background: none }
+  .desk { display: block; padding: 0 }
+  .light main.paper { background: none; box-shadow: none }
+  .line { break-inside: avoid }
+  .bar, aside, .hint, .grip, .tool, .remedy, .add-act { display: none !important }
+  .leader, .thread { print-color-adjust: exact }
 }

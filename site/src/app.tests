@@ -51,3 +51,18 @@ test "the reel draws the scenes in the cut to scale, and leads to them" {
   tab.click(css(".clip[data-tip='The hearing test, at 42:30']"))
   expect tab.texts(css(".entry[aria-pressed=true] .title")) == ["The hearing test"]
 }
+
+test "the page fits a phone and a tablet, even with a long title" {
+  tab = open_tab("/")
+  tab.resize(each(360, 800), 800)
+  tab.click(css("#entry-122"))
+  tab.type("Title", "A001_C012_0412XY_interview_take_three_final_v2")
+  expect not tab.overflows_horizontally(css("html, aside"))
+}
+
+test "a printout has the notes, and none of the controls" {
+  tab = open_tab("/")
+  expect tab.is_visible(css(".tool"))
+  tab.set_printing(true)
+  expect tab.is_visible(css(".note")) and not tab.is_visible(css(".tool"))
+}

@@ -13,3 +13,13 @@
 
 .masthead { font-size: 1.2rem; font-style: italic }
 .buttons { display: flex; margin-left: auto }
+
+@media (max-width: 46rem) {
+  .bar { gap: .2rem 0; padding: 0 .9rem .2rem }
+  .masthead { font-size: 1.05rem }
+}
+
+/* A window this short has no room to spare for it. */
+@media (max-height: 30rem) {
+  .bar { position: static }
+}

@@ -8,7 +8,11 @@
 
 .entry {
   grid-area: 1 / 2;
-  display: block;
+  align-self: stretch;
+  display: grid;
+  grid-template-columns: minmax(0, 1fr);
+  align-content: start;
+  gap: 0;
   padding: .25rem .5rem;
   border-radius: 0;
   line-height: 1.3;

@@ -19,7 +19,7 @@ pub view FactField(
     <label class="small-caps" for={id}>{label}</label>
     <MultiSelect
       id={id}
-      placeholder="Add a fact…"
+      placeholder="Type a fact, then press Enter"
       no_options="That’s already noted"
       chosen={chosen.map(as_option)}
       options={@offered.map(as_option)}

@@ -1,5 +1,4 @@
 // The card that shows while nothing is selected.
-import icons { Icon }
 import ../project
 import ./time_field { TimeField }
 
@@ -23,15 +22,5 @@ pub view FilmCard() {
         on.enter={project.change(it => it.slot = value)}
       />
     </div>
-    <p>
-      <b>"Drag"</b>
-      " any line to move it, or "
-      <b>"choose"</b>
-      " it to edit. The scissors "
-      <Icon name={icons.scissors}/>" "
-      <b>"lift"</b>
-      " a scene out. "
-      "If that leaves viewers in the dark, the margin says so."
-    </p>
   </section>
 }

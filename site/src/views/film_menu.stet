@@ -19,6 +19,7 @@ pub view FilmMenu() {
     view label() { <Icon name={icons.menu}/> }
     <MenuItem on.click={@is_changing_film = true}>"Start or open another film…"</MenuItem>
     <MenuItem on.click={download()}>"Download this film"</MenuItem>
+    <MenuItem on.click={Window.print()}>"Print the contents"</MenuItem>
     <MenuItem on.click={commands.set_help(true)}>"Show the keys"</MenuItem>
   </Menu>
   if @is_changing_film { <AnotherFilm on.close={@is_changing_film = false}/> }

@@ -28,7 +28,7 @@ pub view LiftingCost(line: Line) {
           ", and "<span class="harmless">"adds no notes."</span>
         } else {
           names = stranded.map(at => "“{desk.scene_lines[at].name()}”")
-          ", but "<span class="harmful">"adds a note to {names.join(" and ")}."</span>
+          ", but "<span class="harmful">"adds a note to {listed(names)}."</span>
         }
       </p>
       <button on.click={desk.lift_or_restore(line)}>
@@ -37,3 +37,10 @@ pub view LiftingCost(line: Line) {
     }
   </div>
 }
+
+fn listed(names: [Text]) -> Text {
+  if names.size <= 2 { return names.join(" and ") }
+  "{names[..names.size - 1].join(", ")} and {names[names.size - 1]}"
+}
+
+expect listed(["a", "b", "c"]) == "a, b and c"

@@ -11,6 +11,7 @@
   overflow-wrap: anywhere;
 }
 
+.note p { text-wrap: wrap }
 .untold { font-size: .93rem; font-style: italic }
 .remedy { display: inline; width: auto; min-height: 0; color: var(--blue); text-decoration: underline dotted; text-underline-offset: 2px; white-space: nowrap }
 .remedy:hover { text-decoration-style: solid }

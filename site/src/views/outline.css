@@ -1,4 +1,5 @@
 .paper {
+  position: relative;
   padding-block: 2.25rem 3rem;
   background: var(--paper);
   box-shadow: 0 1px 2px #4a3a1e33, 0 10px 30px #4a3a1e22;
@@ -8,6 +9,19 @@ header, .finis { margin-inline: var(--gutter) calc(var(--tools) + var(--margin))
 header { display: grid; gap: .5rem; text-align: center }
 header p { color: var(--faint) }
 h1 { font-size: 2.4rem; font-weight: 400; line-height: 1.15; overflow-wrap: anywhere }
+
+.hint {
+  position: absolute;
+  top: 2.5rem;
+  right: 0;
+  width: var(--margin);
+  padding-inline: .75rem 1.75rem;
+  color: var(--blue);
+  font-size: .95rem;
+  font-style: italic;
+  line-height: 1.3;
+  rotate: -1.5deg;
+}
 
 ol {
   position: relative;
@@ -39,4 +53,10 @@ ol {
   white-space: nowrap;
   transform: translate(1rem, -130%) rotate(-1.5deg);
   pointer-events: none;
+}
+
+@media screen and (max-width: 46rem) {
+  .paper { padding-top: 1.5rem }
+  header { margin-inline: var(--gutter) }
+  .hint { position: static; width: auto; padding: .75rem var(--gutter) 0; text-align: center; rotate: none }
 }

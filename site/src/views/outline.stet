@@ -13,6 +13,10 @@ pub view Outline() {
       <h1>{project.current.name()}</h1>
       <p class="small-caps">"Contents"</p>
     </header>
+    <p class="hint">
+      "Drag any line to move it, or choose it to edit. The scissors lift a scene out of the cut. "
+      "If that leaves viewers in the dark, a note in red says so."
+    </p>
     <ol
       id="contents"
       aria-label="Contents"

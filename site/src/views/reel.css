@@ -1,4 +1,4 @@
-.reel { position: relative; order: 2; width: 100%; height: 1.85rem }
+.reel { position: relative; order: 2; width: 100%; height: 1.85rem; background: linear-gradient(var(--desk) .9rem, transparent 0) }
 .reel > * { position: absolute; top: 0 }
 
 .clip { height: .9rem; min-width: 0; min-height: 0; padding: 0; border-radius: 0; background: #8d7f68; box-shadow: inset -2px 0 #f1e9d5 }
