@@ -69,9 +69,10 @@ h1, h2 { letter-spacing: 0 }
 /* A title, with a time beside it if there is one. */
 .fields { display: grid; grid-template-columns: minmax(0, 1fr) 5rem; gap: .5rem }
 .fields input { width: 100%; min-width: 0 }
-.fields > :is(:only-child, .refusal) { grid-column: 1 / -1 }
+.fields > :is(:only-child, .advice) { grid-column: 1 / -1 }
+.advice { margin-block: -.35rem -.6rem; color: var(--faint); font-size: .85rem; text-align: right }
 .drop-zone > button { width: 100% }
-.refusal { color: var(--red); font-size: .88rem }
+.refusal { color: var(--red) }
 
 @media (max-height: 30rem) {
   html { scroll-padding-top: 0 }

@@ -16,6 +16,7 @@ pub view Reel() {
         class.noted={not desk.notes[at].is_empty()}
         class.chosen={desk.is_held(line) or desk.is_within_selected(line)}
         tabindex="-1"
+        aria-label="Go to {line.name()}"
         style.left="{percent(start)}%"
         style.width="{percent(line.length(desk.scenes))}%"
         data-tip="{line.name()}, at {timecode.write(start)}"

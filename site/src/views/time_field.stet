@@ -22,15 +22,19 @@ pub view TimeField(label: Str, seconds: Seconds, on.enter: Seconds) {
       class="time"
       autocomplete="off"
       aria-invalid={@is_refused}
-      aria-describedby="refusal-{@id}"
+      aria-describedby="advice-{@id}"
       value={@typed else timecode.write(seconds)}
       on.input={@typed = value}
       on.change={enter(value)}
     />
   </label>
-  if @is_refused {
-    <p id="refusal-{@id}" class="refusal" role="alert">
-      "Write minutes and seconds, such as 3:20. For now it’s still {timecode.write(seconds)}."
-    </p>
-  }
+
+  // This line is always there, or a refusal would move whatever is being clicked below it.
+  <p id="advice-{@id}" class="advice" class.refusal={@is_refused} aria-live="polite">
+    if @is_refused {
+      "Write it like 3:20. It’s still {timecode.write(seconds)}."
+    } else {
+      "min:sec"
+    }
+  </p>
 }
