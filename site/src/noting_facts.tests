@@ -15,7 +15,9 @@ test "a new fact has a note until an earlier scene reveals it" {
   expect notes_beside(tab, 222)
     == ["Not yet told: In 1961, the tower burned", "No scene reveals it."]
   expect tab.count(css(".not-told")) == 1
-  enter(tab, "Reveals", "burned")
+  tab.type("Reveals", "burned")
+  tab.press("down")
+  tab.press("enter")
   expect notes_beside(tab, 222)[1] == "Only this scene itself reveals it."
   choose(tab, 111)
   enter(tab, "Reveals", "in 1961, the TOWER burned")
@@ -79,4 +81,11 @@ test "rewording a fact as another merges the two" {
   tab.click("Merge")
   expect tab.texts(css("#line-233 .gloss")) == ["relies on the new bell is out of tune"]
   expect notes_beside(tab, 233) == [] and tab.count(css(".index li")) == 11
+}
+
+test "a new fact isn't mistaken for an old one that has the same words in it" {
+  tab = open_tab("/")
+  choose(tab, 222)
+  enter(tab, "Reveals", "the brothers speak")
+  expect tab.texts(css("#line-222 .gloss")) == ["reveals the brothers speak"]
 }

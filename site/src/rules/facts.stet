@@ -29,16 +29,14 @@ pub fn spelled(known: [Fact], typed: Str) -> Fact? {
   known.first_where(fact => spelling_key(fact) == wanted)
 }
 
-// The known facts that have every typed word. The words themselves come first if they're a known
-// fact, and last if they'd be a new one.
+// What was typed, and then the known facts that have all its words. Enter takes the first, so
+// "the brothers speak" is never turned into "the brothers no longer speak".
 pub fn suggestions(known: [Fact], typed: Str) -> List<Fact> {
   wanted = spelling_key(typed)
   if wanted.is_empty() { return known }
   matches = known.filter(fact => wanted.words().all(word => spelling_key(fact).contains(word)))
-  match spelled(known, typed) {
-    some(exact) => [exact] + matches.filter(fact => fact != exact)
-    none => matches + [tidy(typed)]
-  }
+  exact = spelled(known, typed) else tidy(typed)
+  [exact] + matches.filter(fact => fact != exact)
 }
 
 // If the film already has the fact `to`, the two become one.
