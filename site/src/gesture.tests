@@ -73,3 +73,27 @@ test "a finger drags by the grip, and a touch that's interrupted moves nothing" 
   if is_interrupted { tab.cancel_touch() } else { tab.finger_up() }
   expect titles(tab)[if is_interrupted { 0 } else { 1 }] == "Sunday, and no bell"
 }
+
+test "a drag is given up if another tab changes the film" {
+  (tab, other) = (open_tab("/"), open_tab("/"))
+  before = titles(tab)
+  hold(tab, 111, 200.0)
+  other.click("Lift The parish votes")
+  tab.pointer_up()
+  expect titles(tab) == before and end_time(tab) == "1:01:15"
+}
+
+test "a scene that's dragged slowly never bounces back, though notes push the lines about" {
+  set_time_limit(120s)
+  tab = open_tab("/")
+  tab.resize(390, 1200)
+  hold(tab, 111, 8.0)
+  start = tab.bounding_box(css("#line-111")).y - tab.bounding_box(css("#contents")).y
+  var positions = List<Int>()
+  for down in 20..150 by 10 {
+    tab.point_at(css("#contents"), 150.0, start + F64(down))
+    positions.push(titles(tab).find("Sunday, and no bell") else panic("the scene has gone"))
+  }
+
+  expect positions.is_sorted() and positions.last() != 0
+}
