@@ -77,3 +77,12 @@ test "a note can be answered by bringing a later scene forward, even a lifted on
   expect titles(tab)[5..7] == ["Col’s side of it", "Two Christmas dinners"]
   expect starts(tab)[5..7] == ["10:30", "14:40"]
 }
+
+test "the cost of lifting a sequence counts all its scenes, and names only those outside it" {
+  tab = open_tab("/")
+  choose(tab, 230)
+  expect tab.count(css(".clip.chosen")) == 4
+  expect tab.texts(css(".cost b")) == ["10:40"]
+  expect tab.texts(css(".harmful"))
+    == ["adds a note to “Tuning through the night” and “A hand on the bronze”."]
+}

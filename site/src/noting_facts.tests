@@ -19,6 +19,7 @@ test "a new fact has a note until an earlier scene reveals it" {
   tab.press("down")
   tab.press("enter")
   expect notes_beside(tab, 222)[1] == "Only this scene itself reveals it."
+  expect tab.count(css(".not-told")) == 1
   choose(tab, 111)
   enter(tab, "Reveals", "in 1961, the TOWER burned")
   expect notes_beside(tab, 222) == []

@@ -22,6 +22,8 @@ test "threads join the scenes that tell facts to those that rely on them" {
     "Martin calls it perfect / The hearing test",
   ]
   expect ends(tab, ".thread.broken.upward") == ends(tab, ".thread")[1..]
+  choose(tab, 233)
+  expect ends(tab, ".thread:not(.broken)") == ["The first strike / Martin calls it perfect"]
   choose(tab, 311)
   expect ends(tab, ".thread:not(.broken)")
     == ["Col’s side of it / A shoebox of receipts", "A shoebox of receipts / Nia tells Col"]
