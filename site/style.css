@@ -78,6 +78,11 @@ h1, h2 { letter-spacing: 0 }
   html { scroll-padding-top: 0 }
 }
 
+@media screen and (max-width: 78rem) {
+  :root { --gutter: 2.75rem; --margin: 14rem }
+  .desk { grid-template-columns: minmax(0, 1fr) 19rem }
+}
+
 @media screen and (max-width: 68rem) {
   .desk { grid-template-columns: minmax(0, 1fr) }
 
