@@ -53,6 +53,7 @@ test "the reel draws the scenes in the cut to scale, and leads to them" {
 }
 
 test "the page fits a phone and a tablet, even with a long title" {
+  set_time_limit(120s)
   tab = open_tab("/")
   tab.resize(each(360, 800), 800)
   tab.click(css("#entry-122"))

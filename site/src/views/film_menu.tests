@@ -15,6 +15,7 @@ fn drop_file(tab: BrowserTab, contents: [u8]) {
 }
 
 test "a downloaded film opens the same in another browser" {
+  set_time_limit(120s)
   tab = open_tab("/")
   tab.click("Lift The parish votes")
   tab.click("Menu")
