@@ -29,7 +29,9 @@ The browser keeps one film, and saves each change. Undo goes back 200 steps, unt
 | A note appears exactly when no earlier scene in the cut reveals the needed fact. | A scene in the cut gets notes for just those facts. Each note has every other scene that reveals its fact, and they're all later or lifted. | The notes' wording, and matching what's typed to a known fact. |
 | Restoring a lifted scene loses nothing. | Lifting changes nothing but the scene's mark, and restoring it gives back the same film. | That the scene is still drawn in its place. |
 
-The proofs are about the functions in site/src/rules, and cover calls that return. Laying the outline out flat for them, and drawing their answers, are only tested, partly against a plain model of a viewer on generated films. So are the threads, the reel, the cost of a lift, adding, deleting, rewording, saving and undo.
+The proofs are about the functions in site/src/rules, and cover calls that return. The claims on moving and lifting take their meaning of a place from four short functions in film.stet (`has`, `has_room_at`, `part_at` and `without`), which the code shares and which are only tested.
+
+Laying the outline out flat for the rules, and drawing their answers, are only tested, partly against a plain model of a viewer on generated films. So are the threads, the reel, the cost of a lift, adding, deleting, rewording, saving and undo.
 
 ## Where the brief was silent
 
