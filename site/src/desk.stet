@@ -1,5 +1,6 @@
 // What the editor has in front of her. Every view draws from these values, so during a drag the
-// whole page shows what a drop would do.
+// whole page shows what a drop would do. A line's place may then be another part's in the saved
+// film, which is why edits go by id.
 import widgets/dialog
 import ./project
 import ./rules/audience
@@ -7,6 +8,7 @@ import ./rules/contents { Line }
 import ./rules/edits
 import ./rules/facts
 import ./rules/film { Film, Level, Place }
+import ./rules/lifting
 import ./rules/moves { Direction }
 import ./rules/scene
 
@@ -55,8 +57,8 @@ pub fn step(line: Line, direction: Direction) {
 }
 
 pub fn lift_or_restore(line: Line) {
-  inside = @scene_lines[line.first..line.end]
-  project.set_lifted(inside.map(it => it.place), not line.is_lifted(@scenes))
+  is_lifted = not line.is_lifted(@scenes)
+  project.change(it => lifting.set_part_lifted(edit it, line.id, is_lifted))
 }
 
 pub fn add(place: Place) {
@@ -67,7 +69,7 @@ pub fn add(place: Place) {
 }
 
 pub fn add_near(line: Line, level: Level) {
-  add(edits.place_for(project.current, level, line.place) else return)
+  add(edits.place_for(project.current, level, line.id) else return)
 }
 
 pub action delete(line: Line) {

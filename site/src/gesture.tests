@@ -1,5 +1,5 @@
 import test_tabs { BrowserTab, css, open_blank_tab, open_tab, wait }
-import ./reading { end_time, notes_beside, starts, titles }
+import ./reading { choose, end_time, notes_beside, starts, titles }
 
 with test_tabs
 
@@ -96,4 +96,52 @@ test "a scene that's dragged slowly never bounces back, though notes push the li
   }
 
   expect positions.is_sorted() and positions.last() != 0
+}
+
+// The first scene has its card open, and is held where the second one is in the saved film.
+fn open_in_mid_drag() -> BrowserTab {
+  tab = open_tab("/")
+  choose(tab, 111)
+  hold(tab, 111, 50.0)
+  expect titles(tab)[1] == "Sunday, and no bell"
+  tab
+}
+
+test "a title that's typed during a drag goes to the chosen scene" {
+  tab = open_in_mid_drag()
+  tab.press_in("Title", "end")
+  tab.press("s")
+  tab.pointer_up()
+  expect titles(tab)[..2] == ["Sunday, and no bells", "Up the ladder with the verger"]
+}
+
+test "a lift during a drag takes the scene whose scissors were pressed" {
+  tab = open_in_mid_drag()
+  tab.press_in("Lift Sunday, and no bell", "enter")
+  tab.pointer_up()
+  expect tab.texts(css(".lifted .title")) == ["Sunday, and no bell", "A name painted out"]
+}
+
+test "a fact that's taken off during a drag comes off the chosen scene" {
+  tab = open_in_mid_drag()
+  neighbor = tab.texts(css("#line-112 .gloss"))
+  tab.press_in(css(".chip-remove"), "enter")
+  tab.pointer_up()
+  expect notes_beside(tab, 112)[1] == "No scene reveals it."
+  expect tab.texts(css("#line-112 .gloss")) == neighbor
+}
+
+test "a scene that's added during a drag comes after the chosen one" {
+  tab = open_in_mid_drag()
+  tab.press_in("Add a scene after", "enter")
+  tab.pointer_up()
+  expect titles(tab)[..2] == ["Sunday, and no bell", "Untitled scene"]
+}
+
+test "answering a note that only the drag has caused doesn't make it real" {
+  tab = open_in_mid_drag()
+  tab.press_in("Bring it here: Sunday, and no bell", "enter")
+  tab.press("escape")
+  tab.pointer_up()
+  expect titles(tab)[0] == "Sunday, and no bell" and notes_beside(tab, 112) == []
 }

@@ -1,12 +1,9 @@
 // The film that's being edited. Each change is saved in the browser at once, and can be undone.
 import storage
 import extra/undo { History }
-import ./rules/edits
 import ./rules/film { Film, Place }
-import ./rules/lifting
 import ./rules/moves
 import ./rules/saving
-import ./rules/scene { Scene }
 import ./sample
 
 var history = History<Film>.new(max_steps: 200)
@@ -65,12 +62,4 @@ pub fn step_forward() {
   if @history.redo(edit later) { @saved.set(later) }
 }
 
-pub fn set_lifted(places: [Place], is_lifted: Bool) {
-  change(it => for place in places { lifting.set_lifted(edit it, place, is_lifted) })
-}
-
 pub fn move(from: Place, to: Place) { change(it => _ = moves.move(edit it, from, to)) }
-
-pub fn change_scene(place: Place, make_change: fn(edit Scene)) {
-  change(it => edits.change_scene(edit it, place, make_change))
-}

@@ -1,26 +1,35 @@
 // Writing in the outline.
 import ./contents
 import ./film { Act, Film, Level, Part, Place, Sequence }
-import ./scene { Scene }
+import ./scene { Fact, Scene }
+import ./timecode { Seconds }
 
 const new_scene_length = 60
 
-pub fn retitle(edit film: Film, place: Place, title: Str) {
-  match place {
+pub fn retitle(edit film: Film, id: Int, title: Str) {
+  match film.place_of(id) else return {
     :act(a) => film.acts[a].title = title
     :sequence(a, q) => film.acts[a].sequences[q].title = title
     :scene(a, q, s) => film.acts[a].sequences[q].scenes[s].title = title
   }
 }
 
-pub fn change_scene(edit film: Film, place: Place, change: fn(edit Scene)) {
-  :scene(a, q, s) = place else panic("this isn't a scene's place")
-  change(edit film.acts[a].sequences[q].scenes[s])
+// What a scene's card has besides its title.
+pub type Detail = length(Seconds) | reveals(List<Fact>) | relies_on(List<Fact>)
+
+pub fn set_detail(edit film: Film, id: Int, detail: Detail) {
+  some(:scene(a, q, s)) = film.place_of(id) else return
+  edit chosen = film.acts[a].sequences[q].scenes[s]
+  match detail {
+    :length(length) => chosen.length = length
+    :reveals(facts) => chosen.reveals = facts
+    :relies_on(facts) => chosen.relies_on = facts
+  }
 }
 
 // Where a new part goes: after a part of its own level, or at the end of one that can hold it.
-pub fn place_for(film: Film, level: Level, near: Place) -> Place? {
-  match (level, near) {
+pub fn place_for(film: Film, level: Level, near_id: Int) -> Place? {
+  match (level, try film.place_of(near_id)) {
     (:act, :act(a)) => Place.act(a + 1)
     (:sequence, :act(a)) => Place.sequence(a, film.acts[a].sequences.size)
     (:sequence, :sequence(a, q)) => Place.sequence(a, q + 1)

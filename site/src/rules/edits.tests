@@ -2,15 +2,15 @@ import ./outlines { sketch_of, sketched }
 
 test "a new scene goes after a scene, or at the end of a sequence" {
   outline = sketched("ab,c")
-  expect place_for(outline, :scene, :scene(0, 0, 0)) == Place.scene(0, 0, 1)
-  expect place_for(outline, :scene, :sequence(0, 0)) == Place.scene(0, 0, 2)
-  expect place_for(outline, :scene, :act(0)) is none
+  expect place_for(outline, :scene, 1) == Place.scene(0, 0, 1)
+  expect place_for(outline, :scene, 101) == Place.scene(0, 0, 2)
+  expect place_for(outline, :scene, 100) is none
 }
 
 test "a new sequence goes after a sequence, or at the end of an act" {
   outline = sketched("ab,c")
-  expect place_for(outline, :sequence, :sequence(0, 0)) == Place.sequence(0, 1)
-  expect place_for(outline, :sequence, :act(0)) == Place.sequence(0, 2)
+  expect place_for(outline, :sequence, 101) == Place.sequence(0, 1)
+  expect place_for(outline, :sequence, 100) == Place.sequence(0, 2)
 }
 
 test "a new part's id is its own, whatever ids the film came with" (outline: Film) {

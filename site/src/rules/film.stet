@@ -43,6 +43,17 @@ pub fn Place.contains(self, other: Place) -> Bool {
   self == other or (other.parent() is some(parent) and @contains(parent))
 }
 
+// Whether this place's line is above the other's. A heading is above all that's inside it.
+pub fn Place.is_before(self, other: Place) -> Bool { @indexes() < other.indexes() }
+
+fn Place.indexes(self) -> (Int, Int, Int) {
+  match self {
+    :act(a) => (a, -1, -1)
+    :sequence(a, q) => (a, q, -1)
+    :scene(a, q, s) => (a, q, s)
+  }
+}
+
 fn Place.parent(self) -> Place? {
   match self {
     :act(_) => none
@@ -85,6 +96,21 @@ pub fn Film.part_at(self, place: Place) -> Part {
     :sequence(a, q) => :sequence(@acts[a].sequences[q])
     :scene(a, q, s) => :scene(@acts[a].sequences[q].scenes[s])
   }
+}
+
+// A part's place changes as things move, but its id doesn't. So an edit names its part by id.
+pub fn Film.place_of(self, id: Int) -> Place? {
+  for a, act in @acts {
+    if act.id == id { return Place.act(a) }
+    for q, sequence in act.sequences {
+      if sequence.id == id { return Place.sequence(a, q) }
+      for s, scene in sequence.scenes {
+        if scene.id == id { return Place.scene(a, q, s) }
+      }
+    }
+  }
+
+  none
 }
 
 pub fn Film.remove(edit self, place: Place) {

@@ -4,6 +4,7 @@ import ./scene { Scene }
 
 // Reads a sketch such as "ab,c|d", where a letter is a scene, a comma ends a sequence and a bar
 // ends an act. Scene a lasts one minute, b two, and so on. A capital is a lifted scene.
+// The scenes' ids are 1 for a and so on, the first act's is 100, and its first sequence's is 101.
 pub fn sketched(sketch: Str) -> Film {
   var acts = List<Act>()
   for a, act in sketch.split('|').list() {

@@ -4,7 +4,7 @@ import ../desk
 import ../project
 import ../rules/audience
 import ../rules/contents { Line }
-import ../rules/edits
+import ../rules/edits { Detail }
 import ../rules/moves { Direction }
 import ../rules/timecode
 import ./fact_field { FactField }
@@ -35,7 +35,7 @@ pub view Card(line: Line) {
           placeholder="Untitled {line.level().name}"
           value={line.title}
           on.input={project.change(
-            it => edits.retitle(edit it, line.place, value),
+            it => edits.retitle(edit it, line.id, value),
             field: "title {line.id}",
           )}
         />
@@ -44,7 +44,7 @@ pub view Card(line: Line) {
         <TimeField
           label="Length"
           seconds={desk.scenes[line.first].length}
-          on.enter={project.change_scene(line.place, it => it.length = value)}
+          on.enter={set_detail(line, :length(value))}
         />
       }
     </div>
@@ -68,15 +68,19 @@ view SceneFacts(line: Line) {
     id="reveals"
     label="Reveals"
     chosen={scene.reveals}
-    on.change={project.change_scene(line.place, it => it.reveals = copy value)}
+    on.change={set_detail(line, :reveals(value))}
   />
   <FactField
     id="relies-on"
     label="Relies on"
     chosen={scene.relies_on}
     untold={scene.relies_on.filter(fact => not audience.knows(desk.scenes, line.first, fact))}
-    on.change={project.change_scene(line.place, it => it.relies_on = copy value)}
+    on.change={set_detail(line, :relies_on(value))}
   />
+}
+
+fn set_detail(line: Line, detail: Detail) {
+  project.change(it => edits.set_detail(edit it, line.id, detail))
 }
 
 fn heading(line: Line) -> Text {

@@ -40,7 +40,7 @@ view Remedy(supplier: Line, noted: Line) {
   <button
     class="plain remedy"
     aria-label="{label}: {supplier.name()}"
-    on.click={project.change(it => remedies.tell_first(edit it, supplier, noted))}
+    on.click={project.change(it => remedies.tell_first(edit it, supplier.id, noted.id))}
   >
     {label}
   </button>
