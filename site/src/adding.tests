@@ -1,5 +1,7 @@
 import test_tabs { css, open_tab }
 import ./reading { choose, end_time, notes_beside, starts, titles }
+import ./rules/saving
+import ./sample
 
 with test_tabs
 
@@ -48,4 +50,33 @@ test "the right scene is deleted, though another tab moves it while the question
   other.click("Move later")
   tab.click("Delete the scene")
   expect titles(tab)[..2] == ["Up the ladder with the verger", "The parish votes"]
+}
+
+test "a sequence is kept if another tab puts a scene in it while the question is open" {
+  (tab, other) = (open_tab("/"), open_tab("/"))
+  choose(tab, 120)
+  tab.click("Delete")
+  choose(other, 113)
+  other.click("Move later")
+  tab.click("Delete the sequence")
+  expect titles(tab).size == 24 and tab.value("Title") == "The Foundry"
+}
+
+test "a yes to deleting one part never deletes a newer one that has taken its id" {
+  (tab, other) = (open_tab("/"), open_tab("/"))
+  tab.click("Add a scene to The Pour")
+  tab.click("Delete")
+  other.click("Menu")
+  other.click("Start or open another film…")
+  other.click("Start a blank outline")
+  tab.click("Delete the scene")
+  expect titles(tab, level: "act") == ["Untitled act"]
+}
+
+test "a tab that slept doesn't offer another tab's part as the one that it has just added" {
+  tab = open_tab("/")
+  tab.store(:local, "film", saving.write(sample.blank()), is_heard: false)
+  tab.click("Add an act")
+  expect titles(tab) == ["Untitled scene"]
+  expect tab.count(css(".entry[aria-pressed=true]")) == 0 and not tab.is_focused("Title")
 }

@@ -63,7 +63,7 @@ pub fn lift_or_restore(line: Line) {
 
 pub fn add(place: Place) {
   id = edits.unused_id(project.current)
-  project.change(it => edits.add_blank(edit it, place, id))
+  if not project.change(it => edits.add_blank(edit it, place, id)) { return }
   turn_to(id)
   Window.focus("title")
 }
@@ -75,6 +75,7 @@ pub fn add_near(line: Line, level: Level) {
 pub action delete(line: Line) {
   skip if running
 
+  seen = @shown.part_at(@shown.place_of(line.id) else return)
   is_sure = await dialog.confirm(
     "Delete {line.name_with_count()}?",
     detail: "To take a scene out of the cut and still keep it, lift it instead.",
@@ -83,11 +84,8 @@ pub action delete(line: Line) {
     is_destructive: true,
   )
 
-  // Another tab may have moved the part while the question was open.
-  if is_sure and line_with(line.id) is some(found) {
-    project.change(it => it.remove(found.place))
-    @selected_id = none
-  }
+  // Another tab may have moved or changed the part while the question was open.
+  if is_sure and project.change(it => edits.delete(edit it, seen)) { @selected_id = none }
 }
 
 pub fn is_within_selected(line: Line) -> Bool {

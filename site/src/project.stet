@@ -38,15 +38,16 @@ fn was_behind() -> Bool {
   @current != seen
 }
 
-// A run of typing in one `field` is a single step to undo.
-pub fn change(make_change: fn(edit Film), field: Text? = none) {
-  if was_behind() { return }
+// A run of typing in one `field` is a single step to undo. Returns false if nothing was changed.
+pub fn change(make_change: fn(edit Film), field: Text? = none) -> ignorable Bool {
+  if was_behind() { return false }
   var changed = copy @current
   make_change(edit changed)
-  if changed == @current { return }
+  if changed == @current { return false }
   if field is none or field != @last_field { @history.record(@current) }
   @last_field = field
   @saved.set(changed)
+  true
 }
 
 pub fn step_back() {

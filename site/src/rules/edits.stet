@@ -55,3 +55,9 @@ pub fn add_blank(edit film: Film, place: Place, id: Int) {
 
   film.insert(place, blank)
 }
+
+// Deletes nothing unless the part is still just as the editor saw it.
+pub fn delete(edit film: Film, seen: Part) {
+  place = film.place_of(seen.id()) else return
+  if film.part_at(place) == seen { film.remove(place) }
+}

@@ -30,6 +30,14 @@ pub fn Part.level(self) -> Level {
   }
 }
 
+pub fn Part.id(self) -> Int {
+  match self {
+    :act(act) => act.id
+    :sequence(sequence) => sequence.id
+    :scene(only) => only.id
+  }
+}
+
 pub fn Place.level(self) -> Level {
   match self {
     :act(_) => :act
