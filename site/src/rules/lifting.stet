@@ -1,13 +1,14 @@
 // Taking a scene out of the cut, and putting it back.
 import ./film { Film, Part, Place }
+import ./meaning { all_but, found_at }
 import ./scene { Scene }
 
 // Does nothing unless there's a scene at this place.
 fn set_lifted(edit film: Film, place: Place, is_lifted: Bool) {
   // The scene stays where it is with all that was noted on it, and nothing else changes.
-  claim if old film.has(place) and old film.part_at(place) is :scene(was) {
-    film.part_at(place) == Part.scene(Scene { ..was, is_lifted })
-      and film.without(place) == old film.without(place)
+  claim if found_at(old film, place) is some(:scene(was)) {
+    found_at(film, place) == Part.scene(Scene { ..was, is_lifted })
+      and all_but(film, place) == all_but(old film, place)
   } else {
     film == old film
   }
@@ -37,6 +38,6 @@ fn lifted_and_restored(take film: Film, place: Place) -> Film {
 }
 
 pub proof fn restoring_loses_nothing(film: Film, place: Place) {
-  require film.has(place) and film.part_at(place) is :scene(found) and not found.is_lifted
+  require found_at(film, place) is some(:scene(found)) and not found.is_lifted
   claim lifted_and_restored(film, place) == film
 }

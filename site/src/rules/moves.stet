@@ -1,5 +1,6 @@
 // Rearranging the outline. A drag, a key and a button all end in `move`.
-import ./film { Film, Level, Place }
+import ./film { Film, Level, Part, Place }
+import ./meaning { all_but, fits, found_at }
 import ./scene { Scene }
 
 // How many times this very scene is in the film.
@@ -7,17 +8,31 @@ pub spec fn copies(film: Film, wanted: Scene) -> Int {
   film.acts.sum(act => act.sequences.sum(sequence => sequence.scenes.count_of(wanted)))
 }
 
+spec fn copies_in(part: Part, wanted: Scene) -> Int {
+  match part {
+    :act(act) => act.sequences.sum(sequence => sequence.scenes.count_of(wanted))
+    :sequence(sequence) => sequence.scenes.count_of(wanted)
+    :scene(only) => if only == wanted { 1 } else { 0 }
+  }
+}
+
+proof fn copies_are_inside_or_out(film: Film, place: Place) {
+  claim if found_at(film, place) is some(part) {
+    every wanted: Scene {
+      copies(film, wanted) == copies_in(part, wanted) + copies(all_but(film, place), wanted)
+    }
+  }
+}
+
 // `to` is where the part will be afterward. Returns false if there's no such move.
 pub fn move(edit film: Film, from: Place, to: Place) -> ignorable Bool {
   claim result
-    == (old film.has(from)
-      and from.level() == to.level()
-      and old film.without(from).has_room_at(to))
+    == (found_at(old film, from) is some(part) and fits(all_but(old film, from), part, to))
   claim if not result { identical(film, old film) }
 
   // The part arrives with everything inside it, and the rest of the outline is as it was.
-  claim if result { film.part_at(to) == old film.part_at(from) }
-  claim if result { film.without(to) == old film.without(from) }
+  claim if result { found_at(film, to) == found_at(old film, from) }
+  claim if result { all_but(film, to) == all_but(old film, from) }
 
   // No scene is ever lost, repeated or altered.
   claim every wanted: Scene { copies(film, wanted) == copies(old film, wanted) }
@@ -26,6 +41,8 @@ pub fn move(edit film: Film, from: Place, to: Place) -> ignorable Bool {
   var moved = film.without(from)
   if not moved.has_room_at(to) { return false }
   moved.insert(to, film.part_at(from))
+  proof copies_are_inside_or_out(film, from)
+  proof copies_are_inside_or_out(moved, to)
   film = moved
   true
 }
