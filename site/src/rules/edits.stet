@@ -1,12 +1,30 @@
 // Writing in the outline.
 import ./contents
 import ./film { Act, Film, Level, Part, Place, Sequence }
+import ./meaning { all_but, differs_only_in, found_at, has_distinct_ids, id_at, id_of }
 import ./scene { Fact, Scene }
 import ./timecode { Seconds }
 
 const new_scene_length = 60
 
-pub fn retitle(edit film: Film, id: Int, title: Str) {
+spec fn retitled(part: Part, title: Text) -> Part {
+  match part {
+    :act(act) => :act(Act { ..act, title })
+    :sequence(sequence) => :sequence(Sequence { ..sequence, title })
+    :scene(only) => :scene(Scene { ..only, title })
+  }
+}
+
+pub fn retitle(edit film: Film, id: Int, title: Text) {
+  claim differs_only_in(old film, film, id)
+  claim if has_distinct_ids(old film) {
+    every place: Place {
+      if found_at(old film, place) is some(was) and id_of(was) == id {
+        found_at(film, place) == retitled(was, title)
+      }
+    }
+  }
+
   match film.place_of(id) else return {
     :act(a) => film.acts[a].title = title
     :sequence(a, q) => film.acts[a].sequences[q].title = title
@@ -17,7 +35,24 @@ pub fn retitle(edit film: Film, id: Int, title: Str) {
 // What a scene's card has besides its title.
 pub type Detail = length(Seconds) | reveals(List<Fact>) | relies_on(List<Fact>)
 
+spec fn with_detail(was: Scene, detail: Detail) -> Scene {
+  match detail {
+    :length(length) => Scene { ..was, length }
+    :reveals(reveals) => Scene { ..was, reveals }
+    :relies_on(relies_on) => Scene { ..was, relies_on }
+  }
+}
+
 pub fn set_detail(edit film: Film, id: Int, detail: Detail) {
+  claim differs_only_in(old film, film, id)
+  claim if has_distinct_ids(old film) {
+    every place: Place {
+      if found_at(old film, place) is some(:scene(was)) and was.id == id {
+        found_at(film, place) == Part.scene(with_detail(was, detail))
+      }
+    }
+  }
+
   some(:scene(a, q, s)) = film.place_of(id) else return
   edit chosen = film.acts[a].sequences[q].scenes[s]
   match detail {
@@ -47,6 +82,8 @@ pub fn unused_id(film: Film) -> Int {
 }
 
 pub fn add_blank(edit film: Film, place: Place, id: Int) {
+  claim id_at(film, place) == id and all_but(film, place) == old film
+
   blank: Part = match place.level() {
     :act => :act(Act { id })
     :sequence => :sequence(Sequence { id })
@@ -58,6 +95,13 @@ pub fn add_blank(edit film: Film, place: Place, id: Int) {
 
 // Deletes nothing unless the part is still just as the editor saw it.
 pub fn delete(edit film: Film, seen: Part) {
+  claim if every place: Place { found_at(old film, place) != seen } { film == old film }
+  claim if has_distinct_ids(old film) {
+    every place: Place {
+      if found_at(old film, place) == seen { film == all_but(old film, place) }
+    }
+  }
+
   place = film.place_of(seen.id()) else return
   if film.part_at(place) == seen { film.remove(place) }
 }

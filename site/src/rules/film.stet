@@ -1,6 +1,7 @@
 // The outline. Acts own their sequences and sequences own their scenes, so nothing can be moved
 // without what's inside it.
 import json { Json }
+import ./meaning { id_at }
 import ./scene { Scene }
 import ./timecode { Seconds }
 
@@ -108,9 +109,18 @@ pub fn Film.part_at(self, place: Place) -> Part {
 
 // A part's place changes as things move, but its id doesn't. So an edit names its part by id.
 pub fn Film.place_of(self, id: Int) -> Place? {
+  claim match result {
+    some(place) => id_at(self, place) == id
+    none => every place: Place { id_at(self, place) != id }
+  }
+
   for a, act in @acts {
+    invariant every passed in @acts[..a] { not is_in_act(id, passed) }
+
     if act.id == id { return Place.act(a) }
     for q, sequence in act.sequences {
+      invariant every passed in act.sequences[..q] { not is_in_sequence(id, passed) }
+
       if sequence.id == id { return Place.sequence(a, q) }
       for s, scene in sequence.scenes {
         if scene.id == id { return Place.scene(a, q, s) }
@@ -119,6 +129,14 @@ pub fn Film.place_of(self, id: Int) -> Place? {
   }
 
   none
+}
+
+spec fn is_in_act(id: Int, act: Act) -> Bool {
+  act.id == id or any sequence in act.sequences { is_in_sequence(id, sequence) }
+}
+
+spec fn is_in_sequence(id: Int, sequence: Sequence) -> Bool {
+  sequence.id == id or any scene in sequence.scenes { scene.id == id }
 }
 
 pub fn Film.remove(edit self, place: Place) {

@@ -40,3 +40,43 @@ pub spec fn fits(film: Film, part: Part, place: Place) -> Bool {
     else => false
   }
 }
+
+pub spec fn id_of(part: Part) -> Int {
+  match part {
+    :act(act) => act.id
+    :sequence(sequence) => sequence.id
+    :scene(scene) => scene.id
+  }
+}
+
+pub spec fn id_at(film: Film, place: Place) -> Int? { id_of(try found_at(film, place)) }
+
+pub spec fn has_distinct_ids(film: Film) -> Bool {
+  every one: Place {
+    every other: Place {
+      if id_at(film, one) is not none and id_at(film, one) == id_at(film, other) { one == other }
+    }
+  }
+}
+
+// What's written on the part itself, leaving out the parts inside it.
+pub spec fn written_at(film: Film, place: Place) -> Part? {
+  match try found_at(film, place) {
+    :act(act) => Part.act(Act { ..act, sequences: [] })
+    :sequence(sequence) => Part.sequence(Sequence { ..sequence, scenes: [] })
+    scene => scene
+  }
+}
+
+// Every part is where it was, and the film has the same title and slot.
+pub spec fn has_same_outline(was: Film, now: Film) -> Bool {
+  Film { ..now, acts: was.acts } == was
+    and every place: Place { id_at(now, place) == id_at(was, place) }
+}
+
+// Nothing differs but what's written on the part that has this id.
+pub spec fn differs_only_in(was: Film, now: Film, id: Int) -> Bool {
+  has_same_outline(was, now) and every place: Place {
+    id_at(was, place) == id or written_at(now, place) == written_at(was, place)
+  }
+}
