@@ -58,7 +58,7 @@ pub fn step(line: Line, direction: Direction) {
 
 pub fn lift_or_restore(line: Line) {
   is_lifted = not line.is_lifted(@scenes)
-  project.change(it => lifting.set_part_lifted(edit it, line.id, is_lifted))
+  project.change(it => lifting.set_lifted(edit it, line.id, is_lifted))
 }
 
 pub fn add(place: Place) {

@@ -1,7 +1,7 @@
 // The outline. Acts own their sequences and sequences own their scenes, so nothing can be moved
 // without what's inside it.
 import json { Json }
-import ./meaning { id_at }
+import ./meaning { id_at, is_above }
 import ./scene { Scene }
 import ./timecode { Seconds }
 
@@ -53,7 +53,11 @@ pub fn Place.contains(self, other: Place) -> Bool {
 }
 
 // Whether this place's line is above the other's. A heading is above all that's inside it.
-pub fn Place.is_before(self, other: Place) -> Bool { @indexes() < other.indexes() }
+pub fn Place.is_before(self, other: Place) -> Bool {
+  claim result == is_above(self, other)
+
+  @indexes() < other.indexes()
+}
 
 fn Place.indexes(self) -> (Int, Int, Int) {
   match self {
@@ -110,7 +114,9 @@ pub fn Film.part_at(self, place: Place) -> Part {
 // A part's place changes as things move, but its id doesn't. So an edit names its part by id.
 pub fn Film.place_of(self, id: Int) -> Place? {
   claim match result {
-    some(place) => id_at(self, place) == id
+    some(first) => id_at(self, first) == id and every place: Place {
+      if is_above(place, first) { id_at(self, place) != id }
+    }
     none => every place: Place { id_at(self, place) != id }
   }
 

@@ -1,43 +1,66 @@
-// Taking a scene out of the cut, and putting it back.
-import ./film { Film, Part, Place }
-import ./meaning { all_but, found_at }
+// Taking scenes out of the cut, and putting them back.
+import ./film { Film, Part, Place, Sequence }
+import ./meaning { found_at, has_same_outline, id_at, is_within, written_at }
 import ./scene { Scene }
 
-// Does nothing unless there's a scene at this place.
-fn set_lifted(edit film: Film, place: Place, is_lifted: Bool) {
-  // The scene stays where it is with all that was noted on it, and nothing else changes.
-  claim if found_at(old film, place) is some(:scene(was)) {
-    found_at(film, place) == Part.scene(Scene { ..was, is_lifted })
-      and all_but(film, place) == all_but(old film, place)
-  } else {
-    film == old film
-  }
-
-  if film.has(place) and place is :scene(a, q, s) {
-    film.acts[a].sequences[q].scenes[s].is_lifted = is_lifted
+// Each scene within `chosen` has this mark and all that was noted on it, and no other part differs.
+pub spec fn is_marked(was: Film, now: Film, chosen: Place, is_lifted: Bool) -> Bool {
+  every place: Place {
+    if found_at(was, place) is some(:scene(found)) and is_within(place, chosen) {
+      found_at(now, place) == Part.scene(Scene { ..found, is_lifted })
+    } else {
+      written_at(now, place) == written_at(was, place)
+    }
   }
 }
 
 // Lifts or restores a scene, or every scene in a sequence or an act.
-pub fn set_part_lifted(edit film: Film, id: Int, is_lifted: Bool) {
+pub fn set_lifted(edit film: Film, id: Int, is_lifted: Bool) {
+  claim has_same_outline(old film, film)
+  claim match old film.place_of(id) {
+    some(chosen) => is_marked(old film, film, chosen, is_lifted)
+    none => film == old film
+  }
+
   match film.place_of(id) else return {
-    :act(a) => for edit sequence in film.acts[a].sequences { mark(edit sequence.scenes, is_lifted) }
+    :act(a) => mark_each(edit film.acts[a].sequences, is_lifted)
     :sequence(a, q) => mark(edit film.acts[a].sequences[q].scenes, is_lifted)
-    place => set_lifted(edit film, place, is_lifted)
+    :scene(a, q, s) => film.acts[a].sequences[q].scenes[s].is_lifted = is_lifted
   }
 }
 
+spec fn marked(scenes: [Scene], is_lifted: Bool) -> [Scene] {
+  scenes.map(was => Scene { ..was, is_lifted })
+}
+
+fn mark_each(edit sequences: List<Sequence>, is_lifted: Bool) {
+  claim sequences
+    == (old sequences).map(was => Sequence { ..was, scenes: marked(was.scenes, is_lifted) })
+
+  for edit sequence in sequences { mark(edit sequence.scenes, is_lifted) }
+}
+
 fn mark(edit scenes: List<Scene>, is_lifted: Bool) {
+  claim scenes == marked(old scenes, is_lifted)
+
   for edit scene in scenes { scene.is_lifted = is_lifted }
 }
 
-fn lifted_and_restored(take film: Film, place: Place) -> Film {
-  set_lifted(edit film, place, true)
-  set_lifted(edit film, place, false)
+fn lifted_and_restored(take film: Film, id: Int) -> Film {
+  set_lifted(edit film, id, true)
+  set_lifted(edit film, id, false)
   film
 }
 
-pub proof fn restoring_loses_nothing(film: Film, place: Place) {
-  require found_at(film, place) is some(:scene(found)) and not found.is_lifted
-  claim lifted_and_restored(film, place) == film
+// A scene that was lifted beforehand would come back too, so this is for parts that have none.
+pub proof fn restoring_loses_nothing(film: Film, id: Int) {
+  require film.place_of(id) is some(chosen) and every place: Place {
+    if is_within(place, chosen) and found_at(film, place) is some(:scene(found)) {
+      not found.is_lifted
+    }
+  }
+
+  claim lifted_and_restored(film, id) == film
+
+  meaning.writing_settles_the_outline(lifted_and_restored(film, id), film)
 }

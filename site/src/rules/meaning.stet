@@ -41,6 +41,26 @@ pub spec fn fits(film: Film, part: Part, place: Place) -> Bool {
   }
 }
 
+// Whether a place is this outer one, or lies inside it.
+pub spec fn is_within(place: Place, outer: Place) -> Bool {
+  match (outer, place) {
+    (:act(a), :sequence(b, _) | :scene(b, _, _)) => a == b
+    (:sequence(a, q), :scene(b, r, _)) => a == b and q == r
+    else => place == outer
+  }
+}
+
+// Whether one place comes before the other as the contents are read.
+pub spec fn is_above(one: Place, other: Place) -> Bool {
+  match (one, other) {
+    (:act(a), :sequence(b, _) | :scene(b, _, _)) => a <= b
+    (:act(a) | :sequence(a, _) | :scene(a, _, _), :act(b)) => a < b
+    (:sequence(a, q), :scene(b, r, _)) => a < b or (a == b and q <= r)
+    (:sequence(a, q) | :scene(a, q, _), :sequence(b, r)) => a < b or (a == b and q < r)
+    (:scene(a, q, s), :scene(b, r, t)) => a < b or (a == b and (q < r or (q == r and s < t)))
+  }
+}
+
 pub spec fn id_of(part: Part) -> Int {
   match part {
     :act(act) => act.id
@@ -65,6 +85,32 @@ pub spec fn written_at(film: Film, place: Place) -> Part? {
     :act(act) => Part.act(Act { ..act, sequences: [] })
     :sequence(sequence) => Part.sequence(Sequence { ..sequence, scenes: [] })
     scene => scene
+  }
+}
+
+// So a claim about what's written at every place leaves nothing in the outline out.
+pub proof fn writing_settles_the_outline(one: Film, other: Film) {
+  require every place: Place { written_at(one, place) == written_at(other, place) }
+  claim one.acts == other.acts
+
+  prove written_at(one, :act(one.acts.size)) is none
+  prove written_at(other, :act(other.acts.size)) is none
+  prove one.acts.size == other.acts.size
+  prove every a, act in one.acts { act == other.acts[a] } by {
+    prove written_at(one, :act(a)) == written_at(other, :act(a))
+    prove written_at(one, :sequence(a, act.sequences.size)) is none
+    prove written_at(other, :sequence(a, other.acts[a].sequences.size)) is none
+    prove act.sequences.size == other.acts[a].sequences.size
+    prove every q, sequence in act.sequences { sequence == other.acts[a].sequences[q] } by {
+      spec twin = other.acts[a].sequences[q]
+      prove written_at(one, :sequence(a, q)) == written_at(other, :sequence(a, q))
+      prove written_at(one, :scene(a, q, sequence.scenes.size)) is none
+      prove written_at(other, :scene(a, q, twin.scenes.size)) is none
+      prove sequence.scenes.size == twin.scenes.size
+      prove every s, scene in sequence.scenes { scene == twin.scenes[s] } by {
+        prove written_at(one, :scene(a, q, s)) == written_at(other, :scene(a, q, s))
+      }
+    }
   }
 }
 
