@@ -26,7 +26,7 @@ pub live all_facts = facts.mentioned(@scenes)
 pub live selected: Line? = @lines.first_where(line => line.id == @selected_id)
 
 // These two have an item for each of `scenes`, at the same position.
-pub live scene_lines = @lines.filter(line => line.level() == :scene)
+pub live scene_lines = contents.scene_lines(@lines)
 pub live notes = @scene_lines.map(line => audience.notes(@scenes, line.first))
 
 fn preview(take outline: Film, held: Held?) -> Film {

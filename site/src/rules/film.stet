@@ -1,7 +1,8 @@
 // The outline. Acts own their sequences and sequences own their scenes, so nothing can be moved
 // without what's inside it.
 import json { Json }
-import ./meaning { id_at, is_above }
+import ./meaning { found_at, id_at, is_above }
+import ./positions { count_in_acts, count_in_sequences, position }
 import ./scene { Scene }
 import ./timecode { Seconds }
 
@@ -80,8 +81,25 @@ pub fn Film.name(self) -> Text {
 }
 
 // Every scene in order, including those that are lifted.
-pub fn Film.scenes(self) -> List<Scene> { @acts.flat_map(act => act.scenes()) }
-pub fn Act.scenes(self) -> List<Scene> { @sequences.flat_map(sequence => sequence.scenes) }
+pub fn Film.scenes(self) -> List<Scene> {
+  claim result.size == count_in_acts(@acts)
+  claim every place: Place {
+    if found_at(self, place) is some(:scene(found)) { result.get(position(self, place)) == found }
+  }
+
+  @acts.flat_map(act => act.scenes())
+}
+
+pub fn Act.scenes(self) -> List<Scene> {
+  claim result.size == count_in_sequences(@sequences)
+  claim every q, sequence in @sequences {
+    every s, found in sequence.scenes {
+      result.get(count_in_sequences(@sequences[..q]) + s) == found
+    }
+  }
+
+  @sequences.flat_map(sequence => sequence.scenes)
+}
 
 pub fn Film.has(self, place: Place) -> Bool {
   match place {

@@ -1,0 +1,71 @@
+// Where each scene falls once the outline is laid flat. As in meaning.stet, this is only for
+// claims.
+import ./film { Act, Film, Part, Place, Sequence }
+import ./meaning { found_at, is_above, is_within }
+
+pub spec fn count_in_sequences(sequences: [Sequence]) -> Int {
+  claim result >= 0
+
+  sequences.sum(sequence => sequence.scenes.size)
+}
+
+pub spec fn count_in_acts(acts: [Act]) -> Int { acts.sum(act => count_in_sequences(act.sequences)) }
+
+pub spec fn count_in(part: Part) -> Int {
+  match part {
+    :act(act) => count_in_sequences(act.sequences)
+    :sequence(sequence) => sequence.scenes.size
+    :scene(_) => 1
+  }
+}
+
+// How many scenes come before this place.
+pub spec fn position(film: Film, place: Place) -> Int {
+  require found_at(film, place) is not none
+
+  match place {
+    :act(a) => count_in_acts(film.acts[..a])
+    :sequence(a, q) =>
+      count_in_acts(film.acts[..a]) + count_in_sequences(film.acts[a].sequences[..q])
+    :scene(a, q, s) =>
+      count_in_acts(film.acts[..a]) + count_in_sequences(film.acts[a].sequences[..q]) + s
+  }
+}
+
+// The positions before a part's are those of the scenes above it, and its own scenes' come next.
+pub proof fn follow_the_outline(film: Film, scene: Place, outer: Place) {
+  require found_at(film, scene) is some(:scene(_))
+  claim if found_at(film, outer) is some(part) {
+    is_above(scene, outer) == (position(film, scene) < position(film, outer))
+      and is_within(scene, outer)
+        == (0 <= position(film, scene) - position(film, outer) < count_in(part))
+  }
+
+  acts_follow_on(film.acts)
+  if scene is :scene(a, _, _) { sequences_follow_on(film.acts[a].sequences) }
+  if outer is :sequence(a, _) | :scene(a, _, _) and a < film.acts.size {
+    sequences_follow_on(film.acts[a].sequences)
+  }
+}
+
+proof fn acts_follow_on(acts: [Act]) {
+  claim every later in 0..=acts.size {
+    every a in 0..later {
+      count_in_acts(acts[..a]) + count_in_sequences(acts[a].sequences)
+        <= count_in_acts(acts[..later])
+    }
+  }
+}
+
+proof fn sequences_follow_on(sequences: [Sequence]) {
+  claim every later in 0..=sequences.size {
+    every q in 0..later {
+      count_in_sequences(sequences[..q]) + sequences[q].scenes.size
+        <= count_in_sequences(sequences[..later])
+    }
+  }
+
+  claim every q, sequence in sequences {
+    count_in_sequences(sequences[..q]) + sequence.scenes.size <= count_in_sequences(sequences)
+  }
+}
