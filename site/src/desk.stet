@@ -27,7 +27,7 @@ pub live selected: Line? = @lines.first_where(line => line.id == @selected_id)
 
 // These two have an item for each of `scenes`, at the same position.
 pub live scene_lines = contents.scene_lines(@lines)
-pub live notes = @scene_lines.map(line => audience.notes(@scenes, line.first))
+pub live notes = audience.margins(@scenes)
 
 fn preview(take outline: Film, held: Held?) -> Film {
   if held is some(part) { moves.move(edit outline, part.from, part.to) }

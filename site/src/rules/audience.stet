@@ -1,6 +1,6 @@
 // What a first-time viewer has been told, and the margin notes that follow from it. These functions
 // take all of a film's scenes in order, lifted ones too, and a position among them.
-import ./scene { Fact, Scene }
+import ./scene { Fact, Scene, has_no_repeats, once_each }
 
 // A fact that a scene relies on too soon, and the positions of the other scenes that reveal it.
 pub data Note { key fact: Fact, suppliers: List<Size> }
@@ -46,9 +46,20 @@ pub fn notes(scenes: [Scene], at: Size) -> List<Note> {
     every other in note.suppliers { other > at or scenes[other].is_lifted }
   }
 
+  // No note is given twice, and none names a scene twice.
+  claim has_no_repeats(result.map(note => note.fact))
+  claim every note in result { is_rising(note.suppliers) }
+
   if scenes[at].is_lifted { return [] }
   untold = scenes[at].relies_on.filter(fact => not knows(scenes, at, fact))
-  untold.map(fact => Note { fact, suppliers: suppliers(scenes, at, fact) })
+  once_each(untold).map(fact => Note { fact, suppliers: suppliers(scenes, at, fact) })
+}
+
+// The notes beside each scene in turn.
+pub fn margins(scenes: [Scene]) -> List<List<Note>> {
+  claim result.size == scenes.size and every at, margin in result { margin == notes(scenes, at) }
+
+  List.filled_by(scenes.size, at => notes(scenes, at))
 }
 
 // Whether `named` has every scene that reveals the fact, apart from the one at `at`, and no more.
@@ -58,8 +69,12 @@ pub spec fn are_suppliers(scenes: [Scene], at: Int, fact: Fact, named: [Size]) -
   }
 }
 
+spec fn is_rising(positions: [Size]) -> Bool {
+  every i in 1..positions.size { positions[i - 1] < positions[i] }
+}
+
 fn suppliers(scenes: [Scene], at: Size, fact: Fact) -> List<Size> {
-  claim are_suppliers(scenes, at, fact, result)
+  claim are_suppliers(scenes, at, fact, result) and is_rising(result)
 
   var found = List<Size>()
   for other, scene in scenes {

@@ -22,3 +22,8 @@ test "a scene can't supply itself" {
 }
 
 test "a lifted scene has no notes" { expect notes([needing(is_lifted: true), telling()], 0) == [] }
+
+test "a fact that's listed twice gets one note, which names its supplier once" {
+  scenes = [Scene { id: 1, relies_on: [rift, rift] }, Scene { id: 2, reveals: [rift, rift] }]
+  expect margins(scenes) == [[Note { fact: rift, suppliers: [1] }], []]
+}

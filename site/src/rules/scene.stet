@@ -4,6 +4,23 @@ import ./timecode { Seconds }
 // Something that viewers can be told, such as "the brothers no longer speak".
 pub type Fact = Text
 
+pub spec fn has_no_repeats(facts: [Fact]) -> Bool {
+  every later in 0..facts.size {
+    every earlier in 0..later { facts[earlier] != facts[later] }
+  }
+}
+
+pub fn once_each(facts: [Fact]) -> List<Fact> {
+  claim has_no_repeats(result)
+  claim every fact: Fact { result.has(fact) == facts.has(fact) }
+  claim if has_no_repeats(facts) { result == facts }
+
+  var kept = List<Fact>()
+  for fact in facts { kept.push_unique(fact) }
+
+  kept
+}
+
 pub data Scene {
   key id: Int,
   title: Text = "",
