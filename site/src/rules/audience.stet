@@ -11,6 +11,10 @@ pub spec fn was_told(scenes: [Scene], at: Int, fact: Fact) -> Bool {
   }
 }
 
+pub spec fn lacks(scenes: [Scene], at: Int, fact: Fact) -> Bool {
+  not scenes[at].is_lifted and scenes[at].relies_on.has(fact) and not was_told(scenes, at, fact)
+}
+
 // The position of the scene from which viewers learn a fact.
 pub fn first_telling(scenes: [Scene], fact: Fact) -> Size? {
   claim (result is none) == not was_told(scenes, scenes.size, fact)
@@ -33,10 +37,7 @@ pub fn knows(scenes: [Scene], at: Size, fact: Fact) -> Bool {
 pub fn notes(scenes: [Scene], at: Size) -> List<Note> {
   require at < scenes.size
   claim every fact: Fact {
-    result.any(note => note.fact == fact)
-      == (not scenes[at].is_lifted
-        and scenes[at].relies_on.has(fact)
-        and not was_told(scenes, at, fact))
+    result.any(note => note.fact == fact) == lacks(scenes, at, fact)
   }
 
   claim every note in result { are_suppliers(scenes, at, note.fact, note.suppliers) }

@@ -2,7 +2,7 @@
 // without what's inside it.
 import json { Json }
 import ./meaning { found_at, id_at, is_above }
-import ./positions { count_in_acts, count_in_sequences, position }
+import ./positions { count_in_sequences, lays_flat }
 import ./scene { Scene }
 import ./timecode { Seconds }
 
@@ -82,10 +82,7 @@ pub fn Film.name(self) -> Text {
 
 // Every scene in order, including those that are lifted.
 pub fn Film.scenes(self) -> List<Scene> {
-  claim result.size == count_in_acts(@acts)
-  claim every place: Place {
-    if found_at(self, place) is some(:scene(found)) { result.get(position(self, place)) == found }
-  }
+  claim lays_flat(self, result)
 
   @acts.flat_map(act => act.scenes())
 }

@@ -2,6 +2,7 @@
 // claims.
 import ./film { Act, Film, Part, Place, Sequence }
 import ./meaning { found_at, is_above, is_within }
+import ./scene { Scene }
 
 pub spec fn count_in_sequences(sequences: [Sequence]) -> Int {
   claim result >= 0
@@ -29,6 +30,13 @@ pub spec fn position(film: Film, place: Place) -> Int {
       count_in_acts(film.acts[..a]) + count_in_sequences(film.acts[a].sequences[..q])
     :scene(a, q, s) =>
       count_in_acts(film.acts[..a]) + count_in_sequences(film.acts[a].sequences[..q]) + s
+  }
+}
+
+// `flat` has each of the film's scenes at its position, and nothing more.
+pub spec fn lays_flat(film: Film, flat: [Scene]) -> Bool {
+  flat.size == count_in_acts(film.acts) and every place: Place {
+    if found_at(film, place) is some(:scene(found)) { flat.get(position(film, place)) == found }
   }
 }
 
