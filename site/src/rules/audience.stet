@@ -85,14 +85,41 @@ fn suppliers(scenes: [Scene], at: Size, fact: Fact) -> List<Size> {
   found
 }
 
+// `after` is these scenes with those in first..end lifted.
+pub spec fn lifts_run(scenes: [Scene], after: [Scene], first: Int, end: Int) -> Bool {
+  after.size == scenes.size and every at, was in scenes {
+    after[at] == if first <= at < end { Scene { ..was, is_lifted: true } } else { was }
+  }
+}
+
+pub spec fn gains_a_note(scenes: [Scene], after: [Scene], at: Int) -> Bool {
+  any fact in after[at].relies_on { lacks(after, at, fact) and not lacks(scenes, at, fact) }
+}
+
 // The positions of the scenes that would gain a note if those in first..end were lifted.
 pub fn stranded_by_lifting(scenes: [Scene], first: Size, end: Size) -> List<Size> {
-  var after = scenes.list()
-  for at in first..end { after[at].is_lifted = true }
+  require first <= end <= scenes.size
+  claim is_rising(result) and result.all(at => at < scenes.size)
+  claim every after: List<Scene> {
+    if lifts_run(scenes, after, first, end) {
+      every at in 0..scenes.size { result.has(at) == gains_a_note(scenes, after, at) }
+    }
+  }
 
+  var lifted = scenes.list()
+  for at in first..end { lifted[at].is_lifted = true }
+
+  prove lifts_run(scenes, lifted, first, end)
   var stranded = List<Size>()
   for at in end..scenes.size {
-    if notes(after, at).size > notes(scenes, at).size { stranded.push(at) }
+    invariant is_rising(stranded) and stranded.all(passed => passed < at)
+    invariant every passed in 0..at { stranded.has(passed) == gains_a_note(scenes, lifted, passed) }
+
+    if notes(lifted, at).any(note => knows(scenes, at, note.fact)) { stranded.push(at) }
+  }
+
+  prove every after: List<Scene> {
+    if lifts_run(scenes, after, first, end) { after == lifted }
   }
 
   stranded

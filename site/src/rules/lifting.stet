@@ -46,9 +46,8 @@ fn mark(edit scenes: List<Scene>, is_lifted: Bool) {
   for edit scene in scenes { scene.is_lifted = is_lifted }
 }
 
-fn lifted_and_restored(take film: Film, id: Int) -> Film {
-  set_lifted(edit film, id, true)
-  set_lifted(edit film, id, false)
+pub fn with_lifted(take film: Film, id: Int, is_lifted: Bool) -> Film {
+  set_lifted(edit film, id, is_lifted)
   film
 }
 
@@ -60,7 +59,8 @@ pub proof fn restoring_loses_nothing(film: Film, id: Int) {
     }
   }
 
-  claim lifted_and_restored(film, id) == film
+  spec restored = with_lifted(with_lifted(film, id, true), id, false)
+  claim restored == film
 
-  meaning.writing_settles_the_outline(lifted_and_restored(film, id), film)
+  meaning.writing_settles_the_outline(restored, film)
 }

@@ -1,7 +1,7 @@
 // Where each scene falls once the outline is laid flat. As in meaning.stet, this is only for
 // claims.
 import ./film { Act, Film, Part, Place, Sequence }
-import ./meaning { found_at, is_above, is_within }
+import ./meaning { found_at, has_same_outline, id_at, is_above, is_within }
 import ./scene { Scene }
 
 pub spec fn count_in_sequences(sequences: [Sequence]) -> Int {
@@ -76,4 +76,52 @@ proof fn sequences_follow_on(sequences: [Sequence]) {
   claim every q, sequence in sequences {
     count_in_sequences(sequences[..q]) + sequence.scenes.size <= count_in_sequences(sequences)
   }
+}
+
+pub proof fn go_by_outline_alone(was: Film, now: Film) {
+  require has_same_outline(was, now)
+  claim count_in_acts(now.acts) == count_in_acts(was.acts)
+  claim every place: Place {
+    if found_at(was, place) is not none {
+      found_at(now, place) is not none and position(now, place) == position(was, place)
+    }
+  }
+
+  prove id_at(was, :act(was.acts.size)) is none and id_at(now, :act(now.acts.size)) is none
+  prove now.acts.size == was.acts.size
+  prove every a, act in was.acts { are_same_sizes(act.sequences, now.acts[a].sequences) } by {
+    spec twins = now.acts[a].sequences
+    prove id_at(was, :sequence(a, act.sequences.size)) is none
+      and id_at(now, :sequence(a, twins.size)) is none
+    prove twins.size == act.sequences.size
+    prove every q, sequence in act.sequences { sequence.scenes.size == twins[q].scenes.size } by {
+      prove id_at(was, :scene(a, q, sequence.scenes.size)) is none
+      prove id_at(now, :scene(a, q, twins[q].scenes.size)) is none
+    }
+  }
+
+  prove every a, act in was.acts { count_alike(act.sequences, now.acts[a].sequences) } by {
+    same_sizes_count_alike(act.sequences, now.acts[a].sequences)
+  }
+
+  prove every a in 0..=was.acts.size {
+    count_in_acts(now.acts[..a]) == count_in_acts(was.acts[..a])
+  }
+}
+
+spec fn are_same_sizes(ones: [Sequence], others: [Sequence]) -> Bool {
+  ones.size == others.size and every q, one in ones { one.scenes.size == others[q].scenes.size }
+}
+
+spec fn count_alike(ones: [Sequence], others: [Sequence]) -> Bool {
+  ones.size == others.size
+    and count_in_sequences(ones) == count_in_sequences(others)
+    and every q in 0..=ones.size {
+      count_in_sequences(ones[..q]) == count_in_sequences(others[..q])
+    }
+}
+
+proof fn same_sizes_count_alike(ones: [Sequence], others: [Sequence]) {
+  require are_same_sizes(ones, others)
+  claim count_alike(ones, others)
 }

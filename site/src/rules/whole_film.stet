@@ -3,7 +3,8 @@
 import ./audience
 import ./contents { Line }
 import ./film { Act, Film, Part, Place, Sequence }
-import ./meaning { found_at, is_above }
+import ./lifting
+import ./meaning { found_at, has_distinct_ids, is_above }
 import ./positions { count_in, count_in_acts, count_in_sequences, lays_flat, position }
 import ./scene { Fact, Scene, time_in_cut }
 
@@ -26,12 +27,7 @@ pub proof fn notes_follow_the_outline(film: Film, line: Line, fact: Fact) {
         and not is_told_above(film, line.place, fact))
   }
 
-  spec own_lines = contents.scene_lines(contents.lines(film))
-  prove every at, listed in film.scenes() {
-    found_at(film, own_lines[at].place) == Part.scene(listed)
-      and position(film, own_lines[at].place) == at
-  }
-
+  each_position_has_a_scene(film)
   prove every place: Place {
     if found_at(film, place) is some(:scene(_)) {
       is_above(place, line.place) == (position(film, place) < line.first)
@@ -39,6 +35,62 @@ pub proof fn notes_follow_the_outline(film: Film, line: Line, fact: Fact) {
   } by {
     positions.follow_the_outline(film, place, line.place)
   }
+}
+
+pub proof fn each_position_has_a_scene(film: Film) {
+  require contents.lines(film) returns _
+  claim every at in 0..count_in_acts(film.acts) {
+    any place: Place {
+      found_at(film, place) is some(:scene(_)) and position(film, place) == at
+    }
+  }
+
+  spec own_lines = contents.scene_lines(contents.lines(film))
+  prove every at in 0..count_in_acts(film.acts) {
+    found_at(film, own_lines[at].place) is some(:scene(_))
+      and position(film, own_lines[at].place) == at
+  }
+}
+
+// What the card says beforehand is what the lift then does.
+pub proof fn a_lift_costs_what_was_said(film: Film, line: Line) {
+  require has_distinct_ids(film) and contents.lines(film).has(line)
+
+  spec flat = film.scenes()
+  spec lifted = lifting.with_lifted(film, line.id, true)
+  spec after = lifted.scenes()
+  claim if line.length(flat) returns saved { time_in_cut(after) == time_in_cut(flat) - saved }
+  claim if audience.stranded_by_lifting(flat, line.first, line.end) returns named {
+    every at in 0..flat.size { named.has(at) == audience.gains_a_note(flat, after, at) }
+  }
+
+  time_of_part(film, flat, line.place)
+  prove film.place_of(line.id) == line.place
+  each_position_has_a_scene(film)
+  positions.go_by_outline_alone(film, lifted)
+  prove every place: Place {
+    if found_at(film, place) is some(:scene(was)) {
+      at = position(film, place)
+      flat.get(at) == was
+        and after.get(at)
+          == if line.first <= at < line.end { Scene { ..was, is_lifted: true } } else { was }
+    }
+  } by {
+    positions.follow_the_outline(film, place, line.place)
+  }
+
+  prove audience.lifts_run(flat, after, line.first, line.end)
+  lifting_a_run_saves_its_time(flat, after, line.first, line.end)
+}
+
+proof fn lifting_a_run_saves_its_time(flat: [Scene], after: [Scene], first: Size, end: Size) {
+  require first <= end <= flat.size and audience.lifts_run(flat, after, first, end)
+  claim time_in_cut(after) == time_in_cut(flat) - time_in_cut(flat[first..end])
+
+  prove after[..first] == flat[..first] and after[end..] == flat[end..]
+  prove time_in_cut(after[first..end]) == 0
+  prove after == after[..first] + after[first..end] + after[end..]
+  prove flat == flat[..first] + flat[first..end] + flat[end..]
 }
 
 spec fn time_in_sequences(sequences: [Sequence]) -> Int {
