@@ -1,5 +1,6 @@
 // Films to start from. The page opens with one that's made up, and is twelve minutes too long.
 import ./rules/film { Act, Film, Sequence }
+import ./rules/saving
 import ./rules/scene { Fact, Scene }
 import ./rules/timecode
 
@@ -136,4 +137,9 @@ fn shot(
 test "twelve minutes have to come out" {
   sample = harrow_and_sons()
   expect scene.running_time(sample.scenes()) - sample.slot == 12 * 60
+}
+
+test "the films to start from are sound, as one that's opened has to be" {
+  start = each(blank(), harrow_and_sons())
+  expect saving.parse(saving.write(start)) == start
 }

@@ -1,8 +1,9 @@
 // Writing in the outline.
 import ./contents
 import ./film { Act, Film, Level, Part, Place, Sequence }
-import ./meaning { all_but, differs_only_in, found_at, has_distinct_ids, id_at, id_of }
+import ./meaning { all_but, differs_only_in, found_at, has_distinct_ids, id_at, id_of, is_within }
 import ./scene { Fact, Scene }
+import ./shifting
 import ./timecode { Seconds }
 
 const new_scene_length = 60
@@ -75,6 +76,8 @@ pub fn place_for(film: Film, level: Level, near_id: Int) -> Place? {
 }
 
 pub fn unused_id(film: Film) -> Int {
+  claim every place: Place { id_at(film, place) != result }
+
   used = Set.of(contents.lines(film).map(line => line.id))
   var id = 1
   while used.has(id) { id += 1 }
@@ -83,6 +86,9 @@ pub fn unused_id(film: Film) -> Int {
 
 pub fn add_blank(edit film: Film, place: Place, id: Int) {
   claim id_at(film, place) == id and all_but(film, place) == old film
+  claim if has_distinct_ids(old film) and (every other: Place { id_at(old film, other) != id }) {
+    has_distinct_ids(film)
+  }
 
   blank: Part = match place.level() {
     :act => :act(Act { id })
@@ -91,6 +97,17 @@ pub fn add_blank(edit film: Film, place: Place, id: Int) {
   }
 
   film.insert(place, blank)
+  prove all_but(film, place) == old film
+  prove every other: Place {
+    if is_within(other, place) and other != place { id_at(film, other) is none }
+  }
+
+  prove every other: Place {
+    is_within(other, place)
+      or id_at(film, other) == id_at(old film, shifting.closed_up(other, place))
+  } by {
+    shifting.the_rest_close_up(film, place, other)
+  }
 }
 
 // Deletes nothing unless the part is still just as the editor saw it.
@@ -102,6 +119,9 @@ pub fn delete(edit film: Film, seen: Part) {
     }
   }
 
+  claim if has_distinct_ids(old film) { has_distinct_ids(film) }
+
   place = film.place_of(seen.id()) else return
+  proof shifting.cutting_keeps_ids_distinct(film, place)
   if film.part_at(place) == seen { film.remove(place) }
 }

@@ -1,7 +1,8 @@
 // Rearranging the outline. A drag, a key and a button all end in `move`.
 import ./film { Film, Level, Part, Place }
-import ./meaning { all_but, fits, found_at }
+import ./meaning { all_but, fits, found_at, has_distinct_ids }
 import ./scene { Scene }
+import ./shifting
 
 // How many times this very scene is in the film.
 pub spec fn copies(film: Film, wanted: Scene) -> Int {
@@ -37,12 +38,15 @@ pub fn move(edit film: Film, from: Place, to: Place) -> ignorable Bool {
   // No scene is ever lost, repeated or altered.
   claim every wanted: Scene { copies(film, wanted) == copies(old film, wanted) }
 
+  claim if has_distinct_ids(old film) { has_distinct_ids(film) }
+
   if not film.has(from) or from.level() != to.level() { return false }
   var moved = film.without(from)
   if not moved.has_room_at(to) { return false }
   moved.insert(to, film.part_at(from))
   proof copies_are_inside_or_out(film, from)
   proof copies_are_inside_or_out(moved, to)
+  proof shifting.moving_keeps_ids_distinct(film, moved, from, to)
   film = moved
   true
 }

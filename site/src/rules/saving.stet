@@ -2,11 +2,14 @@
 import json
 import ./contents
 import ./film { Film }
+import ./meaning { has_distinct_ids }
 
 pub fn write(film: Film) -> Text { json.encode(film) }
 
 // The page tells parts apart by id, and a scene's facts by their words, so repeats are refused.
 pub fn parse(text: Str) -> Film? {
+  claim if result is some(opened) { has_distinct_ids(opened) }
+
   found = try json.try_decode<Film>(text)
   has_repeats = repeats(contents.lines(found).map(line => line.id))
     or found.scenes().any(scene => repeats(scene.reveals) or repeats(scene.relies_on))
