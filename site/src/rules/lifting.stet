@@ -1,6 +1,6 @@
 // Taking scenes out of the cut, and putting them back.
 import ./film { Film, Part, Place, Sequence }
-import ./meaning { found_at, has_same_outline, id_at, is_within, written_at }
+import ./meaning { all_but, found_at, has_same_outline, id_at, is_within, written_at }
 import ./scene { Scene }
 
 // Each scene within `chosen` has this mark and all that was noted on it, and no other part differs.
@@ -20,6 +20,10 @@ pub fn set_lifted(edit film: Film, id: Int, is_lifted: Bool) {
   claim match old film.place_of(id) {
     some(chosen) => is_marked(old film, film, chosen, is_lifted)
     none => film == old film
+  }
+
+  claim if old film.place_of(id) is some(chosen) {
+    all_but(film, chosen) == all_but(old film, chosen)
   }
 
   match film.place_of(id) else return {

@@ -1,6 +1,7 @@
 // What a place in an outline means. The claims are written in these terms, which call none of the
 // code that they judge, and which the page never runs.
 import ./film { Act, Film, Part, Place, Sequence }
+import ./scene { Fact }
 
 // The part at this place, with everything inside it.
 pub spec fn found_at(film: Film, place: Place) -> Part? {
@@ -58,6 +59,15 @@ pub spec fn is_above(one: Place, other: Place) -> Bool {
     (:sequence(a, q), :scene(b, r, _)) => a < b or (a == b and q <= r)
     (:sequence(a, q) | :scene(a, q, _), :sequence(b, r)) => a < b or (a == b and q < r)
     (:scene(a, q, s), :scene(b, r, t)) => a < b or (a == b and (q < r or (q == r and s < t)))
+  }
+}
+
+pub spec fn is_told_above(film: Film, place: Place, fact: Fact) -> Bool {
+  any earlier: Place {
+    is_above(earlier, place)
+      and found_at(film, earlier) is some(:scene(teller))
+      and not teller.is_lifted
+      and teller.reveals.has(fact)
   }
 }
 

@@ -4,18 +4,9 @@ import ./audience
 import ./contents { Line }
 import ./film { Act, Film, Part, Place, Sequence }
 import ./lifting
-import ./meaning { found_at, has_distinct_ids, is_above }
+import ./meaning { found_at, has_distinct_ids, is_above, is_told_above }
 import ./positions { count_in, count_in_acts, count_in_sequences, lays_flat, position }
 import ./scene { Fact, Scene, time_in_cut }
-
-spec fn is_told_above(film: Film, place: Place, fact: Fact) -> Bool {
-  any earlier: Place {
-    is_above(earlier, place)
-      and found_at(film, earlier) is some(:scene(teller))
-      and not teller.is_lifted
-      and teller.reveals.has(fact)
-  }
-}
 
 pub proof fn notes_follow_the_outline(film: Film, line: Line, fact: Fact) {
   require contents.lines(film).has(line)
