@@ -1,8 +1,9 @@
 // Entering facts. A fact is just its words, so these steer the editor to the words she used before.
 import unicode
 import ./audience
-import ./film { Film }
-import ./scene { Fact, Scene }
+import ./film { Act, Film, Place, Sequence }
+import ./meaning { found_at, has_same_outline, is_told_above, written_at }
+import ./scene { Fact, Scene, has_no_repeats, once_each }
 
 // Every fact that's mentioned, once each, in the order that viewers learn them. Those that they
 // never learn come last.
@@ -39,23 +40,64 @@ pub fn suggestions(known: [Fact], typed: Str) -> List<Fact> {
   [exact] + matches.filter(fact => fact != exact)
 }
 
+spec fn renamed(fact: Fact, from: Fact, to: Fact) -> Fact {
+  if fact == from { to } else { fact }
+}
+
+// The list has `to` in place of `from`, every other fact that it had, and none twice.
+spec fn is_reworded(was: [Fact], now: [Fact], from: Fact, to: Fact) -> Bool {
+  has_no_repeats(now) and every fact: Fact {
+    now.has(fact) == ((fact != from and was.has(fact)) or (fact == to and was.has(from)))
+  }
+}
+
+spec fn is_scene_reworded(was: Scene, now: Scene, from: Fact, to: Fact) -> Bool {
+  now == Scene { ..was, reveals: now.reveals, relies_on: now.relies_on }
+    and is_reworded(was.reveals, now.reveals, from, to)
+    and is_reworded(was.relies_on, now.relies_on, from, to)
+}
+
 // If the film already has the fact `to`, the two become one.
 pub fn reword(edit film: Film, from: Fact, to: Fact) {
-  for edit act in film.acts {
-    for edit sequence in act.sequences {
-      for edit scene in sequence.scenes {
-        scene.reveals = reworded(scene.reveals, from, to)
-        scene.relies_on = reworded(scene.relies_on, from, to)
+  claim has_same_outline(old film, film)
+  claim every place: Place {
+    if found_at(old film, place) is some(:scene(was)) {
+      found_at(film, place) is some(:scene(now)) and is_scene_reworded(was, now, from, to)
+    } else {
+      written_at(film, place) == written_at(old film, place)
+    }
+  }
+
+  // Viewers still know all that they did at each point, so no scene is left in the dark.
+  claim every place: Place {
+    every fact: Fact {
+      if is_told_above(old film, place, fact) {
+        is_told_above(film, place, renamed(fact, from, to))
       }
     }
+  }
+
+  film.acts = film.acts.map(act => Act {
+    ..act,
+    sequences: act.sequences.map(sequence => Sequence {
+      ..sequence,
+      scenes: sequence.scenes.map(was => reworded_scene(was, from, to)),
+    }),
+  })
+}
+
+fn reworded_scene(was: Scene, from: Fact, to: Fact) -> Scene {
+  claim is_scene_reworded(was, result, from, to)
+
+  Scene {
+    ..was,
+    reveals: reworded(was.reveals, from, to),
+    relies_on: reworded(was.relies_on, from, to),
   }
 }
 
 fn reworded(facts: [Fact], from: Fact, to: Fact) -> List<Fact> {
-  var kept = List<Fact>()
-  for fact in facts {
-    kept.push_unique(if fact == from { to } else { fact })
-  }
+  claim is_reworded(facts, result, from, to)
 
-  kept
+  once_each(facts.map(fact => if fact == from { to } else { fact }))
 }

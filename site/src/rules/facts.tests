@@ -1,3 +1,5 @@
+import ./outlines { sketched }
+
 const known: List<Fact> = ["Col’s back is bad", "Col’s back", "the bell is flat"]
 
 test "a fact that's spelled a little differently isn't a new one" {
@@ -9,3 +11,12 @@ test "what was typed comes first, and then the facts that have those words in an
 }
 
 test "a blank is never offered" { expect suggestions(known, each("", "  ", " . ")) == known }
+
+test "a merge keeps a scene's facts in their order, and reaches a lifted scene too" {
+  var outline = sketched("a|B")
+  outline.acts[0].sequences[0].scenes[0].reveals = ["old", "other", "new"]
+  outline.acts[1].sequences[0].scenes[0].relies_on = ["other", "old", "last"]
+  reword(edit outline, "old", "new")
+  expect outline.scenes()[0].reveals == ["new", "other"]
+  expect outline.scenes()[1].relies_on == ["other", "new", "last"]
+}
