@@ -38,7 +38,7 @@ Laying the outline out flat for the rules, and drawing their answers, are only t
 - A lifted scene has no margin notes, since nobody sees it. Its card still marks what it would lack.
 - A scene can't supply a fact to itself. A fact that no scene reveals gets a note that says so.
 - Lifting or restoring a sequence or an act does so to every scene in it, so a scene that had been lifted on its own comes back too. Undo keeps it lifted.
-- A typed fact is the same as a known one if they differ only in case, spacing, the style of apostrophe or a closing period. It isn't noted until you press Enter or pick it.
+- A typed fact is the same as a known one if they differ only in case, spacing, the style of apostrophe or closing periods. It isn't noted until you press Enter or pick it.
 - A bare number is a length in minutes, and a new scene lasts one.
 - The paper stays cream in dark mode.
 

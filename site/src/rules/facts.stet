@@ -16,10 +16,11 @@ pub fn mentioned(scenes: [Scene]) -> List<Fact> {
   found.sorted_by(fact => audience.first_telling(scenes, fact) else scenes.size)
 }
 
-// Drops stray spaces and a closing period.
+// Drops stray spaces and closing periods.
 pub fn tidy(typed: Str) -> Fact {
-  words = unicode.trim(typed)
-  (words.strip_suffix(".") else words).words().list().join(" ")
+  var words = unicode.trim(typed)
+  while words.strip_suffix(".") is some(shorter) { words = unicode.trim(shorter) }
+  words.words().list().join(" ")
 }
 
 fn spelling_key(fact: Str) -> Text { unicode.name_key(tidy(fact).replace("’", "'")) }

@@ -6,6 +6,15 @@ test "a fact that's spelled a little differently isn't a new one" {
   expect suggestions(known, "  col's   BACK. ") == ["Col’s back", "Col’s back is bad"]
 }
 
+test "a fact that trails off is found again" {
+  expect suggestions([tidy("he waits...")], "He waits...") == ["he waits"]
+  expect suggestions(["he waits.."], "He waits...") == ["he waits.."]
+}
+
+test "typing the same thing again always finds the fact that it made" (typed: Text) {
+  expect spelled([tidy(typed)], typed) == tidy(typed)
+}
+
 test "what was typed comes first, and then the facts that have those words in any order" {
   expect suggestions(known, "flat  bell ") == ["flat bell", "the bell is flat"]
 }
