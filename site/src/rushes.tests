@@ -1,0 +1,68 @@
+// Generated films, for the tests that compare the page with the plain viewer.
+import test_tabs { BrowserTab, open_blank_tab }
+import ./rules/film { Act, Film, Sequence }
+import ./rules/saving
+import ./rules/scene { Scene }
+import ./viewer { Row }
+
+// There are only three facts, so that scenes often share them.
+pub type FactBits = Int where 0 <= it < 8
+pub type Opening = nothing | sequence | act
+pub data Shot { opens: Opening, length: u8, is_lifted: Bool, reveals: FactBits, needs: FactBits }
+pub type Shots = List<Shot> where it.size <= 10
+
+fn facts_in(bits: FactBits) -> List<Text> {
+  [1, 2, 4].filter(bit => (bits & bit) != 0).map(bit => "fact {bit}")
+}
+
+pub fn rows_of(shots: [Shot]) -> List<Row> {
+  var rows: List<Row> = [Row { depth: :act, title: "First act" }, Row { depth: :sequence, title: "First sequence" }]
+  for number, shot in shots {
+    if shot.opens == :act { rows.push(Row { depth: :act, title: "Act {number}" }) }
+    if shot.opens != :nothing { rows.push(Row { depth: :sequence, title: "Sequence {number}" }) }
+    rows.push(Row {
+      depth: :scene,
+      title: "Scene {number}",
+      length: shot.length,
+      is_lifted: shot.is_lifted,
+      reveals: facts_in(shot.reveals),
+      needs: facts_in(shot.needs),
+    })
+  }
+
+  rows
+}
+
+fn assembled(rows: [Row]) -> Film {
+  var acts = List<Act>()
+  for id, row in rows {
+    if row.depth == :act {
+      acts.push(Act { id, title: row.title })
+      continue
+    }
+
+    edit sequences = acts[acts.size - 1].sequences
+    if row.depth == :sequence {
+      sequences.push(Sequence { id, title: row.title })
+      continue
+    }
+
+    sequences[sequences.size - 1].scenes.push(Scene {
+      id,
+      title: row.title,
+      length: row.length,
+      is_lifted: row.is_lifted,
+      reveals: row.reveals,
+      relies_on: row.needs,
+    })
+  }
+
+  Film { title: "Rushes", slot: 600, acts }
+}
+
+pub fn open_film(rows: [Row]) -> BrowserTab {
+  tab = open_blank_tab()
+  tab.store(:local, "film", saving.write(assembled(rows)))
+  tab.visit("/")
+  tab
+}

@@ -1,0 +1,130 @@
+// A plain model of someone who simply watches the film from the start, and what the page should
+// show for her. It calls none of the rules.
+import test_tabs { BrowserTab, css }
+
+pub type Depth = act | sequence | scene
+
+// The outline is a list of these. A heading owns the deeper rows that follow it.
+pub data Row {
+  depth: Depth,
+  title: Text,
+  length: Int = 0,
+  is_lifted: Bool = false,
+  reveals: List<Text> = [],
+  needs: List<Text> = [],
+}
+
+pub fn end_of(rows: [Row], at: Int) -> Int {
+  var end = at + 1
+  while end < rows.size and Int(rows[end].depth) > Int(rows[at].depth) { end += 1 }
+  end
+}
+
+pub fn looks_lifted(rows: [Row], at: Int) -> Bool {
+  scenes = rows[at..end_of(rows, at)].filter(row => row.depth == :scene)
+  not scenes.is_empty() and scenes.all(row => row.is_lifted)
+}
+
+fn watched(rows: [Row]) -> List<Row> { rows.filter(row => not row.is_lifted) }
+fn time_to_watch(rows: [Row]) -> Int { watched(rows).sum(row => row.length) }
+fn learned(rows: [Row]) -> List<Text> { watched(rows).flat_map(row => row.reveals) }
+
+pub fn puzzles(rows: [Row], at: Int) -> List<Text> {
+  if rows[at].is_lifted { return [] }
+  rows[at].needs.filter(fact => not learned(rows[..at]).has(fact))
+}
+
+pub fn rows_where(rows: [Row], is_wanted: fn(Int) -> Bool) -> List<Int> {
+  List.filled_by(rows.size, at => Int(at)).filter(is_wanted)
+}
+
+pub fn other_tellers(rows: [Row], at: Int, fact: Str) -> List<Int> {
+  rows_where(rows, other => other != at and rows[other].reveals.has(fact))
+}
+
+pub fn clock(seconds: Int) -> Text {
+  (hours, minutes, rest) = (seconds / 3600, seconds / 60 % 60, (seconds % 60).zero_pad(2))
+  if hours == 0 { "{minutes}:{rest}" } else { "{hours}:{minutes.zero_pad(2)}:{rest}" }
+}
+
+fn margin(rows: [Row], at: Int) -> List<Text> {
+  var said = List<Text>()
+  for fact in puzzles(rows, at) {
+    said.push("Not yet told: {fact}")
+    tellers = other_tellers(rows, at, fact)
+    for teller in tellers {
+      whereabouts = match (rows[teller].is_lifted, teller > at) {
+        (true, false) => "is lifted"
+        (true, true) => "is lifted, and comes later"
+        (false, _) => "comes later, at {clock(time_to_watch(rows[..teller]))}"
+      }
+
+      said.push("“{rows[teller].title}” {whereabouts}.")
+    }
+
+    if tellers.is_empty() {
+      is_own = rows[at].reveals.has(fact)
+      said.push(if is_own { "Only this scene itself reveals it." } else { "No scene reveals it." })
+    }
+  }
+
+  said
+}
+
+fn line(rows: [Row], at: Int) -> List<Text> {
+  row = rows[at]
+  length = if row.depth == :scene { row.length } else { time_to_watch(rows[at..end_of(rows, at)]) }
+  start = if looks_lifted(rows, at) { "lifted" } else { clock(time_to_watch(rows[..at])) }
+  var said: List<Text> = [row.title, clock(length), start]
+  if not row.reveals.is_empty() { said.push("reveals {row.reveals.join("; ")}") }
+  if not row.needs.is_empty() { said.push("relies on {row.needs.join("; ")}") }
+  said + margin(rows, at)
+}
+
+fn titles_where(rows: [Row], is_wanted: fn(Int) -> Bool) -> List<Text> {
+  rows_where(rows, is_wanted).map(at => rows[at].title)
+}
+
+pub fn check_paper(tab: BrowserTab, rows: [Row]) {
+  pieces = ".title, .length, .start, .gloss > span, .untold, .supplier span"
+  expect tab.texts(css(pieces)) == List.filled_by(rows.size, at => line(rows, at)).flatten()
+  expect tab.texts(css(".lifted .title")) == titles_where(rows, at => looks_lifted(rows, at))
+  for depth in Depth.all {
+    expect tab.texts(css(".is-{depth.name} .title")) == titles_where(rows, at => rows[at].depth == depth)
+  }
+
+  running = clock(time_to_watch(rows))
+  lifted = clock(rows.filter(row => row.is_lifted).sum(row => row.length))
+  note_count = List.filled_by(rows.size, at => puzzles(rows, at)).flatten().size
+  expect tab.texts(css(".finis .time")) == [running]
+  tally = tab.texts(css(".tally b"))
+  expect (tally[0], tally[2], tally[3]) == (running, lifted, "{note_count}")
+}
+
+pub fn marked(take rows: List<Row>, at: Int, is_lifted: Bool) -> List<Row> {
+  for inside in at..end_of(rows, at) {
+    if rows[inside].depth == :scene { rows[inside].is_lifted = is_lifted }
+  }
+
+  rows
+}
+
+pub fn entry(at: Int) -> Text { css(".line:nth-child({at + 1}) .entry") }
+
+// This uses a key, since a click on a line would need Chromium.
+pub fn choose_row(tab: BrowserTab, at: Int) {
+  if tab.attribute(entry(at), "aria-pressed") != "true" { tab.press_in(entry(at), "enter") }
+}
+
+// The cost of a lift is found by making it, and watching the film again.
+pub fn check_cards(tab: BrowserTab, rows: [Row], chosen: Int) {
+  expect Set.of(tab.texts(css(".known i"))) == Set.of(learned(rows[..chosen]))
+
+  after = marked(rows.list(), chosen, not looks_lifted(rows, chosen))
+  difference = clock((time_to_watch(rows) - time_to_watch(after)).abs())
+  expect tab.texts(css(".cost b")).join("") == if after == rows { "" } else { difference }
+
+  warning = tab.texts(css(".harmful")).join("")
+  expect titles_where(rows, at => warning.contains("“{rows[at].title}”"))
+    == titles_where(rows, at => not looks_lifted(rows, chosen) and puzzles(after, at).size > puzzles(rows, at).size)
+}
