@@ -1,5 +1,6 @@
 import test_tabs { css, open_blank_tab, open_tab }
 import ./reading { end_time }
+import ./rushes { open_film }
 
 with test_tabs
 
@@ -54,4 +55,16 @@ test "work goes on while the storage is full, and is saved once there's room" {
   tab.click("Lift The bank says no")
   tab.reload()
   expect end_time(tab) == "55:30"
+}
+
+test "Undo goes back 200 steps, and no further" {
+  set_time_limit(120s)
+  tab = open_film([])
+  for minutes in 1..=201 {
+    tab.type("Slot", "{minutes}")
+    tab.press("enter")
+  }
+
+  for _ in 0..200 { tab.click("Undo") }
+  expect tab.value("Slot") == "1:00" and tab.is_disabled("Undo")
 }

@@ -120,6 +120,9 @@ pub fn choose_row(tab: BrowserTab, at: Int) {
 pub fn check_cards(tab: BrowserTab, rows: [Row], chosen: Int) {
   expect Set.of(tab.texts(css(".known i"))) == Set.of(learned(rows[..chosen]))
 
+  // Even a lifted scene's card marks what it would lack.
+  expect tab.count(css(".not-told")) == puzzles(marked(rows.list(), chosen, false), chosen).size
+
   after = marked(rows.list(), chosen, not looks_lifted(rows, chosen))
   difference = clock((time_to_watch(rows) - time_to_watch(after)).abs())
   expect tab.texts(css(".cost b")).join("") == if after == rows { "" } else { difference }
