@@ -16,10 +16,16 @@ fn facts_in(bits: FactBits) -> List<Text> {
 }
 
 pub fn rows_of(shots: [Shot]) -> List<Row> {
-  var rows: List<Row> = [Row { depth: :act, title: "First act" }, Row { depth: :sequence, title: "First sequence" }]
+  var rows: List<Row> = [
+    Row { depth: :act, title: "First act" },
+    Row { depth: :sequence, title: "First sequence" },
+  ]
   for number, shot in shots {
     if shot.opens == :act { rows.push(Row { depth: :act, title: "Act {number}" }) }
-    if shot.opens != :nothing { rows.push(Row { depth: :sequence, title: "Sequence {number}" }) }
+    if shot.opens != :nothing {
+      rows.push(Row { depth: :sequence, title: "Sequence {number}" })
+    }
+
     rows.push(Row {
       depth: :scene,
       title: "Scene {number}",

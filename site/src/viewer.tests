@@ -90,7 +90,8 @@ pub fn check_paper(tab: BrowserTab, rows: [Row]) {
   expect tab.texts(css(pieces)) == List.filled_by(rows.size, at => line(rows, at)).flatten()
   expect tab.texts(css(".lifted .title")) == titles_where(rows, at => looks_lifted(rows, at))
   for depth in Depth.all {
-    expect tab.texts(css(".is-{depth.name} .title")) == titles_where(rows, at => rows[at].depth == depth)
+    expect tab.texts(css(".is-{depth.name} .title"))
+      == titles_where(rows, at => rows[at].depth == depth)
   }
 
   running = clock(time_to_watch(rows))
@@ -128,6 +129,8 @@ pub fn check_cards(tab: BrowserTab, rows: [Row], chosen: Int) {
   expect tab.texts(css(".cost b")).join("") == if after == rows { "" } else { difference }
 
   warning = tab.texts(css(".harmful")).join("")
-  expect titles_where(rows, at => warning.contains("“{rows[at].title}”"))
-    == titles_where(rows, at => not looks_lifted(rows, chosen) and puzzles(after, at).size > puzzles(rows, at).size)
+  expect titles_where(rows, at => warning.contains("“{rows[at].title}”")) == titles_where(
+    rows,
+    at => not looks_lifted(rows, chosen) and puzzles(after, at).size > puzzles(rows, at).size,
+  )
 }

@@ -109,17 +109,12 @@ pub fn stranded_by_lifting(scenes: [Scene], first: Size, end: Size) -> List<Size
   var lifted = scenes.list()
   for at in first..end { lifted[at].is_lifted = true }
 
-  prove lifts_run(scenes, lifted, first, end)
   var stranded = List<Size>()
   for at in end..scenes.size {
     invariant is_rising(stranded) and stranded.all(passed => passed < at)
     invariant every passed in 0..at { stranded.has(passed) == gains_a_note(scenes, lifted, passed) }
 
     if notes(lifted, at).any(note => knows(scenes, at, note.fact)) { stranded.push(at) }
-  }
-
-  prove every after: List<Scene> {
-    if lifts_run(scenes, after, first, end) { after == lifted }
   }
 
   stranded

@@ -120,8 +120,6 @@ pub fn lines(film: Film) -> List<Line> {
       })
 
       for s, scene in sequence.scenes {
-        invariant first == position(film, :sequence(a, q)) + s
-        invariant every line in all { is_true_to(film, line) }
         invariant is_in_order(all)
           and lists_all_above(film, all, :scene(a, q, s))
           and counts_off(all, first)

@@ -97,16 +97,11 @@ pub fn add_blank(edit film: Film, place: Place, id: Int) {
   }
 
   film.insert(place, blank)
-  prove all_but(film, place) == old film
-  prove every other: Place {
-    if is_within(other, place) and other != place { id_at(film, other) is none }
-  }
 
+  // Every other part keeps its id, at a place that has only shifted.
   prove every other: Place {
     is_within(other, place)
       or id_at(film, other) == id_at(old film, shifting.closed_up(other, place))
-  } by {
-    shifting.the_rest_close_up(film, place, other)
   }
 }
 

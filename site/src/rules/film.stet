@@ -140,8 +140,6 @@ pub fn Film.place_of(self, id: Int) -> Place? {
 
     if act.id == id { return Place.act(a) }
     for q, sequence in act.sequences {
-      invariant every passed in act.sequences[..q] { not is_in_sequence(id, passed) }
-
       if sequence.id == id { return Place.sequence(a, q) }
       for s, scene in sequence.scenes {
         if scene.id == id { return Place.scene(a, q, s) }

@@ -103,20 +103,18 @@ pub proof fn writing_settles_the_outline(one: Film, other: Film) {
   require every place: Place { written_at(one, place) == written_at(other, place) }
   claim one.acts == other.acts
 
+  // Two lists are the same length if neither has anything just past the end of the other.
   prove written_at(one, :act(one.acts.size)) is none
   prove written_at(other, :act(other.acts.size)) is none
-  prove one.acts.size == other.acts.size
   prove every a, act in one.acts { act == other.acts[a] } by {
     prove written_at(one, :act(a)) == written_at(other, :act(a))
     prove written_at(one, :sequence(a, act.sequences.size)) is none
     prove written_at(other, :sequence(a, other.acts[a].sequences.size)) is none
-    prove act.sequences.size == other.acts[a].sequences.size
     prove every q, sequence in act.sequences { sequence == other.acts[a].sequences[q] } by {
       spec twin = other.acts[a].sequences[q]
       prove written_at(one, :sequence(a, q)) == written_at(other, :sequence(a, q))
       prove written_at(one, :scene(a, q, sequence.scenes.size)) is none
       prove written_at(other, :scene(a, q, twin.scenes.size)) is none
-      prove sequence.scenes.size == twin.scenes.size
       prove every s, scene in sequence.scenes { scene == twin.scenes[s] } by {
         prove written_at(one, :scene(a, q, s)) == written_at(other, :scene(a, q, s))
       }

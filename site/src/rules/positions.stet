@@ -49,20 +49,7 @@ pub proof fn follow_the_outline(film: Film, scene: Place, outer: Place) {
         == (0 <= position(film, scene) - position(film, outer) < count_in(part))
   }
 
-  acts_follow_on(film.acts)
   if scene is :scene(a, _, _) { sequences_follow_on(film.acts[a].sequences) }
-  if outer is :sequence(a, _) | :scene(a, _, _) and a < film.acts.size {
-    sequences_follow_on(film.acts[a].sequences)
-  }
-}
-
-proof fn acts_follow_on(acts: [Act]) {
-  claim every later in 0..=acts.size {
-    every a in 0..later {
-      count_in_acts(acts[..a]) + count_in_sequences(acts[a].sequences)
-        <= count_in_acts(acts[..later])
-    }
-  }
 }
 
 proof fn sequences_follow_on(sequences: [Sequence]) {
@@ -88,20 +75,14 @@ pub proof fn go_by_outline_alone(was: Film, now: Film) {
   }
 
   prove id_at(was, :act(was.acts.size)) is none and id_at(now, :act(now.acts.size)) is none
-  prove now.acts.size == was.acts.size
   prove every a, act in was.acts { are_same_sizes(act.sequences, now.acts[a].sequences) } by {
     spec twins = now.acts[a].sequences
     prove id_at(was, :sequence(a, act.sequences.size)) is none
       and id_at(now, :sequence(a, twins.size)) is none
-    prove twins.size == act.sequences.size
     prove every q, sequence in act.sequences { sequence.scenes.size == twins[q].scenes.size } by {
       prove id_at(was, :scene(a, q, sequence.scenes.size)) is none
       prove id_at(now, :scene(a, q, twins[q].scenes.size)) is none
     }
-  }
-
-  prove every a, act in was.acts { count_alike(act.sequences, now.acts[a].sequences) } by {
-    same_sizes_count_alike(act.sequences, now.acts[a].sequences)
   }
 
   prove every a in 0..=was.acts.size {
@@ -111,17 +92,4 @@ pub proof fn go_by_outline_alone(was: Film, now: Film) {
 
 spec fn are_same_sizes(ones: [Sequence], others: [Sequence]) -> Bool {
   ones.size == others.size and every q, one in ones { one.scenes.size == others[q].scenes.size }
-}
-
-spec fn count_alike(ones: [Sequence], others: [Sequence]) -> Bool {
-  ones.size == others.size
-    and count_in_sequences(ones) == count_in_sequences(others)
-    and every q in 0..=ones.size {
-      count_in_sequences(ones[..q]) == count_in_sequences(others[..q])
-    }
-}
-
-proof fn same_sizes_count_alike(ones: [Sequence], others: [Sequence]) {
-  require are_same_sizes(ones, others)
-  claim count_alike(ones, others)
 }

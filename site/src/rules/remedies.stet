@@ -57,6 +57,8 @@ pub proof fn an_answer_works(film: Film, supplier: Scene, from: Place, noted: Sc
   prove found_at(restored, from) == Part.scene(Scene { ..supplier, is_lifted: false })
   prove all_but(restored, from) == all_but(film, from)
   prove shifting.is_move(restored, after, from, to)
+
+  // Every other scene still has above it all the scenes in the cut that it had.
   prove every place: Place {
     if found_at(after, place) is some(:scene(found)) and place != to {
       source = shifting.origin(restored, from, to, place)

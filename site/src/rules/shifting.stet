@@ -55,8 +55,6 @@ pub proof fn cutting_keeps_ids_distinct(film: Film, gap: Place) {
     if found_at(all_but(film, gap), place) is not none {
       id_at(all_but(film, gap), place) == id_at(film, opened_up(film, place, gap))
     }
-  } by {
-    the_rest_close_up(film, gap, opened_up(film, place, gap))
   }
 }
 
