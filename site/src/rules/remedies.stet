@@ -19,6 +19,8 @@ spec fn has_note(film: Film, id: Int, fact: Fact) -> Bool {
 
 // Puts the supplier in the cut, and moves it to just before the noted scene if it came later.
 pub fn tell_first(edit film: Film, supplier_id: Int, noted_id: Int) {
+  claim if has_distinct_ids(old film) { has_distinct_ids(film) }
+
   supplier = film.place_of(supplier_id) else return
   noted = film.place_of(noted_id) else return
   lifting.set_lifted(edit film, supplier_id, false)
