@@ -22,16 +22,25 @@ The browser keeps one film, and saves each change. Undo goes back 200 steps, unt
 
 ## Its rules
 
-| Rule | Proved, for every film | Only tested |
+The first four rules are the brief's. A part is an act, a sequence or a scene.
+
+| Rule | Proved | Only tested |
 |-|-|-|
-| A sequence always moves with everything inside it. | A move to any place that has room succeeds. The part arrives whole, the rest of the outline is unchanged, and no scene is lost, repeated or altered. | Which move a drag, a key or a link asks for. |
-| The running time counts only scenes still in the cut. | The running time is the sum of those scenes' lengths, and a start time is that sum for the scenes before. The running and lifted times add up to all the footage. | Which scenes a heading's times cover, and how times are written and read. |
-| A note appears exactly when no earlier scene in the cut reveals the needed fact. | A scene in the cut gets notes for just those facts. Each note has every other scene that reveals its fact, and they're all later or lifted. | The notes' wording, and matching what's typed to a known fact. |
-| Restoring a lifted scene loses nothing. | Lifting changes nothing but the scene's mark, and restoring it gives back the same film. | That the scene is still drawn in its place. |
+| A sequence always moves with everything inside it. | A move to any place that has room succeeds. The part arrives whole, the rest of the outline is unchanged, and no scene is lost, repeated or altered. | Which move a drag or a key asks for. |
+| The running time counts only scenes still in the cut. | The running time is the sum of those scenes' lengths. A line's start is that sum for the scenes above it, and a heading's length for those inside it. The running and lifted times add up to all the footage. | How times are written and read, and how much has to come out. |
+| A note appears exactly when no earlier scene in the cut reveals the needed fact. | A scene in the cut gets one note for each such fact, and no others. A note names every other scene that reveals its fact, once each and in order, and they're all later or lifted. | The notes' wording, adding them up for the bar, and matching what's typed to a known fact. |
+| Lifted scenes stay faintly in place, and restoring one loses nothing. | Lifting or restoring a part marks every scene in it, and changes nothing else. Lifting and then restoring gives back the same film, if none of that part's scenes was already lifted. | Which lines show as lifted, and that they're faint. That test reads the opacity from the style sheets, and not from the screen. |
+| The contents are the film. | Every part has one line, in reading order, with its id and title. The line spans just that part's scenes, in a list that has all the film's scenes in order. | Numbering the acts and sequences. |
+| An edit changes the chosen part and no other. | A new title, length or list of facts goes to the part that's named, and changes nothing else.† Adding a part leaves the rest as it was. Deleting takes just the part that the editor saw, or nothing if that has changed.† | That each control names the right part, during a drag or after another tab's change too. Where a new part goes, and what it starts with. |
+| Answering a note works. | The note goes, only the scene that it named is restored or moved, and no other scene gains a note.† | Which scenes the link passes. |
+| A lift costs what its card said. | It saves just that much time, and just the scenes that were named gain a note.† | What restoring would add. |
+| Rewording a fact changes it everywhere. | Every scene has the new words in place of the old, with its other facts and none twice, even after a merge. Nothing else changes, and nothing that was told becomes untold. | The order of a scene's facts, and telling that new words are a merge. |
 
-The proofs are about the functions in site/src/rules, and cover calls that return. The claims on moving and lifting take their meaning of a place from four short functions in film.stet (`has`, `has_room_at`, `part_at` and `without`), which the code shares and which are only tested.
+The proofs hold for every film, except that those marked † are for films in which no two parts share an id. It's proved that a film that's read from a file or the browser is one of those, and that each edit above keeps it so. That the sample and the blank outline are is tested.
 
-Laying the outline out flat for the rules, and drawing their answers, are only tested, partly against a plain model of a viewer on generated films. So are the threads, the reel, the cost of a lift, adding, deleting, rewording, saving and undo.
+The proofs are about the functions in site/src/rules, and cover calls that return. They stop there, so passing values to those functions and drawing their answers are only tested. So are the threads, the reel, the index, saving and undo. Much of that is compared with a plain model of a viewer, as generated films open, after each step of a shuffled session of moves, lifts, edits and undos, and during drags.
+
+Two things are checked as the page runs. A film that's read is refused if it repeats an id or one scene's fact, and a time is refused if it's past 99:59:59.
 
 ## Where the brief was silent
 
@@ -39,12 +48,16 @@ Laying the outline out flat for the rules, and drawing their answers, are only t
 - A scene can't supply a fact to itself. A fact that no scene reveals gets a note that says so.
 - Lifting or restoring a sequence or an act does so to every scene in it, so a scene that had been lifted on its own comes back too. Undo keeps it lifted.
 - A typed fact is the same as a known one if they differ only in case, spacing, the style of apostrophe or closing periods. It isn't noted until you press Enter or pick it.
+- An edit that's made during a drag ends the drag, and puts the held part back.
+- If another tab changes a part while you're being asked whether to delete it, it's kept.
 - A bare number is a length in minutes, and a new scene lasts one.
 - The paper stays cream in dark mode.
 
 ## The code
 
 In site/src, rules/ has the types and plain functions, and views/ has the markup and its styles. Between them, project.stet keeps the saved film, desk.stet has what's selected or held, and gesture.stet and commands.stet hear the pointer and the keys.
+
+Four files in rules/ are only for claims and proofs. meaning.stet and positions.stet say what a place in the outline means, without calling the code that they judge. whole_film.stet carries the rules on notes and times from the flat list of scenes back to the outline, and shifting.stet has lemmas about moves. The plain viewer is site/src/viewer.tests.
 
 It uses Stet's look, icons, dialog, menus, tooltips, shortcuts, MultiSelect, uploads, extra/undo and extra/sortable/dragging. It leaves these parts:
 
