@@ -90,3 +90,10 @@ test "a new fact isn't mistaken for an old one that has the same words in it" {
   enter(tab, "Reveals", "the brothers speak")
   expect tab.texts(css("#line-222 .gloss")) == ["reveals the brothers speak"]
 }
+
+test "entering a fact a second time doesn't note another that has the same words in it" {
+  tab = open_tab("/")
+  choose(tab, 222)
+  for _ in 0..2 { enter(tab, "Reveals", "the brothers speak") }
+  expect tab.texts(css("#line-222 .gloss")) == ["reveals the brothers speak"]
+}
