@@ -1,5 +1,7 @@
 import test_tabs { BrowserTab, css, open_tab, role }
 import ./reading { choose, notes_beside }
+import ./rushes { Shot, open_film, rows_of }
+import ./viewer { choose_row }
 
 with test_tabs
 
@@ -96,4 +98,23 @@ test "entering a fact a second time doesn't note another that has the same words
   choose(tab, 222)
   for _ in 0..2 { enter(tab, "Reveals", "the brothers speak") }
   expect tab.texts(css("#line-222 .gloss")) == ["reveals the brothers speak"]
+}
+
+// Phrases made of so few words often repeat or contain each other, and may be blank.
+type Word = they | never | speak
+type Phrase = List<Word> where it.size <= 3
+type Phrases = List<Phrase> where it.size <= 4
+
+test "Enter notes the words that were typed, and never any others" (phrases: Phrases) {
+  set_time_limit(120s)
+  only = Shot { opens: :nothing, length: 60, is_lifted: false, reveals: 1, needs: 0 }
+  tab = open_film(rows_of([only]))
+  choose_row(tab, 2)
+  var noted = List<Text>()
+  for phrase in phrases.repeat(2) {
+    words = phrase.map(word => "{word.name}").join(" ")
+    if not words.is_empty() { noted.push_unique(words) }
+    enter(tab, "Relies on", "{words} ")
+    expect tab.texts(css(".fact-field:has(#relies-on) .chip i")) == noted
+  }
 }
