@@ -32,10 +32,12 @@ pub fn spelled(known: [Fact], typed: Str) -> Fact? {
 }
 
 // What was typed, and then the known facts that have all its words. Enter takes the first, so
-// "the brothers speak" is never turned into "the brothers no longer speak".
-pub fn suggestions(known: [Fact], typed: Str) -> List<Fact> {
+// "the brothers speak" is never turned into "the brothers no longer speak". For that reason
+// there are none if what was typed can't be offered, since it's blank or is already `noted`.
+pub fn suggestions(known: [Fact], typed: Str, noted: [Fact] = []) -> List<Fact> {
+  if typed.is_empty() { return known }
   wanted = spelling_key(typed)
-  if wanted.is_empty() { return known }
+  if wanted.is_empty() or spelled(noted, typed) is not none { return [] }
   matches = known.filter(fact => wanted.words().all(word => spelling_key(fact).contains(word)))
   exact = spelled(known, typed) else tidy(typed)
   [exact] + matches.filter(fact => fact != exact)

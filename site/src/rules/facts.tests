@@ -19,7 +19,10 @@ test "what was typed comes first, and then the facts that have those words in an
   expect suggestions(known, "flat  bell ") == ["flat bell", "the bell is flat"]
 }
 
-test "a blank is never offered" { expect suggestions(known, each("", "  ", " . ")) == known }
+test "an empty field offers every fact, and a blank offers none" {
+  expect suggestions(known, "") == known
+  expect suggestions(known, each("  ", " . ")) == []
+}
 
 test "a merge keeps a scene's facts in their order, and reaches a lifted scene too" {
   var outline = sketched("a|B")

@@ -13,14 +13,14 @@ pub view FactField(
   on.change: List<Fact>,
 ) {
   var typed = ""
-  live offered = facts.suggestions(desk.all_facts, @typed)
+  live offered = facts.suggestions(desk.all_facts, @typed, noted: chosen)
 
   <div class="fact-field">
     <label class="small-caps" for={id}>{label}</label>
     <MultiSelect
       id={id}
       placeholder="Type a fact, then press Enter"
-      no_options="That’s already noted"
+      no_options={if facts.tidy(@typed).is_empty() { "" } else { "That’s already noted" }}
       chosen={chosen.map(as_option)}
       options={@offered.map(as_option)}
       on.search={@typed = value}
