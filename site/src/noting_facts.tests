@@ -1,3 +1,4 @@
+import random
 import test_tabs { BrowserTab, css, open_tab, role }
 import ./reading { choose, notes_beside }
 import ./rushes { Shot, open_film, rows_of }
@@ -100,21 +101,23 @@ test "entering a fact a second time doesn't note another that has the same words
   expect tab.texts(css("#line-222 .gloss")) == ["reveals the brothers speak"]
 }
 
-// Phrases made of so few words often repeat or contain each other, and may be blank.
-type Word = they | never | speak
-type Phrase = List<Word> where it.size <= 3
-type Phrases = List<Phrase> where it.size <= 4
+// Phrases made of so few words often contain each other. The first is blank.
+fn phrases(most_words: Int) -> List<Text> {
+  if most_words == 0 { return [" "] }
+  shorter = phrases(most_words - 1)
+  phrases(0) + shorter.flat_map(rest => ["we", "do", "go"].map(word => "{word} {rest}"))
+}
 
-test "Enter notes the words that were typed, and never any others" (phrases: Phrases) {
+test "Enter notes the words that were typed, and never any others" {
   set_time_limit(120s)
   only = Shot { opens: :nothing, length: 60, is_lifted: false, reveals: 1, needs: 0 }
   tab = open_film(rows_of([only]))
   choose_row(tab, 2)
-  var noted = List<Text>()
-  for phrase in phrases.repeat(2) {
-    words = phrase.map(word => "{word.name}").join(" ")
-    if not words.is_empty() { noted.push_unique(words) }
-    enter(tab, "Relies on", "{words} ")
+  var dice = random.new(1), session = phrases(3).repeat(2), noted = List<Text>()
+  dice.shuffle(edit session)
+  for phrase in session {
+    if not phrase.is_blank() { noted.push_unique(phrase.trim()) }
+    enter(tab, "Relies on", phrase)
     expect tab.texts(css(".fact-field:has(#relies-on) .chip i")) == noted
   }
 }
