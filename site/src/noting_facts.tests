@@ -101,6 +101,14 @@ test "entering a fact a second time doesn't note another that has the same words
   expect tab.texts(css("#line-222 .gloss")) == ["reveals the brothers speak"]
 }
 
+test "a fact that's pasted with a no-break space in it is the one that viewers know" {
+  tab = open_tab("/")
+  choose(tab, 222)
+  enter(tab, "Relies on", "the foundry is in\u{a0}debt")
+  expect notes_beside(tab, 222) == []
+  expect tab.texts(css("#line-222 .gloss")) == ["relies on the foundry is in debt"]
+}
+
 // Phrases made of so few words often contain each other. The first is blank.
 fn phrases(most_words: Int) -> List<Text> {
   if most_words == 0 { return [" "] }
