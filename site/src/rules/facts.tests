@@ -6,6 +6,17 @@ test "a fact that's spelled a little differently isn't a new one" {
   expect suggestions(known, "  col's   BACK. ") == ["Col’s back", "Col’s back is bad"]
 }
 
+test "a fact is found however it's spaced, quoted or closed, and no other is" {
+  space = each(" ", "  ", "\t", "\u{a0}", "\u{2009}", "\u{202f}", "\u{3000}")
+  apostrophe = each("'", "’", "‘", "ʼ")
+  (open, close) = each(("\"", "\""), ("“", "”"))
+  ending = each("", ".", "...", "…", " … .")
+  typed = "{space}col{apostrophe}s{space}bell is {open}flat{close}{ending}{space}"
+  (fact, other) = ("Col’s bell is “flat”", "Col’s bell isn’t “flat”")
+  expect spelled([other, fact], typed) == fact
+  expect spelled([other, tidy(typed)], fact) == tidy(typed)
+}
+
 test "a fact that trails off is found again" {
   expect suggestions([tidy("he waits...")], "He waits...") == ["he waits"]
   expect suggestions(["he waits.."], "He waits...") == ["he waits.."]
