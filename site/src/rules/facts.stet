@@ -19,11 +19,19 @@ pub fn mentioned(scenes: [Scene]) -> List<Fact> {
 // Drops stray spaces and closing periods.
 pub fn tidy(typed: Str) -> Fact {
   var words = unicode.trim(typed)
-  while words.strip_suffix(".") is some(shorter) { words = unicode.trim(shorter) }
-  words.words().list().join(" ")
+  while (words.strip_suffix(".") else words.strip_suffix("…")) is some(shorter) {
+    words = unicode.trim(shorter)
+  }
+
+  unicode.words(words).join(" ")
 }
 
-fn spelling_key(fact: Str) -> Text { unicode.name_key(tidy(fact).replace("’", "'")) }
+fn spelling_key(fact: Str) -> Text {
+  var plain = tidy(fact)
+  for apostrophe in ["’", "‘", "ʼ"] { plain = plain.replace(apostrophe, "'") }
+  for quote in ["“", "”"] { plain = plain.replace(quote, `"`) }
+  unicode.name_key(plain)
+}
 
 // The known fact that these words spell, whatever their case or apostrophes.
 pub fn spelled(known: [Fact], typed: Str) -> Fact? {
