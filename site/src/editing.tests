@@ -57,3 +57,14 @@ test "the film's title and slot can be changed" {
   tab.press("enter")
   expect tab.texts(css("h1")) == ["The Bell"] and tab.is_visible("4:00 to come out")
 }
+
+test "Undo brings back a title that was typed over on a later visit" {
+  tab = open_tab("/")
+  choose(tab, 111)
+  tab.type("Title", "Silence")
+  choose(tab, 112)
+  choose(tab, 111)
+  tab.type("Title", "l")
+  tab.click("Undo")
+  expect titles(tab)[0] == "Silence"
+}
