@@ -68,3 +68,20 @@ test "Undo brings back a title that was typed over on a later visit" {
   tab.click("Undo")
   expect titles(tab)[0] == "Silence"
 }
+
+test "each visit to a title is a step to undo, whoever's it is and however it was left" {
+  (id, way_out) = (each(none, some(100), some(110), some(111)), each("tab", "shift+tab", "escape"))
+  tab = open_tab("/")
+  for title in ["One", "Two"] {
+    if id is some(chosen) and tab.count(css(".selection")) == 0 {
+      tab.press_in(css("#entry-{chosen}"), "enter")
+    }
+
+    tab.type("Title", title)
+    tab.press(way_out)
+    tab.focus("Add an act")
+  }
+
+  tab.click("Undo")
+  expect tab.texts(css("h1, .title")).filter(title => title is "One" | "Two") == ["One"]
+}
