@@ -50,6 +50,9 @@ pub fn change(make_change: fn(edit Film), field: Text? = none) -> ignorable Bool
   true
 }
 
+// Coming back to a field starts a new run, so that Undo can return to what it held.
+pub fn start_typing() { @last_field = none }
+
 pub fn step_back() {
   if was_behind() { return }
   @last_field = none

@@ -177,12 +177,13 @@ fn Session.change(edit self, step: Step, at: Int, pick: Int) {
   @titles_given += 1
   rows = recut(@tab, @cuts[@now], step, at, pick, "T{@titles_given}")
 
+  // Typing in a title is a single step to undo, until the field is left.
+  is_same_run = step == :retitle and @typing_at == at
+  @typing_at = if step == :retitle { at } else { none }
+
   // Rewording a fact as itself leaves nothing to undo.
   if rows == @cuts[@now] { return }
-
-  // A run of typing in one title is a single step to undo.
-  if step != :retitle or @typing_at != at { @now += 1 }
-  @typing_at = if step == :retitle { at } else { none }
+  if not is_same_run { @now += 1 }
   @cuts.truncate(@now)
   @cuts.push(rows)
 }

@@ -34,6 +34,7 @@ pub view Card(line: Line) {
           autocomplete="off"
           placeholder="Untitled {line.level().name}"
           value={line.title}
+          on.focus={project.start_typing()}
           on.input={project.change(
             it => edits.retitle(edit it, line.id, value),
             field: "title {line.id}",

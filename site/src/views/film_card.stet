@@ -13,6 +13,7 @@ pub view FilmCard() {
           autocomplete="off"
           placeholder="Untitled film"
           value={project.current.title}
+          on.focus={project.start_typing()}
           on.input={project.change(it => it.title = copy value, field: "film title")}
         />
       </label>
