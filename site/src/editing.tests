@@ -85,3 +85,21 @@ test "each visit to a title is a step to undo, whoever's it is and however it wa
   tab.click("Undo")
   expect tab.texts(css("h1, .title")).filter(title => title is "One" | "Two") == ["One"]
 }
+
+test "Escape closes the card with the length that was typed, as it does with the title" {
+  tab = open_tab("/")
+  choose(tab, 111)
+  tab.type("Title", "Silence")
+  tab.type("Length", "3:10")
+  tab.press("escape")
+  expect titles(tab)[0] == "Silence" and end_time(tab) == "1:05:00"
+}
+
+test "the length on the card follows Undo, though a slip was typed and rubbed out" {
+  tab = open_tab("/")
+  choose(tab, 111)
+  tab.type("Length", "3:00")
+  for key in ["enter", "5", "backspace"] { tab.press(key) }
+  tab.click("Undo")
+  expect tab.value("Length") == "2:10"
+}
