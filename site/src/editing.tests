@@ -103,3 +103,24 @@ test "the length on the card follows Undo, though a slip was typed and rubbed ou
   tab.click("Undo")
   expect tab.value("Length") == "2:10"
 }
+
+test "a time is taken however its field is left, and the field then follows the film" {
+  set_time_limit(120s)
+  (field, way_out, has_slip) =
+    (each("Length", "Slot"), each("enter", "tab", "shift+tab", "escape"), each(false, true))
+  tab = open_tab("/")
+  if field == "Length" { tab.press_in(css("#entry-111"), "enter") }
+  before = tab.value(field)
+  tab.type(field, "7")
+  tab.press(way_out)
+  expect tab.is_visible(if field == "Length" { "16:50 to come out" } else { "57:00 to come out" })
+
+  if not tab.is_visible(field) { tab.press_in(css("#entry-111"), "enter") }
+  expect tab.value(field) == "7:00"
+  if has_slip {
+    for key in ["end", "5", "backspace"] { tab.press_in(field, key) }
+  }
+
+  tab.click("Undo")
+  expect tab.value(field) == before and tab.is_visible("12:00 to come out")
+}
