@@ -7,8 +7,9 @@ pub view TimeField(label: Str, seconds: Seconds, on.enter: Seconds) {
   var typed: Text? = none
   var is_refused = false
 
-  fn enter(text: Str) {
-    parsed = timecode.parse(text)
+  // The browser sends no change if the text ends as it began, or if Escape closes the card.
+  fn enter() {
+    parsed = timecode.parse(@typed else return)
     @is_refused = parsed is none
     if parsed is some(entered) {
       @typed = none
@@ -25,7 +26,9 @@ pub view TimeField(label: Str, seconds: Seconds, on.enter: Seconds) {
       aria-describedby="advice-{@id}"
       value={@typed else timecode.write(seconds)}
       on.input={@typed = value}
-      on.change={enter(value)}
+      on.change={enter()}
+      on.blur={enter()}
+      on.keydown.escape={enter()}
     />
   </label>
 
