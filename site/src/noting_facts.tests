@@ -67,6 +67,15 @@ test "half a fact doesn't follow the editor to another scene" {
   expect tab.value("Reveals") == ""
 }
 
+test "a fact that's left in its field isn't lost when the editor goes on to the next scene" {
+  tab = open_tab("/")
+  choose(tab, 221)
+  tab.type("Relies on", "Col has come back")
+  tab.press("tab")
+  choose(tab, 222)
+  expect notes_beside(tab, 221).first() == "Not yet told: Col has come back"
+}
+
 test "a fact is reworded in every scene at once, but never to nothing" {
   tab = open_tab("/")
   tab.click("Reword: Martin is going deaf")
