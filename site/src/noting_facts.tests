@@ -76,6 +76,52 @@ test "a fact that's left in its field isn't lost when the editor goes on to the 
   expect notes_beside(tab, 221).first() == "Not yet told: Col has come back"
 }
 
+type WayOut = close | escape | another_line | next_note | add_a_scene
+
+test "however a card closes, its scene gets what was left in each field, and no other does" {
+  set_time_limit(120s)
+  way_out = each(WayOut.close, :escape, :another_line, :next_note, :add_a_scene)
+  tab = open_tab("/")
+  others = css(".line:not(#line-222) .gloss > span")
+  before = tab.texts(others)
+  choose(tab, 222)
+  tab.type("Reveals", "bronze rings.")
+  tab.type("Relies on", "COL has come back")
+  match way_out {
+    :close => tab.click("Close")
+    :escape => tab.press_in("Title", "escape")
+    :another_line => choose(tab, 223)
+    :next_note => tab.press_in("Delete", "n")
+    :add_a_scene => tab.press_in("Add a scene after", "enter")
+  }
+
+  choose(tab, 221)
+  expect tab.texts(css("#line-222 .gloss > span"))
+    == ["reveals bronze rings", "relies on Col has come back"]
+  expect tab.texts(others) == before
+}
+
+test "words that only served to find a fact, or were rubbed out, aren't noted" {
+  tab = open_tab("/")
+  choose(tab, 222)
+  tab.type("Reveals", "x")
+  tab.press("backspace")
+  tab.type("Relies on", "debt")
+  tab.click(role(:option, "the foundry is in debt"))
+  choose(tab, 221)
+  expect tab.texts(css("#line-222 .gloss > span")) == ["relies on the foundry is in debt"]
+}
+
+test "words that were left on a scene that has gone don't pass to a new one with its id" {
+  tab = open_tab("/")
+  tab.click("Add a scene to The Pour")
+  tab.type("Reveals", "bronze rings")
+  tab.click("Undo")
+  tab.click("Add a scene to The Pour")
+  tab.click("Close")
+  expect tab.count(css(".index li")) == 12
+}
+
 test "a fact is reworded in every scene at once, but never to nothing" {
   tab = open_tab("/")
   tab.click("Reword: Martin is going deaf")
