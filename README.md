@@ -47,7 +47,9 @@ Two things are checked as the page runs. A film that's read is refused if it rep
 - A lifted scene has no margin notes, since nobody sees it. Its card still marks what it would lack.
 - A scene can't supply a fact to itself. A fact that no scene reveals gets a note that says so.
 - Lifting or restoring a sequence or an act does so to every scene in it, so a scene that had been lifted on its own comes back too. Undo keeps it lifted.
-- A typed fact is the same as a known one if they differ only in case, spacing, the style of apostrophes and quotes, or closing periods. It isn't noted until you press Enter or pick it.
+- A typed fact is the same as a known one if they differ only in case, spacing, the style of apostrophes and quotes, or closing periods.
+- Closing a card, even by Escape, keeps a length or a fact that's still in its field. A reload doesn't.
+- Each visit to a title is one step to undo.
 - An edit that's made during a drag ends the drag, and puts the held part back.
 - If another tab changes a part while you're being asked whether to delete it, it's kept.
 - A bare number is a length in minutes, and a new scene lasts one.

@@ -15,7 +15,11 @@ import ./rules/scene
 // A part that's being dragged. The film itself doesn't change until it's dropped.
 pub data Held { id: Int, from: Place, to: Place }
 
+// The words in the open card's two fields for facts, which haven't been entered yet.
+pub data Unentered { reveals: Text = "", relies_on: Text = "" }
+
 pub var held: Held? = none
+pub var unentered = Unentered {}
 var selected_id: Int? = none
 
 live shown = preview(project.current, @held)
@@ -38,13 +42,41 @@ pub fn line_with(id: Int) -> Line? { @lines.first_where(line => line.id == id) }
 
 // Selects a line, and brings it into sight.
 pub fn turn_to(id: Int) {
+  if id != @selected_id { note_unentered() }
   @selected_id = id
   Window.scroll_into_view("line-{id}")
   Window.focus("entry-{id}")
 }
 
 pub fn deselect() {
+  note_unentered()
   if @selected_id.take() is some(id) { Window.focus("entry-{id}") }
+}
+
+pub fn set_unentered(words: Unentered) { @unentered = words }
+
+// This waits for the card to close, since a chip that came as its field was left would move
+// whatever is being clicked below it.
+fn note_unentered() {
+  line = copy (@selected else return)
+  if line.level() != :scene or @unentered == (Unentered {}) { return }
+  var noted = copy @scenes[line.first]
+  if facts.meant(@all_facts, @unentered.reveals) is some(fact) { noted.reveals.push_unique(fact) }
+  if facts.meant(@all_facts + noted.reveals, @unentered.relies_on) is some(fact) {
+    noted.relies_on.push_unique(fact)
+  }
+
+  project.change(it => {
+    edits.set_detail(edit it, line.id, :reveals(noted.reveals))
+    edits.set_detail(edit it, line.id, :relies_on(noted.relies_on))
+  })
+}
+
+// Each card opens with empty fields.
+task clear_unentered {
+  restart on @selected?.id
+
+  @unentered = Unentered {}
 }
 
 pub fn next_place(line: Line, direction: Direction) -> Place? {

@@ -39,15 +39,20 @@ pub fn spelled(known: [Fact], typed: Str) -> Fact? {
   known.first_where(fact => spelling_key(fact) == wanted)
 }
 
+// The fact that these words stand for, which may be a new one. It's none for a blank.
+pub fn meant(known: [Fact], typed: Str) -> Fact? {
+  if tidy(typed).is_empty() { none } else { spelled(known, typed) else tidy(typed) }
+}
+
 // What was typed, and then the known facts that have all its words. Enter takes the first, so
 // "the brothers speak" is never turned into "the brothers no longer speak". For that reason
 // there are none if what was typed can't be offered, since it's blank or is already `noted`.
 pub fn suggestions(known: [Fact], typed: Str, noted: [Fact] = []) -> List<Fact> {
   if typed.is_empty() { return known }
+  exact = meant(known, typed) else return []
+  if noted.has(exact) { return [] }
   wanted = spelling_key(typed)
-  if wanted.is_empty() or spelled(noted, typed) is not none { return [] }
   matches = known.filter(fact => wanted.words().all(word => spelling_key(fact).contains(word)))
-  exact = spelled(known, typed) else tidy(typed)
   [exact] + matches.filter(fact => fact != exact)
 }
 

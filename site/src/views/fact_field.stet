@@ -9,21 +9,22 @@ pub view FactField(
   id: HtmlName,
   label: Str,
   chosen: List<Fact>,
+  typed: Str,
   untold: List<Fact> = [],
+  on.search: Text,
   on.change: List<Fact>,
 ) {
-  var typed = ""
-  live offered = facts.suggestions(desk.all_facts, @typed, noted: chosen)
+  live offered = facts.suggestions(desk.all_facts, typed, noted: chosen)
 
   <div class="fact-field">
     <label class="small-caps" for={id}>{label}</label>
     <MultiSelect
       id={id}
       placeholder="Type a fact, then press Enter"
-      no_options={if facts.tidy(@typed).is_empty() { "" } else { "That’s already noted" }}
+      no_options={if facts.tidy(typed).is_empty() { "" } else { "That’s already noted" }}
       chosen={chosen.map(as_option)}
       options={@offered.map(as_option)}
-      on.search={@typed = value}
+      on.search={on.search(value)}
       on.change={on.change(value.map(option => option.value))}
     >
       view row(option) {
