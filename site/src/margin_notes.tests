@@ -60,6 +60,17 @@ test "a whole sequence can be lifted and restored" {
   expect end_time(tab) == "1:04:00"
 }
 
+test "trying the film without a sequence doesn't bring back a scene that was already out" {
+  tab = open_tab("/")
+  before = tab.texts(css(".line"))
+  choose(tab, 120)
+  tab.click("Lift all its scenes")
+  tab.reload()
+  choose(tab, 120)
+  tab.press("l")
+  expect end_time(tab) == "1:04:00" and tab.texts(css(".line")) == before
+}
+
 test "a note can be answered by restoring the scene that it names" {
   tab = open_tab("/")
   order = titles(tab)
