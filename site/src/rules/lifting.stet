@@ -55,12 +55,12 @@ pub fn with_lifted(take film: Film, id: Int, is_lifted: Bool) -> Film {
   film
 }
 
-// A scene that was lifted beforehand would come back too, so this is for parts that have none.
+// This is for any part that can be lifted, which is one that has a scene in the cut.
 pub proof fn restoring_loses_nothing(film: Film, id: Int) {
-  require film.place_of(id) is some(chosen) and every place: Place {
-    if is_within(place, chosen) and found_at(film, place) is some(:scene(found)) {
-      not found.is_lifted
-    }
+  require film.place_of(id) is some(chosen) and any place: Place {
+    is_within(place, chosen)
+      and found_at(film, place) is some(:scene(found))
+      and not found.is_lifted
   }
 
   spec restored = with_lifted(with_lifted(film, id, true), id, false)
