@@ -29,7 +29,7 @@ The first four rules are the brief's. A part is an act, a sequence or a scene.
 | A sequence always moves with everything inside it. | A move to any place that has room succeeds. The part arrives whole, the rest of the outline is unchanged, and no scene is lost, repeated or altered. | Which move a drag or a key asks for. |
 | The running time counts only scenes still in the cut. | The running time is the sum of those scenes' lengths. A line's start is that sum for the scenes above it, and a heading's length for those inside it. The running and lifted times add up to all the footage. | How times are written and read, and how much has to come out. |
 | A note appears exactly when no earlier scene in the cut reveals the needed fact. | A scene in the cut gets one note for each such fact, and no others. A note names every other scene that reveals its fact, once each and in order, and they're all later or lifted. | The notes' wording, adding them up for the bar, and matching what's typed to a known fact. |
-| Lifted scenes stay faintly in place, and restoring one loses nothing. | Lifting or restoring a part marks every scene in it, and changes nothing else. Lifting and then restoring gives back the same film, if none of that part's scenes was already lifted. | Which lines show as lifted, and that they're faint. That test reads the opacity from the style sheets, and not from the screen. |
+| Lifted scenes stay faintly in place, and restoring one loses nothing. | Lifting a part takes out every scene in it, and restoring brings back those that went last, which is at least one if any is out. Neither changes anything else. Lifting a part that has a scene in the cut, and then restoring it, gives back the same film. | Which lines show as lifted, and that they're faint. That test reads the opacity from the style sheets, and not from the screen. |
 | The contents are the film. | Every part has one line, in reading order, with its id and title. The line spans just that part's scenes, in a list that has all the film's scenes in order. | Numbering the acts and sequences. |
 | An edit changes the chosen part and no other. | A new title, length or list of facts goes to the part that's named, and changes nothing else.† Adding a part leaves the rest as it was. Deleting takes just the part that the editor saw, or nothing if that has changed.† | That each control names the right part, during a drag or after another tab's change too. Where a new part goes, and what it starts with. |
 | Answering a note works. | The note goes, only the scene that it named is restored or moved, and no other scene gains a note.† | Which scenes the link passes. |
@@ -46,7 +46,7 @@ Two things are checked as the page runs. A film that's read is refused if it rep
 
 - A lifted scene has no margin notes, since nobody sees it. Its card still marks what it would lack.
 - A scene can't supply a fact to itself. A fact that no scene reveals gets a note that says so.
-- Lifting or restoring a sequence or an act does so to every scene in it, so a scene that had been lifted on its own comes back too. Undo keeps it lifted.
+- Restoring a sequence or an act takes back the latest lift inside it, so a scene that had been lifted before that stays out. Its card says how many scenes will come back, and can go on to the earlier lifts.
 - A typed fact is the same as a known one if they differ only in case, spacing, the style of apostrophes and quotes, or closing periods.
 - Closing a card, even by Escape, keeps a length or a fact that's still in its field. A reload doesn't.
 - Each visit to a title is one step to undo.

@@ -10,7 +10,7 @@ import ./rules/facts
 import ./rules/film { Film, Level, Place }
 import ./rules/lifting
 import ./rules/moves { Direction }
-import ./rules/scene
+import ./rules/scene { Scene }
 
 // A part that's being dragged. The film itself doesn't change until it's dropped.
 pub data Held { id: Int, from: Place, to: Place }
@@ -62,7 +62,7 @@ fn note_unentered() {
   if line.level() != :scene or @unentered == (Unentered {}) { return }
   var noted = copy @scenes[line.first]
   if facts.meant(@all_facts, @unentered.reveals) is some(fact) { noted.reveals.push_unique(fact) }
-  if facts.meant(@all_facts + noted.reveals, @unentered.relies_on) is some(fact) {
+  if facts.meant(@all_facts + copy noted.reveals, @unentered.relies_on) is some(fact) {
     noted.relies_on.push_unique(fact)
   }
 
@@ -88,9 +88,22 @@ pub fn step(line: Line, direction: Direction) {
   Window.scroll_into_view("line-{line.id}")
 }
 
+pub fn lift(line: Line) { project.change(it => lifting.lift(edit it, line.id)) }
+pub fn restore(line: Line) { project.change(it => lifting.restore(edit it, line.id)) }
+
 pub fn lift_or_restore(line: Line) {
-  is_lifted = not line.is_lifted(@scenes)
-  project.change(it => lifting.set_lifted(edit it, line.id, is_lifted))
+  if line.is_lifted(@scenes) { restore(line) } else { lift(line) }
+}
+
+// The scenes that would come back if this line were restored.
+pub fn brought_back_by(line: Line) -> List<Scene> {
+  restored = lifting.with_restored(@shown, line.id).scenes()
+  var back = List<Scene>()
+  for at in line.first..line.end {
+    if @scenes[at].is_lifted and not restored[at].is_lifted { back.push(restored[at]) }
+  }
+
+  back
 }
 
 pub fn add(place: Place) {

@@ -71,6 +71,18 @@ test "trying the film without a sequence doesn't bring back a scene that was alr
   expect end_time(tab) == "1:04:00" and tab.texts(css(".line")) == before
 }
 
+test "the card says what restoring brings back, and can go on to an earlier lift" {
+  tab = open_tab("/")
+  choose(tab, 120)
+  tab.click("Lift all its scenes")
+  expect tab.texts(css(".cost p")) == ["Restoring it adds 7:45."]
+  tab.click("Restore Nia does the books")
+  tab.click("Restore 2 of its scenes")
+  expect end_time(tab) == "1:04:00"
+  tab.click("Restore 1 of its scenes")
+  expect end_time(tab) == "1:05:50" and tab.texts(css(".cost button")) == ["Lift all its scenes"]
+}
+
 test "a note can be answered by restoring the scene that it names" {
   tab = open_tab("/")
   order = titles(tab)

@@ -10,6 +10,7 @@ type Step =
   | move_earlier
   | move_later
   | lift
+  | restore
   | answer
   | retitle
   | retime
@@ -65,6 +66,7 @@ fn can_take(step: Step, rows: [Row], at: Int) -> Bool {
     :move_earlier => landings(rows, at).any(to => to < at)
     :move_later => landings(rows, at).any(to => to > at)
     :lift => rows[at..end_of(rows, at)].any(inside => inside.depth == :scene)
+    :restore => rows[at..end_of(rows, at)].any(inside => inside.is_lifted)
     :answer => not suppliers(rows, at).is_empty()
     :retime => row.depth == :scene
     :reveal_fact => row.depth == :scene and row.reveals.size < facts.size
@@ -92,8 +94,12 @@ fn recut(
       rows = moved(rows, at, places[if step == :move_later { own + 1 } else { own - 1 }])
     }
     :lift => {
-      tab.click(css(".cost button"))
+      tab.click(css(".cost button:first-of-type"))
       rows = viewer.marked(rows, at, not viewer.looks_lifted(rows, at))
+    }
+    :restore => {
+      tab.click(css(".cost .restore"))
+      rows = viewer.marked(rows, at, false)
     }
     :answer => {
       named = suppliers(rows, at)

@@ -10,6 +10,8 @@ pub data Row {
   title: Text,
   length: Int = 0,
   is_lifted: Bool = false,
+  // Rows that went out together have the same turn.
+  turn: Int = 0,
   reveals: List<Text> = [],
   needs: List<Text> = [],
 }
@@ -103,8 +105,16 @@ pub fn check_paper(tab: BrowserTab, rows: [Row]) {
 }
 
 pub fn marked(take rows: List<Row>, at: Int, is_lifted: Bool) -> List<Row> {
+  next_turn = 1 + rows.sum(row => row.turn)
+  last_turn = rows[at..end_of(rows, at)].map(row => row.turn).max()
   for inside in at..end_of(rows, at) {
-    if rows[inside].depth == :scene { rows[inside].is_lifted = is_lifted }
+    edit row = rows[inside]
+    if row.depth != :scene or row.is_lifted == is_lifted { continue }
+    if is_lifted {
+      (row.is_lifted, row.turn) = (true, next_turn)
+    } else if row.turn == last_turn {
+      (row.is_lifted, row.turn) = (false, 0)
+    }
   }
 
   rows

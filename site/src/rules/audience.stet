@@ -85,10 +85,14 @@ fn suppliers(scenes: [Scene], at: Size, fact: Fact) -> List<Size> {
   found
 }
 
+pub spec fn is_lifted_copy(was: Scene, now: Scene) -> Bool {
+  now == Scene { ..was, is_lifted: true, lift_number: now.lift_number }
+}
+
 // `after` is these scenes with those in first..end lifted.
 pub spec fn lifts_run(scenes: [Scene], after: [Scene], first: Int, end: Int) -> Bool {
   after.size == scenes.size and every at, was in scenes {
-    after[at] == if first <= at < end { Scene { ..was, is_lifted: true } } else { was }
+    if first <= at < end { is_lifted_copy(was, after[at]) } else { after[at] == was }
   }
 }
 

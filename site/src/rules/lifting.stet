@@ -1,70 +1,197 @@
 // Taking scenes out of the cut, and putting them back.
 import ./film { Film, Part, Place, Sequence }
-import ./meaning { all_but, found_at, has_same_outline, id_at, is_within, written_at }
+import ./meaning { all_but, found_at, has_same_outline, is_within, written_at }
 import ./scene { Scene }
 
-// Each scene within `chosen` has this mark and all that was noted on it, and no other part differs.
-pub spec fn is_marked(was: Film, now: Film, chosen: Place, is_lifted: Bool) -> Bool {
+// Scenes within `chosen` may have gone out or come back, with all that was noted on them. Nothing
+// else differs.
+spec fn differs_only_in_lifts(before: Film, after: Film, chosen: Place) -> Bool {
+  has_same_outline(before, after)
+    and all_but(after, chosen) == all_but(before, chosen)
+    and every place: Place {
+      if scene_in(before, chosen, place) is some(was) {
+        scene_in(after, chosen, place) is some(now)
+          and now == Scene { ..was, is_lifted: now.is_lifted, lift_number: now.lift_number }
+          and (now.is_lifted != was.is_lifted or now == was)
+      } else {
+        written_at(after, place) == written_at(before, place)
+      }
+    }
+}
+
+// The scene at this place, if that's within `chosen`.
+spec fn scene_in(film: Film, chosen: Place, place: Place) -> Scene? {
+  if is_within(place, chosen) and found_at(film, place) is some(:scene(found)) {
+    found
+  } else {
+    none
+  }
+}
+
+// No scene within `chosen` was lifted after this one.
+spec fn went_last(film: Film, chosen: Place, scene: Scene) -> Bool {
   every place: Place {
-    if found_at(was, place) is some(:scene(found)) and is_within(place, chosen) {
-      found_at(now, place) == Part.scene(Scene { ..found, is_lifted })
-    } else {
-      written_at(now, place) == written_at(was, place)
+    if scene_in(film, chosen, place) is some(other) { other.lift_number <= scene.lift_number }
+  }
+}
+
+// Lifts a scene, or every scene in a sequence or an act.
+pub fn lift(edit film: Film, id: Int) {
+  claim match old film.place_of(id) {
+    some(chosen) => differs_only_in_lifts(old film, film, chosen) and every place: Place {
+      if scene_in(film, chosen, place) is some(now) { now.is_lifted }
+    }
+    none => film == old film
+  }
+
+  // The scenes that go share a number, and every other scene's is lower.
+  claim every one: Place {
+    every other: Place {
+      if found_at(film, one) is some(:scene(gone))
+          and found_at(film, other) is some(:scene(now))
+          and found_at(old film, one) != Part.scene(gone) {
+        if found_at(old film, other) == Part.scene(now) {
+          now.lift_number < gone.lift_number
+        } else {
+          now.lift_number == gone.lift_number
+        }
+      }
+    }
+  }
+
+  chosen = film.place_of(id) else return
+  mark_part(edit film, chosen, :lift(next_lift(film)))
+}
+
+// Restores a scene, or those in a sequence or an act that were the last to go.
+pub fn restore(edit film: Film, id: Int) {
+  claim match old film.place_of(id) {
+    some(chosen) => differs_only_in_lifts(old film, film, chosen) and every place: Place {
+      if scene_in(old film, chosen, place) is some(was)
+          and scene_in(film, chosen, place) is some(now) {
+        now.is_lifted == (was.is_lifted and not went_last(old film, chosen, was))
+      }
+    }
+    none => film == old film
+  }
+
+  chosen = film.place_of(id) else return
+  mark_part(edit film, chosen, :restore(last_lift(film, chosen)))
+}
+
+fn highest_number(scenes: [Scene]) -> Size { scenes.map(scene => scene.lift_number).max() else 0 }
+
+fn next_lift(film: Film) -> Size {
+  claim every place: Place {
+    if found_at(film, place) is some(:scene(found)) { found.lift_number < result }
+  }
+
+  highest_number(film.scenes()) + 1
+}
+
+fn last_lift(film: Film, chosen: Place) -> Size {
+  require film.has(chosen)
+  claim every place: Place {
+    if scene_in(film, chosen, place) is some(found) { found.lift_number <= result }
+  }
+
+  claim result == 0 or any place: Place { scene_in(film, chosen, place)?.lift_number == result }
+
+  (a, q, s) = match chosen {
+    :act(a) => {
+      q = film.acts[a].sequences.find_max_by(it => highest_number(it.scenes)) else return 0
+      (a, q, find_last_lifted(film.acts[a].sequences[q]) else return 0)
+    }
+    :sequence(a, q) => (a, q, find_last_lifted(film.acts[a].sequences[q]) else return 0)
+    :scene(a, q, s) => (a, q, s)
+  }
+
+  prove scene_in(film, chosen, :scene(a, q, s)) == film.acts[a].sequences[q].scenes[s]
+  film.acts[a].sequences[q].scenes[s].lift_number
+}
+
+fn find_last_lifted(sequence: Sequence) -> Size? {
+  sequence.scenes.find_max_by(scene => scene.lift_number)
+}
+
+// Lifts the scenes that are in the cut under this number, or restores those that have it.
+type Mark = lift(Size) | restore(Size)
+
+fn marked(take was: Scene, mark: Mark) -> Scene {
+  match mark {
+    :lift(number) if not was.is_lifted => Scene { ..was, is_lifted: true, lift_number: number }
+    :restore(number) if was.lift_number == number => Scene {
+      ..was,
+      is_lifted: false,
+      lift_number: 0,
+    }
+    else => was
+  }
+}
+
+fn mark_part(edit film: Film, chosen: Place, mark: Mark) {
+  require film.has(chosen)
+
+  match chosen {
+    :act(a) => mark_sequences(edit film.acts[a].sequences, mark)
+    :sequence(a, q) => mark_scenes(edit film.acts[a].sequences[q].scenes, mark)
+    :scene(a, q, s) => {
+      edit only = film.acts[a].sequences[q].scenes[s]
+      only = marked(only, mark)
     }
   }
 }
 
-// Lifts or restores a scene, or every scene in a sequence or an act.
-pub fn set_lifted(edit film: Film, id: Int, is_lifted: Bool) {
-  claim has_same_outline(old film, film)
-  claim match old film.place_of(id) {
-    some(chosen) => is_marked(old film, film, chosen, is_lifted)
-    none => film == old film
-  }
+spec fn all_marked(scenes: [Scene], mark: Mark) -> [Scene] { scenes.map(was => marked(was, mark)) }
 
-  claim if old film.place_of(id) is some(chosen) {
-    all_but(film, chosen) == all_but(old film, chosen)
-  }
-
-  match film.place_of(id) else return {
-    :act(a) => mark_each(edit film.acts[a].sequences, is_lifted)
-    :sequence(a, q) => mark(edit film.acts[a].sequences[q].scenes, is_lifted)
-    :scene(a, q, s) => film.acts[a].sequences[q].scenes[s].is_lifted = is_lifted
-  }
-}
-
-spec fn marked(scenes: [Scene], is_lifted: Bool) -> [Scene] {
-  scenes.map(was => Scene { ..was, is_lifted })
-}
-
-fn mark_each(edit sequences: List<Sequence>, is_lifted: Bool) {
+fn mark_sequences(edit sequences: List<Sequence>, mark: Mark) {
   claim sequences
-    == (old sequences).map(was => Sequence { ..was, scenes: marked(was.scenes, is_lifted) })
+    == (old sequences).map(was => Sequence { ..was, scenes: all_marked(was.scenes, mark) })
 
-  for edit sequence in sequences { mark(edit sequence.scenes, is_lifted) }
+  for edit sequence in sequences { mark_scenes(edit sequence.scenes, mark) }
 }
 
-fn mark(edit scenes: List<Scene>, is_lifted: Bool) {
-  claim scenes == marked(old scenes, is_lifted)
+fn mark_scenes(edit scenes: List<Scene>, mark: Mark) {
+  claim scenes == all_marked(old scenes, mark)
 
-  for edit scene in scenes { scene.is_lifted = is_lifted }
+  for edit scene in scenes { scene = marked(scene, mark) }
 }
 
-pub fn with_lifted(take film: Film, id: Int, is_lifted: Bool) -> Film {
-  set_lifted(edit film, id, is_lifted)
+pub fn with_lifted(take film: Film, id: Int) -> Film {
+  lift(edit film, id)
+  film
+}
+
+pub fn with_restored(take film: Film, id: Int) -> Film {
+  restore(edit film, id)
   film
 }
 
 // This is for any part that can be lifted, which is one that has a scene in the cut.
-pub proof fn restoring_loses_nothing(film: Film, id: Int) {
+pub proof fn restoring_loses_nothing(film: Film, id: Int, lifted: Film) {
   require film.place_of(id) is some(chosen) and any place: Place {
-    is_within(place, chosen)
-      and found_at(film, place) is some(:scene(found))
-      and not found.is_lifted
+    scene_in(film, chosen, place) is some(found) and not found.is_lifted
   }
 
-  spec restored = with_lifted(with_lifted(film, id, true), id, false)
+  require lifted == with_lifted(film, id)
+
+  spec restored = with_restored(lifted, id)
   claim restored == film
 
+  prove lifted.place_of(id) == film.place_of(id)
   meaning.writing_settles_the_outline(restored, film)
+}
+
+// Restoring never does nothing, however the scenes came to be lifted. So a scene itself comes back.
+pub proof fn restoring_brings_a_scene_back(film: Film, id: Int, chosen: Place, out: Place) {
+  require film.place_of(id) == chosen
+  require scene_in(film, chosen, out) is some(found) and found.is_lifted
+
+  spec restored = with_restored(film, id)
+  claim any place: Place {
+    scene_in(film, chosen, place)?.is_lifted == true
+      and scene_in(restored, chosen, place)?.is_lifted == false
+  }
+
+  prove last_lift(film, chosen) >= 0
 }

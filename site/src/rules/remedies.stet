@@ -23,7 +23,7 @@ pub fn tell_first(edit film: Film, supplier_id: Int, noted_id: Int) {
 
   supplier = film.place_of(supplier_id) else return
   noted = film.place_of(noted_id) else return
-  lifting.set_lifted(edit film, supplier_id, false)
+  lifting.restore(edit film, supplier_id)
 
   // Taking out a later scene doesn't shift the noted one, so its place is still right.
   if noted.is_before(supplier) { moves.move(edit film, supplier, noted) }
@@ -42,7 +42,7 @@ pub proof fn an_answer_works(film: Film, supplier: Scene, from: Place, noted: Sc
   spec to = if is_above(from, at) { from } else { at }
 
   // The supplier is in the cut, and nothing else has moved or changed.
-  claim found_at(after, to) == Part.scene(Scene { ..supplier, is_lifted: false })
+  claim found_at(after, to) == Part.scene(Scene { ..supplier, is_lifted: false, lift_number: 0 })
   claim all_but(after, to) == all_but(film, from)
 
   // The note goes, and no scene but the supplier gains one.
@@ -53,10 +53,11 @@ pub proof fn an_answer_works(film: Film, supplier: Scene, from: Place, noted: Sc
     }
   }
 
-  spec restored = lifting.with_lifted(film, supplier.id, false)
+  spec restored = lifting.with_restored(film, supplier.id)
   prove id_at(film, from) == supplier.id and id_at(film, at) == noted.id
   prove film.place_of(supplier.id) == from and film.place_of(noted.id) == at
-  prove found_at(restored, from) == Part.scene(Scene { ..supplier, is_lifted: false })
+  prove found_at(restored, from)
+    == Part.scene(Scene { ..supplier, is_lifted: false, lift_number: 0 })
   prove all_but(restored, from) == all_but(film, from)
   prove shifting.is_move(restored, after, from, to)
 

@@ -29,7 +29,9 @@ pub data Scene {
   relies_on: List<Fact> = [],
   // A lifted scene is out of the cut, but keeps its place in the outline.
   is_lifted: Bool = false,
-}
+  // Scenes that were lifted together share a number, and a later lift has a higher one.
+  lift_number: Size = 0,
+} where is_lifted or lift_number == 0
 
 // How long the scenes that are still in the cut last.
 pub spec fn time_in_cut(scenes: [Scene]) -> Int {

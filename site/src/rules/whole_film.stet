@@ -44,11 +44,11 @@ pub proof fn each_position_has_a_scene(film: Film) {
 }
 
 // What the card says beforehand is what the lift then does.
-pub proof fn a_lift_costs_what_was_said(film: Film, line: Line) {
+pub proof fn a_lift_costs_what_was_said(film: Film, line: Line, lifted: Film) {
   require has_distinct_ids(film) and contents.lines(film).has(line)
+  require lifted == lifting.with_lifted(film, line.id)
 
   spec flat = film.scenes()
-  spec lifted = lifting.with_lifted(film, line.id, true)
   spec after = lifted.scenes()
   claim if line.length(flat) returns saved { time_in_cut(after) == time_in_cut(flat) - saved }
   claim if audience.stranded_by_lifting(flat, line.first, line.end) returns named {
@@ -63,8 +63,8 @@ pub proof fn a_lift_costs_what_was_said(film: Film, line: Line) {
     if found_at(film, place) is some(:scene(was)) {
       at = position(film, place)
       flat.get(at) == was
-        and after.get(at)
-          == if line.first <= at < line.end { Scene { ..was, is_lifted: true } } else { was }
+        and after.get(at) is some(now)
+        and if line.first <= at < line.end { audience.is_lifted_copy(was, now) } else { now == was }
     }
   } by {
     positions.follow_the_outline(film, place, line.place)

@@ -3,23 +3,21 @@ import icons { Icon }
 import ../desk
 import ../rules/audience
 import ../rules/contents { Line }
-import ../rules/scene { lifted_time }
+import ../rules/scene { running_time }
 import ../rules/timecode
 
 pub view LiftingCost(line: Line) {
   if line.first == line.end { return }
 
   which = if line.level() == :scene { "this scene" } else { "all its scenes" }
+  back = desk.brought_back_by(line)
 
   <div class="cost">
     if line.is_lifted(desk.scenes) {
       <p>
         "Restoring it adds "
-        <b>{timecode.write(lifted_time(desk.scenes[line.first..line.end]))}</b>"."
+        <b>{timecode.write(running_time(back))}</b>"."
       </p>
-      <button on.click={desk.lift_or_restore(line)}>
-        <Icon name={icons.corner_down_left}/>"Restore {which}"
-      </button>
     } else {
       stranded = audience.stranded_by_lifting(desk.scenes, line.first, line.end)
       <p>
@@ -31,8 +29,19 @@ pub view LiftingCost(line: Line) {
           ", but "<span class="harmful">"adds a note to {listed(names)}."</span>
         }
       </p>
-      <button on.click={desk.lift_or_restore(line)}>
+      <button on.click={desk.lift(line)}>
         <Icon name={icons.scissors}/>"Lift {which}"
+      </button>
+    }
+
+    if not back.is_empty() {
+      <button class="restore" on.click={desk.restore(line)}>
+        <Icon name={icons.corner_down_left}/>
+        if back.size == line.end - line.first {
+          "Restore {which}"
+        } else {
+          "Restore {back.size} of its scenes"
+        }
       </button>
     }
   </div>
