@@ -68,3 +68,12 @@ test "Undo goes back 200 steps, and no further" {
   for _ in 0..200 { tab.click("Undo") }
   expect tab.value("Slot") == "1:00" and tab.is_disabled("Undo")
 }
+
+// A page test can't kill its browser, so this takes away what a crash can.
+test "a change outlasts a crash, which loses the latest writes to the local area" {
+  tab = open_tab("/")
+  tab.click("Lift The parish votes")
+  for key in tab.stored_keys(:local) { tab.store(:local, key, none, is_heard: false) }
+  tab.reload()
+  expect end_time(tab) == "1:01:15"
+}
