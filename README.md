@@ -18,7 +18,7 @@ It's a web page with no server, written in Stet. Stet's pages are experimental, 
 - **Enter a fact** as a short sentence, or pick one that the film already has. Click a fact in the index to reword it everywhere.
 - The menu prints, downloads, opens a film or starts a blank one. Press `?` for the keys.
 
-The browser keeps one film, and saves each change. Undo goes back 200 steps, until you reload or another tab changes the film.
+The browser keeps one film, and saves each change where it outlasts a crash. Undo goes back 200 steps, until you reload or another tab changes the film.
 
 ## Its rules
 

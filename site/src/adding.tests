@@ -75,7 +75,7 @@ test "a yes to deleting one part never deletes a newer one that has taken its id
 
 test "a tab that slept doesn't offer another tab's part as the one that it has just added" {
   tab = open_tab("/")
-  tab.store(:local, "film", saving.write(sample.blank()), is_heard: false)
+  tab.store(:unsent, "film", saving.write(sample.blank()), is_heard: false)
   tab.click("Add an act")
   expect titles(tab) == ["Untitled scene"]
   expect tab.count(css(".entry[aria-pressed=true]")) == 0 and not tab.is_focused("Title")

@@ -12,7 +12,7 @@ view Page() {
     <Bar/>
     if project.is_unreadable {
       <p class="alert warning" role="alert">
-        "The film saved in this browser couldn’t be read, so this is the sample."
+        "The film saved in this browser couldn’t be read, so this isn’t your latest work."
       </p>
     }
     <div class="desk"><Outline/><Side/></div>

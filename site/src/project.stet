@@ -11,17 +11,25 @@ var history = History<Film>.new(max_steps: 200)
 // The field that made the latest change, if it was typed.
 var last_field: Text? = none
 
+// Earlier versions of the page saved here. That film stands in until there's a newer one.
+var older_text: Text? = Storage.get(:local, "film")
+live older: Film? = saving.parse(@older_text else "")
+
 // Another tab's change clears the history, or Undo would erase that tab's work.
 live saved = storage.slot(
   "film",
-  sample.harrow_and_sons(),
+  @older else sample.harrow_and_sons(),
   from_text: saving.parse,
   to_text: saving.write,
+  area: :unsent,  // No other area outlasts a crash.
   on.outside_change: forget_history(),
 )
 
 pub live current = @saved.value
-pub live is_unreadable = @saved.is_unreadable
+
+pub live is_unreadable =
+  @saved.is_unreadable or (@saved.found is none and @older_text is not none and @older is none)
+
 pub live can_undo = @history.can_undo()
 pub live can_redo = @history.can_redo()
 

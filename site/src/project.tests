@@ -29,20 +29,20 @@ test "a tab that slept through another's change doesn't write over it" {
   tab = open_tab("/")
   tab.click("Lift The parish votes")
   newer = saving.write(Film { title: "Newer", slot: 60, acts: [] })
-  tab.store(:local, "film", newer, is_heard: false)
+  tab.store(:unsent, "film", newer, is_heard: false)
   tab.click(each("Undo", "Lift The hearing test"))
   expect tab.texts(css("h1")) == ["Newer"]
-  expect tab.stored(:local, "film") == newer
+  expect tab.stored(:unsent, "film") == newer
   expect tab.is_disabled("Undo")
 }
 
 test "a saved film that can't be read is reported, and kept aside" {
-  tab = open_blank_tab()
-  tab.store(:local, "film", "torn")
-  tab.visit("/")
+  tab = open_tab("/")
+  tab.store(:unsent, "film", "torn")
+  tab.reload()
   expect tab.has_text(css(".alert"), "couldn’t be read")
   tab.click("Lift The parish votes")
-  expect tab.stored(:local, "film.unread") == "torn"
+  expect tab.stored(:unsent, "film.unread") == "torn"
 }
 
 test "work goes on while the storage is full, and is saved once there's room" {
@@ -76,4 +76,25 @@ test "a change outlasts a crash, which loses the latest writes to the local area
   for key in tab.stored_keys(:local) { tab.store(:local, key, none, is_heard: false) }
   tab.reload()
   expect end_time(tab) == "1:01:15"
+}
+
+test "a film that an earlier version saved is carried on" {
+  tab = open_blank_tab()
+  scenes = `[{"id":3,"title":"Dawn","length":90,"is_lifted":true},{"id":4,"length":60}]`
+  acts = `[{"id":1,"sequences":[{"id":2,"scenes":` + scenes + `}]}]`
+  tab.store(:local, "film", `{"title":"Older","slot":600,"acts":` + acts + `}`)
+  tab.visit("/")
+  expect end_time(tab) == "1:00" and tab.count(css(".alert")) == 0
+  tab.click("Restore Dawn")
+  tab.reload()
+  expect tab.texts(css("h1")) == ["Older"] and end_time(tab) == "2:30"
+}
+
+test "an earlier version's film that can't be read is reported, and left where it is" {
+  tab = open_blank_tab()
+  tab.store(:local, "film", "torn")
+  tab.visit("/")
+  expect tab.has_text(css(".alert"), "couldn’t be read")
+  tab.click("Lift The parish votes")
+  expect tab.stored(:local, "film") == "torn" and tab.count(css(".alert")) == 0
 }

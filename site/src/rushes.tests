@@ -66,6 +66,7 @@ fn assembled(rows: [Row]) -> Film {
   Film { title: "Rushes", slot: 600, acts }
 }
 
+// A test can't write to :unsent before the page opens, so the film comes as an earlier version's.
 pub fn open_film(rows: [Row]) -> BrowserTab {
   tab = open_blank_tab()
   tab.store(:local, "film", saving.write(assembled(rows)))
