@@ -1,4 +1,5 @@
 import ./outlines { sketched }
+import ./scene { once_each }
 
 test "a film reads back as it was written" {
   var outline = sketched("aB,|c")
@@ -13,4 +14,22 @@ test "text that isn't a sound film is refused" {
   expect parse(write(sketched("a|a"))) is none
   expect parse(write(sketched("a")).replace(":60", ":-60")) is none
   expect parse(each("", `{}`, `{"title": "Shopping"}`)) is none
+}
+
+test "any film that repeats no id or fact reads back whole" (drawn: Film) {
+  var outline = copy drawn, id = 0
+  for edit act in outline.acts {
+    act.id = replace(edit id, id + 1)
+    for edit sequence in act.sequences {
+      sequence.id = replace(edit id, id + 1)
+      for edit shot in sequence.scenes {
+        shot.id = replace(edit id, id + 1)
+        shot.reveals = once_each(shot.reveals)
+        shot.relies_on = once_each(shot.relies_on)
+      }
+    }
+  }
+
+  expect parse(write(outline)) == outline
+  expect parse(json.pretty(write(outline))) == outline
 }
