@@ -192,6 +192,4 @@ pub proof fn restoring_brings_a_scene_back(film: Film, id: Int, chosen: Place, o
     scene_in(film, chosen, place)?.is_lifted == true
       and scene_in(restored, chosen, place)?.is_lifted == false
   }
-
-  prove last_lift(film, chosen) >= 0
 }

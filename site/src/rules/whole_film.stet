@@ -198,7 +198,6 @@ proof fn time_to_scene(film: Film, flat: [Scene], a: Size, q: Size, s: Size) {
 
   if s > 0 {
     time_to_scene(film, flat, a, q, s - 1)
-    prove found_at(film, :scene(a, q, s - 1)) == Part.scene(passed[s - 1])
     prove flat.get(position(film, :scene(a, q, s - 1))) == passed[s - 1]
   }
 }
