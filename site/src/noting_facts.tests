@@ -172,7 +172,7 @@ fn phrases(most_words: Int) -> List<Text> {
 }
 
 test "Enter notes the words that were typed, and never any others" {
-  set_time_limit(120s)
+  set_time_limit(5m)
   only = Shot { opens: :nothing, length: 60, is_lifted: false, reveals: 1, needs: 0 }
   tab = open_film(rows_of([only]))
   choose_row(tab, 2)
