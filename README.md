@@ -9,6 +9,13 @@ It's a web page with no server, written in Stet. Stet's pages are experimental, 
     stet prove          # proves the claims
     stet release        # writes the site to site/dist
 
+## Open questions
+
+- Should "Bring it here" warn first when the scene that it moves would get a note of its own? It doesn't, and the new note simply appears.
+- Should the page say so when it drops an edit or a delete because another tab changed the film? It just shows the newer film.
+- Should the browser keep a film that another has replaced, or offer the text of one that it can't read? The first lasts only as long as Undo, and the second is kept where the page can't show it.
+- Should opening a file merge facts that are spelled a little differently? Only typed facts are matched, so a file that was edited by hand can have both.
+
 ## Using it
 
 - **Drag** a scene, a sequence or an act. The times and notes change as you go, and Escape puts it back.
@@ -32,15 +39,15 @@ The first four rules are the brief's. A part is an act, a sequence or a scene.
 | Lifted scenes stay faintly in place, and restoring one loses nothing. | Lifting a part takes out every scene in it, and restoring brings back those that went last, which is at least one if any is out. Neither changes anything else. Lifting a part that has a scene in the cut, and then restoring it, gives back the same film. | Which lines show as lifted, and that they're faint. That test reads the opacity from the style sheets, and not from the screen. |
 | The contents are the film. | Every part has one line, in reading order, with its id and title. The line spans just that part's scenes, in a list that has all the film's scenes in order. | Numbering the acts and sequences. |
 | An edit changes the chosen part and no other. | A new title, length or list of facts goes to the part that's named, and changes nothing else.† Adding a part leaves the rest as it was. Deleting takes just the part that the editor saw, or nothing if that has changed.† | That each control names the right part, during a drag or after another tab's change too. Where a new part goes, and what it starts with. |
-| Answering a note works. | The note goes, only the scene that it named is restored or moved, and no other scene gains a note.† | Which scenes the link passes. |
+| Answering a note works. | The note goes, only the scene that it named is restored or moved, and no scene gains a note but that one, which may rely on something untold in its turn.† | Which scenes the link passes. |
 | A lift costs what its card said. | It saves just that much time, and just the scenes that were named gain a note.† | What restoring would add. |
 | Rewording a fact changes it everywhere. | Every scene has the new words in place of the old, with its other facts and none twice, even after a merge. Nothing else changes, and nothing that was told becomes untold. | The order of a scene's facts, and telling that new words are a merge. |
 
 The proofs hold for every film, except that those marked † are for films in which no two parts share an id. It's proved that a film that's read from a file or the browser is one of those, and that each edit above keeps it so. That the sample and the blank outline are is tested.
 
-The proofs are about the functions in site/src/rules, and cover calls that return. They stop there, so passing values to those functions and drawing their answers are only tested. So are the threads, the reel, the index, saving and undo. Much of that is compared with a plain model of a viewer, as generated films open, after each step of a shuffled session of moves, lifts, edits and undos, and during drags.
+The proofs are about the functions in site/src/rules, and cover calls that return. They stop there, so passing values to those functions and drawing their answers are only tested. So are the threads, the reel, the index, saving and undo. The test of a crash only clears what a crash can take, since it can't kill its browser. Much of the rest is compared with a plain model of a viewer, as generated films open, after each step of a shuffled session of moves, lifts, edits and undos, and during drags.
 
-Two things are checked as the page runs. A film that's read is refused if it repeats an id or one scene's fact, and a time is refused if it's past 99:59:59.
+Two things are checked as the page runs. A film that's read is refused if it repeats an id or one scene's fact, or gives a lift's number to a scene in the cut, and a time is refused if it's past 99:59:59.
 
 ## Where the brief was silent
 
@@ -57,7 +64,7 @@ Two things are checked as the page runs. A film that's read is refused if it rep
 
 ## The code
 
-In site/src, rules/ has the types and plain functions, and views/ has the markup and its styles. Between them, project.stet keeps the saved film, desk.stet has what's selected or held, and gesture.stet and commands.stet hear the pointer and the keys.
+In site/src, rules/ has the types and plain functions, and views/ has the markup and its styles. Between them, project.stet keeps the saved film, desk.stet has what's selected, held or half typed, and gesture.stet and commands.stet hear the pointer and the keys.
 
 Four files in rules/ are only for claims and proofs. meaning.stet and positions.stet say what a place in the outline means, without calling the code that they judge. whole_film.stet carries the rules on notes and times from the flat list of scenes back to the outline, and shifting.stet has lemmas about moves. The plain viewer is site/src/viewer.tests.
 
