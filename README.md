@@ -9,13 +9,6 @@ It's a web page with no server, written in Stet. Stet's pages are experimental, 
     stet prove          # proves the claims
     stet release        # writes the site to site/dist
 
-## Open questions
-
-- Should "Bring it here" warn first when the scene that it moves would get a note of its own? It doesn't, and the new note simply appears.
-- Should the page say so when it drops an edit or a delete because another tab changed the film? It just shows the newer film.
-- Should the browser keep a film that another has replaced, or offer the text of one that it can't read? The first lasts only as long as Undo, and the second is kept where the page can't show it.
-- Should opening a file merge facts that are spelled a little differently? Only typed facts are matched, so a file that was edited by hand can have both.
-
 ## Using it
 
 - **Drag** a scene, a sequence or an act. The times and notes change as you go, and Escape puts it back.
@@ -48,6 +41,13 @@ The proofs hold for every film, except that those marked † are for films in wh
 The proofs are about the functions in site/src/rules, and cover calls that return. They stop there, so passing values to those functions and drawing their answers are only tested. So are the threads, the reel, the index, saving and undo. The test of a crash only clears what a crash can take, since it can't kill its browser. Much of the rest is compared with a plain model of a viewer, as generated films open, after each step of a shuffled session of moves, lifts, edits and undos, and during drags.
 
 Two things are checked as the page runs. A film that's read is refused if it repeats an id or one scene's fact, or gives a lift's number to a scene in the cut, and a time is refused if it's past 99:59:59.
+
+### What the owner has decided
+
+- **A note's link warns first, with no dialog.** If the scene that "Bring it here" or "Restore it" acts on would then have notes, the link is followed by "It would itself lack:" and exactly those facts, in the order of its Relies on. The warning isn't counted as a note.
+- **Nothing is dropped for another tab's sake in silence.** When an edit, a delete, an Undo or a Redo is, the page says "Another tab changed the film, so that wasn’t done." That stays in sight until it's dismissed or the next change succeeds. A tab that merely follows another says nothing.
+- **A save that can't be read can be downloaded,** exactly as it was found, from its warning, and from the menu for as long as the browser has it. That includes an earlier version's, and of several it's the newest. A film that was replaced on purpose lasts only as long as Undo.
+- **Opening a file doesn't merge facts.** It opens as written, and they can be merged in the index.
 
 ## Where the brief was silent
 
