@@ -184,3 +184,15 @@ test "Enter notes the words that were typed, and never any others" {
     expect tab.texts(css(".fact-field:has(#relies-on) .chip i")) == noted
   }
 }
+
+test "Enter in an empty field notes nothing, until the arrows have moved to a fact" {
+  tab = open_tab("/")
+  choose(tab, 222)
+  tab.type("Reveals", "x")
+  for key in ["backspace", "enter"] { tab.press(key) }
+  tab.click("Relies on")
+  tab.press("enter")
+  expect tab.texts(css("#line-222 .gloss > span")) == [] and tab.is_disabled("Undo")
+  for key in ["down", "down", "down", "down", "enter"] { tab.press(key) }
+  expect tab.texts(css("#line-222 .gloss > span")) == ["relies on the foundry is in debt"]
+}
