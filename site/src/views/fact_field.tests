@@ -1,0 +1,67 @@
+import test_tabs { BrowserTab, css, open_tab }
+import ../reading { choose }
+import ../rushes { Shot, open_film, rows_of }
+import ../viewer { choose_row }
+
+with test_tabs
+
+fn chips(tab: BrowserTab) -> List<Text> { tab.texts(css(".fact-field:has(#relies-on) .chip i")) }
+
+type Stroke = letter | backspace | click | down | up | enter | leave_and_return
+
+// What the editor has typed and chosen in Relies on.
+type Editor { tab: BrowserTab, words: Text = "", has_arrowed: Bool = false, noted: List<Text> = [] }
+
+fn Editor.retype(edit self, words: Text) { (@words, @has_arrowed) = (words, false) }
+
+fn Editor.make(edit self, stroke: Stroke) {
+  match stroke {
+    :letter => {
+      @tab.press("f")
+      @retype("{@words}f")
+    }
+    :backspace => {
+      @tab.press("backspace")
+      if @words.is_empty() { _ = @noted.pop() } else { @retype("f".repeat(@words.size - 1)) }
+    }
+    :click => @tab.click("Relies on")
+    :down | :up => {
+      @tab.press(stroke.name)
+      @has_arrowed = true
+    }
+    :enter => {
+      meant = if @has_arrowed { highlighted(@tab) } else { copy @words }
+      @tab.press("enter")
+      if not meant.is_empty() and not @noted.has(meant) {
+        @noted.push(meant)
+        @retype("")
+      }
+    }
+    :leave_and_return => {
+      @tab.press("tab")
+      @tab.click("Relies on")
+      @has_arrowed = false
+    }
+  }
+
+  expect (chips(@tab), @tab.value("Relies on")) == (@noted, @words)
+}
+
+fn highlighted(tab: BrowserTab) -> Text {
+  tab.texts(css("[aria-selected=true]")).join("").replace("New fact: ", "")
+}
+
+test "after any three strokes and Enter, the scene has just the facts that were typed or picked" {
+  set_time_limit(5m)
+  first = each(Stroke.all)
+  only = Shot { opens: :nothing, length: 60, is_lifted: false, reveals: 7, needs: 0 }
+  var editor = Editor { tab: open_film(rows_of([only])) }
+  choose_row(editor.tab, 2)
+  editor.tab.focus("Relies on")
+  for second in Stroke.all {
+    for third in Stroke.all {
+      for stroke in [first, second, third, :enter] { editor.make(stroke) }
+      while not (editor.words.is_empty() and editor.noted.is_empty()) { editor.make(:backspace) }
+    }
+  }
+}
