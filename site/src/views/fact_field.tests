@@ -65,3 +65,33 @@ test "after any three strokes and Enter, the scene has just the facts that were 
     }
   }
 }
+
+test "the keys reach a noted fact and take it off, and a screen reader is told" {
+  way = each("backspace", "delete", "enter")
+  tab = open_tab("/")
+  choose(tab, 322)
+  tab.focus("Relies on")
+  for key in ["left", "right"] { tab.press(key) }
+  expect tab.is_focused("Relies on")
+  for key in ["left", "home", "left"] { tab.press(key) }
+  expect tab.is_focused("Remove: Col has come back")
+  tab.press("end")
+  expect tab.is_focused("Relies on")
+  for key in ["left", "left", way] { tab.press(key) }
+  expect chips(tab) == ["Col has come back", "the new bell is out of tune"]
+  expect tab.is_focused("Relies on") and tab.is_visible("Removed: Col has their father’s ear")
+  for key in ["down", "enter"] { tab.press(key) }
+  expect tab.is_visible("Added: the town’s bell is cracked")
+}
+
+test "a held Backspace takes just one fact, and Left stays in a field that has words" {
+  tab = open_tab("/")
+  choose(tab, 322)
+  tab.focus("Relies on")
+  tab.key_down("backspace")
+  tab.key_repeat("backspace")
+  tab.key_up("backspace")
+  expect chips(tab) == ["Col has come back", "Col has their father’s ear"]
+  for key in ["x", "left", "left"] { tab.press(key) }
+  expect tab.is_focused("Relies on")
+}
