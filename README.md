@@ -55,6 +55,7 @@ Two things are checked as the page runs. A film that's read is refused if it rep
 - A scene can't supply a fact to itself. A fact that no scene reveals gets a note that says so.
 - Restoring a sequence or an act takes back the latest lift inside it, so a scene that had been lifted before that stays out. Its card says how many scenes will come back, and can go on to the earlier lifts.
 - A typed fact is the same as a known one if they differ only in case, spacing, the style of apostrophes and quotes, or closing periods.
+- A scene gains a fact from its card only if it was typed or picked. Enter in an empty field notes nothing, unless the arrow keys have moved to a suggestion.
 - Closing a card, even by Escape, keeps a length or a fact that's still in its field. A reload doesn't.
 - Each visit to a title is one step to undo.
 - An edit that's made during a drag ends the drag, and puts the held part back.
@@ -68,8 +69,9 @@ In site/src, rules/ has the types and plain functions, and views/ has the markup
 
 Four files in rules/ are only for claims and proofs. meaning.stet and positions.stet say what a place in the outline means, without calling the code that they judge. whole_film.stet carries the rules on notes and times from the flat list of scenes back to the outline, and shifting.stet has lemmas about moves. The plain viewer is site/src/viewer.tests.
 
-It uses Stet's look, icons, dialog, menus, tooltips, shortcuts, MultiSelect, uploads, extra/undo and extra/sortable/dragging. It leaves these parts:
+It uses Stet's look, icons, dialog, menus, tooltips, shortcuts, Combobox, uploads, extra/undo and extra/sortable/dragging. It leaves these parts:
 
+- **MultiSelect** always has its first option ready for Enter, even in an empty field, and has no setting for that. A fact's field is a Combobox, with chips in the same look.
 - **extra/sortable's lists and boards** are flat, and the outline has three levels that all move. Their `dragging` helper follows the pointer here.
 - **extra/tree_view** tells of a move only at the drop, and here the notes change during the drag. It also lets a row go to any depth, where a scene has to stay in a sequence.
 - **extra/data_table** is for rows to sort and filter, and the contents and the index each have just one order.

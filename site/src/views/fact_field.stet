@@ -1,10 +1,9 @@
-import widgets/combobox { MultiSelect, Option }
+import widgets/combobox { Combobox }
 import ../desk
 import ../rules/facts
 import ../rules/scene { Fact }
 
-// MultiSelect's own custom entries end at a comma, and a fact may have one. So a new fact is
-// offered as one more option.
+// This isn't a MultiSelect, whose Enter takes the first option even when nothing has been typed.
 pub view FactField(
   id: HtmlName,
   label: Str,
@@ -14,32 +13,84 @@ pub view FactField(
   on.search: Text,
   on.change: List<Fact>,
 ) {
-  live offered = facts.suggestions(desk.all_facts, typed, noted: chosen)
+  var announcement = ""
+  live suggested = facts.suggestions(desk.all_facts, typed, noted: chosen)
+
+  fn add(fact: Fact) {
+    on.search("")
+    on.change(chosen + [fact])
+    @announcement = "Added: {fact}"
+  }
+
+  fn remove(fact: Fact) {
+    Window.focus(id)
+    on.change(chosen.filter(other => other != fact))
+    @announcement = "Removed: {fact}"
+  }
+
+  // The field itself comes after the last chip.
+  fn focus_chip(at: Int) {
+    if at == chosen.size { Window.focus(id) } else { Window.focus("{id}-{at}") }
+  }
+
+  fn press_on_chip(at: Size, key: KeyEvent) {
+    match key.key {
+      "ArrowLeft" if at > 0 => focus_chip(at - 1)
+      "ArrowRight" => focus_chip(at + 1)
+      "Home" => focus_chip(0)
+      "End" => focus_chip(chosen.size)
+      "Backspace" | "Delete" => remove(chosen[at])
+      else => return
+    }
+
+    key.prevent_default()
+  }
+
+  fn press_in_field(key: KeyEvent) {
+    if typed.is_empty() and chosen.last() is some(last) {
+      if key.key == "Backspace" and not key.repeat { remove(last) }
+      if key.key == "ArrowLeft" { focus_chip(chosen.size - 1) }
+    }
+  }
 
   <div class="fact-field">
     <label class="small-caps" for={id}>{label}</label>
-    <MultiSelect
-      id={id}
-      placeholder="Type a fact, then press Enter"
-      no_options={if facts.tidy(typed).is_empty() { "" } else { "That’s already noted" }}
-      chosen={chosen.map(as_option)}
-      options={@offered.map(as_option)}
-      on.search={on.search(value)}
-      on.change={on.change(value.map(option => option.value))}
-    >
-      view row(option) {
-        <span>
-          if not desk.all_facts.has(option.value) { <b>"New fact: "</b> }
-          {option.label}
+    <div class="multi-select">
+      for at, fact in chosen key fact {
+        <span class="chip">
+          <i>{fact}</i>
+          if untold.has(fact) { <small class="not-told">" not yet told"</small> }
+          <button
+            id="{id}-{at}"
+            class="chip-remove"
+            tabindex="-1"
+            aria-label="Remove: {fact}"
+            on.click={remove(fact)}
+            on.keydown={press_on_chip(at, event)}
+          >
+            "×"
+          </button>
         </span>
       }
-
-      view chip(option) {
-        <i>{option.label}</i>
-        if untold.has(option.value) { <small class="not-told">" not yet told"</small> }
-      }
-    </MultiSelect>
+      <Combobox
+        id={id}
+        placeholder="Type a fact, then press Enter"
+        text={typed}
+        options={@suggested.filter(fact => not chosen.has(fact))}
+        mode={if typed.is_empty() { :suggest } else { :auto_highlight }}
+        no_options={if facts.tidy(typed).is_empty() { "" } else { "That’s already noted" }}
+        on.input={on.search(value)}
+        on.pick={add(value)}
+        on.keydown={press_in_field(event)}
+      >
+        view row(fact) {
+          <span>
+            if not desk.all_facts.has(fact) { <b>"New fact: "</b> }
+            {fact}
+          </span>
+        }
+      </Combobox>
+    </div>
+    <span class="sr-only" role="status">{@announcement}</span>
   </div>
 }
-
-fn as_option(fact: Fact) -> Option { Option { value: fact, label: fact } }
