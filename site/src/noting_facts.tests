@@ -196,3 +196,16 @@ test "Enter in an empty field notes nothing, until the arrows have moved to a fa
   for key in ["down", "down", "down", "down", "enter"] { tab.press(key) }
   expect tab.texts(css("#line-222 .gloss > span")) == ["relies on the foundry is in debt"]
 }
+
+test "Escape gives up a search, and leaves the card open with what's in its other field" {
+  closes_by_escape = each(false, true)
+  tab = open_tab("/")
+  choose(tab, 222)
+  tab.type("Reveals", "bronze rings")
+  tab.type("Relies on", "debt")
+  tab.press("escape")
+  expect (tab.value("Reveals"), tab.value("Relies on")) == ("bronze rings", "")
+  if closes_by_escape { tab.press("escape") } else { tab.click("Close") }
+  expect tab.texts(css("#line-222 .gloss > span")) == ["reveals bronze rings"]
+  expect tab.is_visible("2 margin notes") and tab.count(css(".selection")) == 0
+}
