@@ -1,4 +1,4 @@
-import test_tabs { BrowserTab, css, open_tab }
+import test_tabs { BrowserTab, css, open_tab, role }
 import ../reading { choose }
 import ../rushes { Shot, open_film, rows_of }
 import ../viewer { choose_row }
@@ -7,10 +7,15 @@ with test_tabs
 
 fn chips(tab: BrowserTab) -> List<Text> { tab.texts(css(".fact-field:has(#relies-on) .chip i")) }
 
-type Stroke = letter | backspace | click | down | up | enter | leave_and_return
+type Stroke = letter | backspace | click | down | up | enter | escape | leave_and_return
 
 // What the editor has typed and chosen in Relies on.
 type Editor { tab: BrowserTab, words: Text = "", has_arrowed: Bool = false, noted: List<Text> = [] }
+
+fn Editor.open_card(self) {
+  choose_row(@tab, 2)
+  @tab.focus("Relies on")
+}
 
 fn Editor.retype(edit self, words: Text) { (@words, @has_arrowed) = (words, false) }
 
@@ -37,6 +42,13 @@ fn Editor.make(edit self, stroke: Stroke) {
         @retype("")
       }
     }
+    :escape => {
+      closes_card = @words.is_empty() and @tab.count(role(:option)) == 0
+      @tab.press("escape")
+      expect @tab.is_visible("Relies on") != closes_card
+      if closes_card { @open_card() }
+      @retype("")
+    }
     :leave_and_return => {
       @tab.press("tab")
       @tab.click("Relies on")
@@ -56,8 +68,7 @@ test "after any three strokes and Enter, the scene has just the facts that were 
   first = each(Stroke.all)
   only = Shot { opens: :nothing, length: 60, is_lifted: false, reveals: 7, needs: 0 }
   var editor = Editor { tab: open_film(rows_of([only])) }
-  choose_row(editor.tab, 2)
-  editor.tab.focus("Relies on")
+  editor.open_card()
   for second in Stroke.all {
     for third in Stroke.all {
       for stroke in [first, second, third, :enter] { editor.make(stroke) }
