@@ -30,12 +30,12 @@ test "letters typed on the card aren't commands" {
   expect titles(tab)[0] == "silence?" and end_time(tab) == "1:04:00"
 }
 
-test "Escape closes the suggestions first, and then the card" {
+test "Escape gives up a search first, and then closes the card" {
   tab = open_tab("/")
   choose(tab, 111)
   tab.type("Reveals", "bell")
   tab.press("escape")
-  expect tab.value("Reveals") == "bell"
+  expect tab.value("Reveals") == ""
   tab.press_in("Title", "escape")
   expect tab.value("Title") == "Harrow & Sons" and tab.is_focused(css("#entry-111"))
 }

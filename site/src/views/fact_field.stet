@@ -47,6 +47,11 @@ pub view FactField(
   }
 
   fn press_in_field(key: KeyEvent) {
+    if key.key == "Escape" and not typed.is_empty() {
+      on.search("")
+      key.stop_propagation()  // Otherwise the page would close the card.
+    }
+
     if typed.is_empty() and chosen.last() is some(last) {
       if key.key == "Backspace" and not key.repeat { remove(last) }
       if key.key == "ArrowLeft" { focus_chip(chosen.size - 1) }
