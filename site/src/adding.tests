@@ -80,3 +80,12 @@ test "a tab that slept doesn't offer another tab's part as the one that it has j
   expect titles(tab) == ["Untitled scene"]
   expect tab.count(css(".entry[aria-pressed=true]")) == 0 and not tab.is_focused("Title")
 }
+
+test "after a delete, the focus is on the line above, or on the contents if there's none" {
+  (id, focused) = each((113, "#entry-112"), (120, "#entry-113"), (100, "#contents"))
+  tab = open_tab("/")
+  tab.press_in(css("#entry-{id}"), "enter")
+  tab.press_in("Delete", "enter")
+  tab.press_in(css("dialog .danger"), "enter")
+  expect tab.is_focused(css(focused))
+}

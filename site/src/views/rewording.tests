@@ -1,4 +1,6 @@
 import test_tabs { BrowserTab, open_tab }
+import ../rushes { Shot, open_film, rows_of }
+import ../viewer { choose_row }
 
 with test_tabs
 
@@ -14,4 +16,20 @@ test "the focus stays on a fact that's reworded, and then follows it into a merg
   expect tab.is_focused("Reword: Martin is deaf")
   reword_by_keys(tab, "Martin is deaf", "the new bell is out of tune")
   expect tab.is_focused("Reword: the new bell is out of tune")
+}
+
+// Viewers know two of the facts at the second scene, so a merge can take its other list away.
+test "from any list, the focus goes to whatever fact a rewording leaves" {
+  set_time_limit(120s)
+  (chosen, from) = (each(none, some(2), some(3)), each("fact 1", "fact 4"))
+  first = Shot { opens: :nothing, length: 60, is_lifted: false, reveals: 3, needs: 0 }
+  tab = open_film(rows_of([first, Shot { ..first, reveals: 4 }]))
+  if chosen is some(row) { choose_row(tab, row) }
+  for to in ["fact 1", "fact 2", "fact 4", "a new fact"] {
+    reword_by_keys(tab, from, to)
+    expect tab.is_focused("Reword: {to}")
+    for key in ["enter", "x", "escape"] { tab.press(key) }
+    expect tab.is_focused("Reword: {to}")
+    tab.press("ctrl+z")
+  }
 }
