@@ -57,6 +57,7 @@ Two things are checked as the page runs. A film that's read is refused if it rep
 - A typed fact is the same as a known one if they differ only in case, spacing, the style of apostrophes and quotes, or closing periods.
 - A scene gains a fact from its card only if it was typed or picked. Enter in an empty field notes nothing, unless the arrow keys have moved to a suggestion.
 - Escape in a fact field that has words in it empties that field, and leaves the card open. Closing a card in any way keeps a length or a fact that's still in its field. A reload doesn't.
+- After a rewording, the focus is on the reworded fact, or on the one that it was merged with. After a delete, it's on the line above.
 - Each visit to a title is one step to undo.
 - An edit that's made during a drag ends the drag, and puts the held part back.
 - If another tab changes a part while you're being asked whether to delete it, it's kept.

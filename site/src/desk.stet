@@ -130,7 +130,11 @@ pub action delete(line: Line) {
   )
 
   // Another tab may have moved or changed the part while the question was open.
-  if is_sure and project.change(it => edits.delete(edit it, seen)) { @selected_id = none }
+  row = @lines.find_where(other => other.id == line.id) else return
+  if is_sure and project.change(it => edits.delete(edit it, seen)) {
+    @selected_id = none
+    Window.focus(if row == 0 { "contents" } else { "entry-{@lines[row - 1].id}" })
+  }
 }
 
 pub fn is_within_selected(line: Line) -> Bool {

@@ -4,7 +4,7 @@ import ../rules/audience
 import ../rules/contents { Line }
 import ../rules/scene { Fact }
 import ../rules/timecode
-import ./rewording { Rewording }
+import ./rewording { Rewording, button_id }
 
 pub view Knowledge(line: Line) {
   known = desk.all_facts.filter(fact => audience.knows(desk.scenes, line.first, fact))
@@ -41,6 +41,7 @@ view FactList(facts: [Fact], ...ul) {
     for fact in facts {
       <li>
         <button
+          id={button_id(fact)}
           class="plain"
           aria-label="Reword: {fact}"
           data-tip="Reword"

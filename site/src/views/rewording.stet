@@ -4,6 +4,9 @@ import ../project
 import ../rules/facts
 import ../rules/scene { Fact }
 
+// The id of the button that rewords a fact. No fact is in two lists at once.
+pub fn button_id(fact: Fact) -> HtmlName? { "fact-{try desk.all_facts.find(fact)}" }
+
 pub view Rewording(fact: Fact, on.close) {
   var typed = fact
   live twin = facts.spelled(desk.all_facts.filter(other => other != fact), @typed)
@@ -11,7 +14,8 @@ pub view Rewording(fact: Fact, on.close) {
 
   fn reword() {
     to = copy @wording
-    project.change(it => facts.reword(edit it, fact, to))
+    is_reworded = project.change(it => facts.reword(edit it, fact, to))
+    if button_id(if is_reworded { to } else { fact }) is some(id) { Window.focus(id) }
     on.close()
   }
 
