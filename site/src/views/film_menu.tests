@@ -48,3 +48,15 @@ test "a blank outline can be emptied altogether, and the sample brought back" {
   tab.click("Start over with the sample")
   expect end_time(tab) == "1:04:00"
 }
+
+test "lifting works in a file whose lift has the highest number that there is" {
+  lifted = `{"id":3,"title":"A","length":90,"is_lifted":true,"lift_number":72057594037927936}`
+  sequence = `{"id":2,"scenes":[` + lifted + `,{"id":4,"title":"B","length":60}]}`
+  tab = open_tab("/")
+  drop_file(tab, `{"title":"Two","slot":600,"acts":[{"id":1,"sequences":[` + sequence + `]}]}`)
+  tab.click("Lift B")
+  expect end_time(tab) == "0:00"
+  tab.reload()
+  tab.click("Restore B")
+  expect end_time(tab) == "1:00"
+}
