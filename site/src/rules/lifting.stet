@@ -35,6 +35,16 @@ spec fn went_last(film: Film, chosen: Place, scene: Scene) -> Bool {
   }
 }
 
+// There are numbers for this many more lifts.
+pub spec fn has_lifts_left(film: Film, count: Int) -> Bool {
+  every place: Place {
+    if found_at(film, place) is some(:scene(found)) { found.lift_number + count <= Size.largest() }
+  }
+}
+
+// Every film opens with at least this many left, which is more than anyone could make.
+pub const lifts_to_spare = 1 << 55
+
 // Lifts a scene, or every scene in a sequence or an act.
 pub fn lift(edit film: Film, id: Int) {
   claim match old film.place_of(id) {
@@ -158,6 +168,9 @@ fn mark_scenes(edit scenes: List<Scene>, mark: Mark) {
 }
 
 pub fn with_lifted(take film: Film, id: Int) -> Film {
+  proved require has_lifts_left(film, 1)
+  claim never panics
+
   lift(edit film, id)
   film
 }
@@ -168,13 +181,13 @@ pub fn with_restored(take film: Film, id: Int) -> Film {
 }
 
 // This is for any part that can be lifted, which is one that has a scene in the cut.
-pub proof fn restoring_loses_nothing(film: Film, id: Int, lifted: Film) {
+pub proof fn restoring_loses_nothing(film: Film, id: Int) {
+  require has_lifts_left(film, 1)
   require film.place_of(id) is some(chosen) and any place: Place {
     scene_in(film, chosen, place) is some(found) and not found.is_lifted
   }
 
-  require lifted == with_lifted(film, id)
-
+  spec lifted = with_lifted(film, id)
   spec restored = with_restored(lifted, id)
   claim restored == film
 

@@ -2,6 +2,7 @@
 import json
 import ./contents
 import ./film { Film }
+import ./lifting { has_lifts_left, lifts_to_spare }
 import ./meaning { has_distinct_ids }
 
 pub fn write(film: Film) -> Text { json.encode(film) }
@@ -9,6 +10,7 @@ pub fn write(film: Film) -> Text { json.encode(film) }
 // The page tells parts apart by id, and a scene's facts by their words, so repeats are refused.
 pub fn parse(text: Str) -> Film? {
   claim if result is some(opened) { has_distinct_ids(opened) }
+  claim if result is some(opened) { has_lifts_left(opened, lifts_to_spare) }
 
   found = try json.try_decode<Film>(text)
   has_repeats = repeats(contents.lines(found).map(line => line.id))

@@ -1,4 +1,4 @@
-import ./outlines { sketched }
+import ./outlines { sketch_of, sketched }
 import ./scene { once_each }
 
 test "a film reads back as it was written" {
@@ -32,4 +32,24 @@ test "any film that repeats no id or fact reads back whole" (drawn: Film) {
 
   expect parse(write(outline)) == outline
   expect parse(json.pretty(write(outline))) == outline
+}
+
+test "whatever its lifts' numbers, a film opens, takes more lifts and restores them all in order" {
+  number = each(2, (1 << 55) - 1, 1 << 55, (1 << 55) + 1, (1 << 56) - 1, 1 << 56)
+  is_reloaded = each(false, true)
+  var written = sketched("ABCDef")
+  for at, earlier in [0, 1, 0, number] {
+    written.acts[0].sequences[0].scenes[at].lift_number = number - earlier
+  }
+
+  var outline = try parse(write(written))
+  for id in [6, 5] {
+    lifting.lift(edit outline, id)
+    if is_reloaded { outline = try parse(write(outline)) }
+  }
+
+  for expected in ["ABCDeF", "ABCDef", "aBcDef", "abcDef", "abcdef"] {
+    lifting.restore(edit outline, 100)
+    expect sketch_of(outline) == expected
+  }
 }

@@ -44,11 +44,12 @@ pub proof fn each_position_has_a_scene(film: Film) {
 }
 
 // What the card says beforehand is what the lift then does.
-pub proof fn a_lift_costs_what_was_said(film: Film, line: Line, lifted: Film) {
+pub proof fn a_lift_costs_what_was_said(film: Film, line: Line) {
   require has_distinct_ids(film) and contents.lines(film).has(line)
-  require lifted == lifting.with_lifted(film, line.id)
+  require lifting.has_lifts_left(film, 1)
 
   spec flat = film.scenes()
+  spec lifted = lifting.with_lifted(film, line.id)
   spec after = lifted.scenes()
   claim if line.length(flat) returns saved { time_in_cut(after) == time_in_cut(flat) - saved }
   claim if audience.stranded_by_lifting(flat, line.first, line.end) returns named {
