@@ -29,14 +29,16 @@ The first four rules are the brief's. A part is an act, a sequence or a scene.
 | A sequence always moves with everything inside it. | A move to any place that has room succeeds. The part arrives whole, the rest of the outline is unchanged, and no scene is lost, repeated or altered. | Which move a drag or a key asks for. |
 | The running time counts only scenes still in the cut. | The running time is the sum of those scenes' lengths. A line's start is that sum for the scenes above it, and a heading's length for those inside it. The running and lifted times add up to all the footage. | How times are written and read, and how much has to come out. |
 | A note appears exactly when no earlier scene in the cut reveals the needed fact. | A scene in the cut gets one note for each such fact, and no others. A note names every other scene that reveals its fact, once each and in order, and they're all later or lifted. | The notes' wording, adding them up for the bar, and matching what's typed to a known fact. |
-| Lifted scenes stay faintly in place, and restoring one loses nothing. | Lifting a part takes out every scene in it, and restoring brings back those that went last, which is at least one if any is out. Neither changes anything else. Lifting a part that has a scene in the cut, and then restoring it, gives back the same film. | Which lines show as lifted, and that they're faint. That test reads the opacity from the style sheets, and not from the screen. |
+| Lifted scenes stay faintly in place, and restoring one loses nothing. | Lifting a part takes out every scene in it, and restoring brings back those that went last, which is at least one if any is out. Neither changes anything else. Lifting a part that has a scene in the cut, and then restoring it, gives back the same film.‡ | Which lines show as lifted, and that they're faint. That test reads the opacity from the style sheets, and not from the screen. |
 | The contents are the film. | Every part has one line, in reading order, with its id and title. The line spans just that part's scenes, in a list that has all the film's scenes in order. | Numbering the acts and sequences. |
 | An edit changes the chosen part and no other. | A new title, length or list of facts goes to the part that's named, and changes nothing else.† Adding a part leaves the rest as it was. Deleting takes just the part that the editor saw, or nothing if that has changed.† | That each control names the right part, during a drag or after another tab's change too. Where a new part goes, and what it starts with. |
 | Answering a note works. | The note goes, only the scene that it named is restored or moved, and no scene gains a note but that one, which may rely on something untold in its turn.† | Which scenes the link passes. |
-| A lift costs what its card said. | It saves just that much time, and just the scenes that were named gain a note.† | What restoring would add. |
+| A lift costs what its card said. | It saves just that much time, and just the scenes that were named gain a note.†‡ | What restoring would add. |
 | Rewording a fact changes it everywhere. | Every scene has the new words in place of the old, with its other facts and none twice, even after a merge. Nothing else changes, and nothing that was told becomes untold. | The order of a scene's facts, and telling that new words are a merge. |
 
-The proofs hold for every film, except that those marked † are for films in which no two parts share an id. It's proved that a film that's read from a file or the browser is one of those, and that each edit above keeps it so. That the sample and the blank outline are is tested.
+The unmarked proofs hold for every film. Those marked † are for films in which no two parts share an id. It's proved that a film that's read from a file or the browser is one of those, and that each edit above keeps it so. That the sample and the blank outline are is tested.
+
+Those marked ‡ are for films that have a number left for the lift, since each lift takes the next number. It's proved that every film opens with 2^55 of them left, that a lift uses at most one, and that lifting then can't panic. A file that has fewer has its lifts renumbered as it opens. That this changes nothing else is proved, and that it keeps their order is tested.
 
 The proofs are about the functions in site/src/rules, and cover calls that return. They stop there, so passing values to those functions and drawing their answers are only tested. So are the threads, the reel, the index, saving and undo. The test of a crash only clears what a crash can take, since it can't kill its browser. Much of the rest is compared with a plain model of a viewer, as generated films open, after each step of a shuffled session of moves, lifts, edits and undos, and during drags.
 

@@ -1,5 +1,5 @@
 // Taking scenes out of the cut, and putting them back.
-import ./film { Film, Part, Place, Sequence }
+import ./film { Act, Film, Part, Place, Sequence }
 import ./meaning { all_but, found_at, has_same_outline, is_within, written_at }
 import ./scene { Scene }
 
@@ -70,7 +70,7 @@ pub fn lift(edit film: Film, id: Int) {
   }
 
   chosen = film.place_of(id) else return
-  mark_part(edit film, chosen, :lift(next_lift(film)))
+  mark_part(edit film, chosen, :lift(highest_in(film) + 1))
 }
 
 // Restores a scene, or those in a sequence or an act that were the last to go.
@@ -91,12 +91,45 @@ pub fn restore(edit film: Film, id: Int) {
 
 fn highest_number(scenes: [Scene]) -> Size { scenes.map(scene => scene.lift_number).max() else 0 }
 
-fn next_lift(film: Film) -> Size {
+fn highest_in(film: Film) -> Size {
   claim every place: Place {
-    if found_at(film, place) is some(:scene(found)) { found.lift_number < result }
+    if found_at(film, place) is some(:scene(found)) { found.lift_number <= result }
   }
 
-  highest_number(film.scenes()) + 1
+  claim result == 0 or any place: Place {
+    found_at(film, place) is some(:scene(found)) and found.lift_number == result
+  }
+
+  List.filled_by(film.acts.size, a => last_lift(film, :act(a))).max() else 0
+}
+
+// A file that was edited by hand can have used up the numbers. Only their order matters, so they
+// are then counted afresh.
+pub fn make_room(edit film: Film) {
+  claim has_lifts_left(film, lifts_to_spare) and has_same_outline(old film, film)
+  claim if has_lifts_left(old film, lifts_to_spare) { film == old film }
+  claim every place: Place {
+    if found_at(old film, place) is some(:scene(was)) {
+      found_at(film, place) is some(:scene(now))
+        and now == Scene { ..was, lift_number: now.lift_number }
+    } else {
+      written_at(film, place) == written_at(old film, place)
+    }
+  }
+
+  if highest_in(film) + lifts_to_spare <= Size.largest() { return }
+  numbers = film.scenes().map(scene => scene.lift_number)
+  film.acts = film.acts.map(act => Act {
+    ..act,
+    sequences: act.sequences.map(sequence => Sequence {
+      ..sequence,
+      scenes: sequence.scenes.map(was => renumbered(was, numbers)),
+    }),
+  })
+}
+
+fn renumbered(was: Scene, numbers: [Size]) -> Scene {
+  Scene { ..was, lift_number: numbers.count(number => number < was.lift_number) }
 }
 
 fn last_lift(film: Film, chosen: Place) -> Size {
@@ -170,6 +203,9 @@ fn mark_scenes(edit scenes: List<Scene>, mark: Mark) {
 pub fn with_lifted(take film: Film, id: Int) -> Film {
   proved require has_lifts_left(film, 1)
   claim never panics
+  claim every count in 1..=lifts_to_spare {
+    if has_lifts_left(film, count) { has_lifts_left(result, count - 1) }
+  }
 
   lift(edit film, id)
   film

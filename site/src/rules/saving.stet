@@ -12,10 +12,12 @@ pub fn parse(text: Str) -> Film? {
   claim if result is some(opened) { has_distinct_ids(opened) }
   claim if result is some(opened) { has_lifts_left(opened, lifts_to_spare) }
 
-  found = try json.try_decode<Film>(text)
+  var found = try json.try_decode<Film>(text)
   has_repeats = repeats(contents.lines(found).map(line => line.id))
     or found.scenes().any(scene => repeats(scene.reveals) or repeats(scene.relies_on))
-  if has_repeats { none } else { found }
+  if has_repeats { return none }
+  lifting.make_room(edit found)
+  found
 }
 
 fn repeats<T: Key + Copy>(items: [T]) -> Bool { Set.of(items).size < items.size }

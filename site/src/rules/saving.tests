@@ -30,8 +30,30 @@ test "any film that repeats no id or fact reads back whole" (drawn: Film) {
     }
   }
 
-  expect parse(write(outline)) == outline
-  expect parse(json.pretty(write(outline))) == outline
+  opened = try parse(write(outline))
+  expect parse(json.pretty(write(outline))) == opened
+  if outline.scenes().all(shot => shot.lift_number <= 1 << 55) {
+    expect opened == outline
+  } else {
+    expect without_lift_numbers(opened) == without_lift_numbers(outline)
+    expect order_of_lifts(opened) == order_of_lifts(outline)
+  }
+}
+
+fn without_lift_numbers(take outline: Film) -> Film {
+  for edit act in outline.acts {
+    for edit sequence in act.sequences {
+      for edit shot in sequence.scenes { shot.lift_number = 0 }
+    }
+  }
+
+  outline
+}
+
+// For each pair of scenes, whether the first went out before the second.
+fn order_of_lifts(outline: Film) -> List<Bool> {
+  shots = outline.scenes()
+  shots.flat_map(one => shots.map(other => one.lift_number < other.lift_number))
 }
 
 test "whatever its lifts' numbers, a film opens, takes more lifts and restores them all in order" {

@@ -49,12 +49,14 @@ test "a blank outline can be emptied altogether, and the sample brought back" {
   expect end_time(tab) == "1:04:00"
 }
 
-test "lifting works in a file whose lift has the highest number that there is" {
-  lifted = `{"id":3,"title":"A","length":90,"is_lifted":true,"lift_number":72057594037927936}`
+// These are the highest number that there is, and the highest that opens as it's written.
+test "lifting works in a file whose lift has a huge number" {
+  number = each("72057594037927936", "36028797018963968")
+  lifted = `{"id":3,"title":"A","length":90,"is_lifted":true,"lift_number":` + number + `}`
   sequence = `{"id":2,"scenes":[` + lifted + `,{"id":4,"title":"B","length":60}]}`
   tab = open_tab("/")
   drop_file(tab, `{"title":"Two","slot":600,"acts":[{"id":1,"sequences":[` + sequence + `]}]}`)
-  tab.click("Lift B")
+  for button in ["Lift B", "Undo", "Redo"] { tab.click(button) }
   expect end_time(tab) == "0:00"
   tab.reload()
   tab.click("Restore B")
