@@ -33,6 +33,7 @@ The first four rules are the brief's. A part is an act, a sequence or a scene.
 | The contents are the film. | Every part has one line, in reading order, with its id and title. The line spans just that part's scenes, in a list that has all the film's scenes in order. | Numbering the acts and sequences. |
 | An edit changes the chosen part and no other. | A new title, length or list of facts goes to the part that's named, and changes nothing else.† Adding a part leaves the rest as it was. Deleting takes just the part that the editor saw, or nothing if that has changed.† | That each control names the right part, during a drag or after another tab's change too. Where a new part goes, and what it starts with. |
 | Answering a note works. | The note goes, only the scene that it named is restored or moved, and no scene gains a note but that one, which may rely on something untold in its turn.† | Which scenes the link passes. |
+| A link's warning comes true. | It names exactly the facts that its scene has notes for once the link has been used, in the order of that scene's Relies on.† | Its wording, and that the warning and the link are given the same two scenes. |
 | A lift costs what its card said. | It saves just that much time, and just the scenes that were named gain a note.†‡ | What restoring would add. |
 | Rewording a fact changes it everywhere. | Every scene has the new words in place of the old, with its other facts and none twice, even after a merge. Nothing else changes, and nothing that was told becomes untold. | The order of a scene's facts, and telling that new words are a merge. |
 
@@ -61,7 +62,7 @@ Two things are checked as the page runs. A film that's read is refused if it rep
 - Escape in a fact field that has words in it empties that field, and leaves the card open. Closing a card in any way keeps a length or a fact that's still in its field. A reload doesn't.
 - After a rewording, the focus is on the reworded fact, or on the one that it was merged with. After a delete, it's on the line above.
 - Each visit to a title is one step to undo.
-- An edit that's made during a drag ends the drag, and puts the held part back.
+- An edit that's made during a drag ends the drag, and puts the held part back. Until then, a link's warning is about the film as it's shown, as its note is.
 - If another tab changes a part while you're being asked whether to delete it, it's kept.
 - A bare number is a length in minutes, and a new scene lasts one.
 - The paper stays cream in dark mode.

@@ -101,6 +101,6 @@ h1, h2 { letter-spacing: 0 }
   .desk { display: block; padding: 0 }
   .light main.paper { background: none; box-shadow: none }
   .line { break-inside: avoid }
-  .bar, aside, .hint, .grip, .tool, .remedy, .add-act { display: none !important }
+  .bar, aside, .hint, .grip, .tool, .remedy, .caveat, .add-act { display: none !important }
   .leader, .thread { print-color-adjust: exact }
 }

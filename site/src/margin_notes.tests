@@ -109,3 +109,44 @@ test "the cost of lifting a sequence counts all its scenes, and names only those
   expect tab.texts(css(".harmful"))
     == ["adds a note to “Tuning through the night” and “A hand on the bronze”."]
 }
+
+test "a link warns while the scene that it would restore lacks a fact, and that isn't a note" {
+  tab = open_tab("/")
+  expect tab.count(css(".caveat")) == 0
+  tab.click("Lift Sunday, and no bell")
+  tab.click("Lift The parish votes")
+  expect tab.is_visible("6 margin notes")
+  expect tab.texts(css("#line-221 .remedy, #line-221 .caveat"))
+    == ["Restore it", "It would itself lack: the town’s bell is cracked"]
+  tab.click("Restore Sunday, and no bell")
+  expect tab.texts(css("#line-221 .supplier")) == ["“The parish votes” is lifted. Restore it"]
+}
+
+test "a link's warning names just the notes that its scene then has" {
+  tab = open_tab("/")
+  for (id, field) in [(322, "Reveals"), (232, "Relies on")] {
+    choose(tab, id)
+    tab.type(field, "the bell rings true")
+    tab.press("enter")
+  }
+
+  expect tab.texts(css("#line-232 .supplier > *")) == [
+    "“Tuning through the night” comes later, at 53:20.",
+    "Bring it here",
+    "It would itself lack: Col has come back; the new bell is out of tune",
+  ]
+  tab.click("Bring it here: Tuning through the night")
+  expect tab.texts(css("#line-322 .start")) == ["38:30"]
+  expect tab.texts(css("#line-322 .untold b"))
+    == ["Col has come back", "the new bell is out of tune"]
+}
+
+test "a warning includes what the scene lacks already, and like its link it isn't printed" {
+  tab = open_tab("/")
+  choose(tab, 234)
+  tab.type("Relies on", "Martin hates doctors")
+  tab.press("enter")
+  expect tab.texts(css("#line-233 .caveat")) == ["It would itself lack: Martin hates doctors"]
+  tab.set_printing(true)
+  expect not tab.is_visible(css(".caveat"))
+}

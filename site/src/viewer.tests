@@ -49,6 +49,16 @@ pub fn clock(seconds: Int) -> Text {
   if hours == 0 { "{minutes}:{rest}" } else { "{hours}:{minutes.zero_pad(2)}:{rest}" }
 }
 
+// A link's warning is found by using the link, and watching the film again.
+fn puzzles_once_fetched(rows: [Row], teller: Int, at: Int) -> List<Text> {
+  var after = rows.list()
+  after[teller].is_lifted = false
+  if teller < at { return puzzles(after, teller) }
+  fetched = after.remove(teller)
+  after.insert(at, fetched)
+  puzzles(after, at)
+}
+
 fn margin(rows: [Row], at: Int) -> List<Text> {
   var said = List<Text>()
   for fact in puzzles(rows, at) {
@@ -62,6 +72,8 @@ fn margin(rows: [Row], at: Int) -> List<Text> {
       }
 
       said.push("“{rows[teller].title}” {whereabouts}.")
+      lacking = puzzles_once_fetched(rows, teller, at)
+      if not lacking.is_empty() { said.push("It would itself lack: {lacking.join("; ")}") }
     }
 
     if tellers.is_empty() {
@@ -88,7 +100,7 @@ fn titles_where(rows: [Row], is_wanted: fn(Int) -> Bool) -> List<Text> {
 }
 
 pub fn check_paper(tab: BrowserTab, rows: [Row]) {
-  pieces = ".title, .length, .start, .gloss > span, .untold, .supplier span"
+  pieces = ".title, .length, .start, .gloss > span, .untold, .supplier span, .caveat"
   expect tab.texts(css(pieces)) == List.filled_by(rows.size, at => line(rows, at)).flatten()
   expect tab.texts(css(".lifted .title")) == titles_where(rows, at => looks_lifted(rows, at))
   for depth in Depth.all {

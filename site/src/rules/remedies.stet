@@ -1,13 +1,14 @@
 // Answering a margin note.
+import ./audience
 import ./film { Film, Part, Place }
 import ./lifting
-import ./meaning { all_but, found_at, has_distinct_ids, id_at, is_above, is_told_above }
+import ./meaning { all_but, found_at, has_distinct_ids, id_at, is_above, is_told_above, written_at }
 import ./moves
 import ./scene { Fact, Scene }
 import ./shifting
 
 // The scene with this id is in the cut, and relies on a fact that hasn't been told above it.
-spec fn has_note(film: Film, id: Int, fact: Fact) -> Bool {
+pub spec fn has_note(film: Film, id: Int, fact: Fact) -> Bool {
   any place: Place {
     found_at(film, place) is some(:scene(found))
       and found.id == id
@@ -29,7 +30,15 @@ pub fn tell_first(edit film: Film, supplier_id: Int, noted_id: Int) {
   if noted.is_before(supplier) { moves.move(edit film, supplier, noted) }
 }
 
-fn answered(take film: Film, supplier: Scene, noted: Scene) -> Film {
+// The facts that the supplier would then have notes for. Both scenes are given by their positions.
+pub fn would_lack(scenes: [Scene], supplier: Size, noted: Size) -> List<Fact> {
+  require supplier < scenes.size
+  claim result == scenes[supplier].relies_on.filter(fact => result.has(fact))
+
+  scenes[supplier].relies_on.filter(fact => not audience.knows(scenes, min(supplier, noted), fact))
+}
+
+pub fn answered(take film: Film, supplier: Scene, noted: Scene) -> Film {
   tell_first(edit film, supplier.id, noted.id)
   film
 }
@@ -88,4 +97,33 @@ pub proof fn an_answer_works(film: Film, supplier: Scene, from: Place, noted: Sc
       shifting.came_from_its_origin(after, restored, to, from, earlier)
     }
   }
+}
+
+// The supplier lands where the higher of the two scenes was, and is told just what that one was.
+pub proof fn what_the_supplier_lacks(
+  film: Film,
+  supplier: Scene,
+  from: Place,
+  noted: Scene,
+  at: Place,
+  fact: Fact,
+) {
+  require has_distinct_ids(film) and from != at
+  require found_at(film, from) == Part.scene(supplier) and found_at(film, at) == Part.scene(noted)
+
+  spec after = answered(film, supplier, noted)
+  spec to = if is_above(from, at) { from } else { at }
+  claim has_note(after, supplier.id, fact)
+    == (supplier.relies_on.has(fact) and not is_told_above(film, to, fact))
+
+  an_answer_works(film, supplier, from, noted, at)
+  prove has_distinct_ids(after) and id_at(after, to) == supplier.id
+  prove every place: Place {
+    if is_above(place, to) { written_at(after, place) == written_at(film, place) }
+  } by {
+    shifting.the_rest_close_up(after, to, place)
+    shifting.the_rest_close_up(film, from, place)
+  }
+
+  prove is_told_above(after, to, fact) == is_told_above(film, to, fact)
 }

@@ -6,6 +6,7 @@ import ./film { Act, Film, Part, Place, Sequence }
 import ./lifting
 import ./meaning { found_at, has_distinct_ids, is_above, is_told_above }
 import ./positions { count_in, count_in_acts, count_in_sequences, lays_flat, position }
+import ./remedies
 import ./scene { Fact, Scene, time_in_cut }
 
 pub proof fn notes_follow_the_outline(film: Film, line: Line, fact: Fact) {
@@ -41,6 +42,27 @@ pub proof fn each_position_has_a_scene(film: Film) {
     found_at(film, own_lines[at].place) is some(:scene(_))
       and position(film, own_lines[at].place) == at
   }
+}
+
+// A link's warning names just the facts that its scene has notes for once the link has been used.
+pub proof fn a_warning_comes_true(
+  film: Film,
+  from: Line,
+  supplier: Scene,
+  at: Line,
+  noted: Scene,
+  fact: Fact,
+) {
+  require has_distinct_ids(film) and from.place != at.place
+  require contents.lines(film).has(from) and found_at(film, from.place) == Part.scene(supplier)
+  require contents.lines(film).has(at) and found_at(film, at.place) == Part.scene(noted)
+  claim remedies.would_lack(film.scenes(), from.first, at.first).has(fact)
+    == remedies.has_note(remedies.answered(film, supplier, noted), supplier.id, fact)
+
+  remedies.what_the_supplier_lacks(film, supplier, from.place, noted, at.place, fact)
+  positions.follow_the_outline(film, from.place, at.place)
+  notes_follow_the_outline(film, from, fact)
+  notes_follow_the_outline(film, at, fact)
 }
 
 // What the card says beforehand is what the lift then does.

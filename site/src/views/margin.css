@@ -15,6 +15,7 @@
 .untold { font-size: .93rem; font-style: italic }
 .remedy { display: inline; width: auto; min-height: 0; color: var(--blue); text-decoration: underline dotted; text-underline-offset: 2px; white-space: nowrap }
 .remedy:hover { text-decoration-style: solid }
+.caveat { display: block; color: var(--faint); font-size: .78rem }
 
 @media (pointer: coarse) {
   .remedy { padding-block: .3rem }

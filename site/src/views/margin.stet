@@ -36,6 +36,7 @@ view MarginNote(at: Size, note: Note) {
 
 view Remedy(supplier: Line, noted: Line) {
   label = if supplier.first < noted.first { "Restore it" } else { "Bring it here" }
+  lacking = remedies.would_lack(desk.scenes, supplier.first, noted.first)
 
   <button
     class="plain remedy"
@@ -44,6 +45,9 @@ view Remedy(supplier: Line, noted: Line) {
   >
     {label}
   </button>
+  if not lacking.is_empty() {
+    " "<small class="caveat">"It would itself lack: {lacking.join("; ")}"</small>
+  }
 }
 
 fn whereabouts(supplier: Size, at: Size) -> Text {
