@@ -41,7 +41,7 @@ The unmarked proofs hold for every film. Those marked † are for films in which
 
 Those marked ‡ are for films that have a number left for the lift, since each lift takes the next number. It's proved that every film opens with 2^55 of them left, that a lift uses at most one, and that lifting then can't panic. A file that has fewer has its lifts renumbered as it opens. That this changes nothing else is proved, and that it keeps their order is tested.
 
-The proofs are about the functions in site/src/rules, and cover calls that return. They stop there, so passing values to those functions and drawing their answers are only tested. So are the threads, the reel, the index, saving and undo. The test of a crash only clears what a crash can take, since it can't kill its browser. Much of the rest is compared with a plain model of a viewer, as generated films open, after each step of a shuffled session of moves, lifts, edits and undos, and during drags.
+The proofs are about the functions in site/src/rules, and cover calls that return. They stop there, so passing values to those functions and drawing their answers are only tested. So are the threads, the reel, the index, entering facts, the focus, saving, undo and the message about another tab. The test of a crash only clears what a crash can take, since it can't kill its browser. Much of the rest is compared with a plain model of a viewer, as generated films open, after each step of a shuffled session of moves, lifts, edits and undos, and during drags.
 
 Two things are checked as the page runs. A film that's read is refused if it repeats an id or one scene's fact, or gives a lift's number to a scene in the cut, and a time is refused if it's past 99:59:59.
 
@@ -63,7 +63,8 @@ Two things are checked as the page runs. A film that's read is refused if it rep
 - After a rewording, the focus is on the reworded fact, or on the one that it was merged with. After a delete, it's on the line above.
 - Each visit to a title is one step to undo.
 - An edit that's made during a drag ends the drag, and puts the held part back. Until then, a link's warning is about the film as it's shown, as its note is.
-- If another tab changes a part while you're being asked whether to delete it, it's kept.
+- These are dropped for another tab's sake, with the message: whatever is first asked of a tab that slept through the change, a delete whose part changed while the question was open, a rewording whose fact has gone, a drag that's under way, words left on the card of a scene that has gone, and an Undo or a Redo by key whose step was forgotten. A rewording that hasn't been sent yet doesn't count as asked for.
+- If one press drops a change and then makes another, the message stays.
 - A bare number is a length in minutes, and a new scene lasts one.
 - The paper stays cream in dark mode.
 
@@ -73,7 +74,7 @@ In site/src, rules/ has the types and plain functions, and views/ has the markup
 
 Four files in rules/ are only for claims and proofs. meaning.stet and positions.stet say what a place in the outline means, without calling the code that they judge. whole_film.stet carries the rules on notes and times from the flat list of scenes back to the outline, and shifting.stet has lemmas about moves. The plain viewer is site/src/viewer.tests.
 
-It uses Stet's look, icons, dialog, menus, tooltips, shortcuts, Combobox, uploads, extra/undo and extra/sortable/dragging. It leaves these parts:
+It uses Stet's look, icons, dialog, menus, toasts, tooltips, shortcuts, Combobox, uploads, extra/undo and extra/sortable/dragging. It leaves these parts:
 
 - **MultiSelect** always has its first option ready for Enter, even in an empty field, and has no setting for that. A fact's field is a Combobox, with chips in the same look.
 - **extra/sortable's lists and boards** are flat, and the outline has three levels that all move. Their `dragging` helper follows the pointer here.

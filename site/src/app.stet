@@ -1,5 +1,6 @@
 import widgets/dialog
 import widgets/shortcuts
+import widgets/toasts
 import widgets/tooltips
 import ./commands
 import ./project
@@ -18,6 +19,7 @@ view Page() {
     <div class="desk"><Outline/><Side/></div>
     if commands.shows_help { <KeysHelp/> }
     <dialog.ConfirmDialog/>
+    <toasts.ToastList/>
     <tooltips.Tooltips/>
   </div>
 }

@@ -2,6 +2,7 @@
 // whole page shows what a drop would do. A line's place may then be another part's in the saved
 // film, which is why edits go by id.
 import widgets/dialog
+import ./dropped
 import ./project
 import ./rules/audience
 import ./rules/contents { Line }
@@ -59,10 +60,11 @@ pub fn set_unentered(words: Unentered) { @unentered = words }
 // whatever is being clicked below it.
 fn note_unentered() {
   line = copy (@selected else return)
-  if line.level() != :scene or @unentered == (Unentered {}) { return }
+  words = replace(edit @unentered, Unentered {})
+  if line.level() != :scene or words == (Unentered {}) { return }
   var noted = copy @scenes[line.first]
-  if facts.meant(@all_facts, @unentered.reveals) is some(fact) { noted.reveals.push_unique(fact) }
-  if facts.meant(@all_facts + copy noted.reveals, @unentered.relies_on) is some(fact) {
+  if facts.meant(@all_facts, words.reveals) is some(fact) { noted.reveals.push_unique(fact) }
+  if facts.meant(@all_facts + copy noted.reveals, words.relies_on) is some(fact) {
     noted.relies_on.push_unique(fact)
   }
 
@@ -72,10 +74,11 @@ fn note_unentered() {
   })
 }
 
-// Each card opens with empty fields.
+// Closing a card takes its words, so any that are left were for a scene that has gone.
 task clear_unentered {
-  restart on @selected?.id
+  restart on @selected?.id, @selected?.level()
 
+  if @unentered != (Unentered {}) and project.was_changed_elsewhere { dropped.say_so() }
   @unentered = Unentered {}
 }
 
@@ -129,13 +132,19 @@ pub action delete(line: Line) {
     is_destructive: true,
   )
 
+  if not is_sure { return }
+
   // Another tab may have moved or changed the part while the question was open.
-  row = @lines.find_where(other => other.id == line.id) else return
-  if is_sure and project.change(it => edits.delete(edit it, seen)) {
+  above = id_above(line.id)
+  if project.change(it => edits.delete(edit it, seen)) {
     @selected_id = none
-    Window.focus(if row == 0 { "contents" } else { "entry-{@lines[row - 1].id}" })
+    Window.focus(if above is some(id) { "entry-{id}" } else { "contents" })
+  } else if project.was_changed_elsewhere {
+    dropped.say_so()
   }
 }
+
+fn id_above(id: Int) -> Int? { @lines.get((try @lines.find_where(line => line.id == id)) - 1)?.id }
 
 pub fn is_within_selected(line: Line) -> Bool {
   @selected is some(selected) and selected.place.contains(line.place)

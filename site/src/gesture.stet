@@ -3,6 +3,7 @@ import browser
 import page
 import extra/sortable/dragging
 import ./desk
+import ./dropped
 import ./project
 import ./rules/aiming { Row }
 import ./rules/moves
@@ -92,5 +93,7 @@ task give_up_on_escape {
 task give_up_on_change {
   restart on project.current
 
-  if @drag.is_lifted { give_up() }
+  if not @drag.is_lifted { return }
+  give_up()
+  if project.was_changed_elsewhere { dropped.say_so() }
 }

@@ -1,5 +1,5 @@
 import test_tabs { BrowserTab, css, open_blank_tab, open_tab, wait }
-import ./reading { choose, end_time, notes_beside, starts, titles }
+import ./reading { choose, end_time, notes_beside, says_dropped, starts, titles }
 
 with test_tabs
 
@@ -80,7 +80,7 @@ test "a drag is given up if another tab changes the film" {
   hold(tab, 111, 200.0)
   other.click("Lift The parish votes")
   tab.pointer_up()
-  expect titles(tab) == before and end_time(tab) == "1:01:15"
+  expect titles(tab) == before and end_time(tab) == "1:01:15" and says_dropped(tab)
 }
 
 test "a scene that's dragged slowly never bounces back, though notes push the lines about" {
@@ -120,6 +120,7 @@ test "a lift during a drag takes the scene whose scissors were pressed" {
   tab.press_in("Lift Sunday, and no bell", "enter")
   tab.pointer_up()
   expect tab.texts(css(".lifted .title")) == ["Sunday, and no bell", "A name painted out"]
+  expect not says_dropped(tab)
 }
 
 test "a fact that's taken off during a drag comes off the chosen scene" {

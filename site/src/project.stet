@@ -1,6 +1,7 @@
 // The film that's being edited. Each change is saved in the browser at once, and can be undone.
 import storage
 import extra/undo { History }
+import ./dropped
 import ./rules/film { Film, Place }
 import ./rules/moves
 import ./rules/saving
@@ -10,6 +11,13 @@ var history = History<Film>.new(max_steps: 200)
 
 // The field that made the latest change, if it was typed.
 var last_field: Text? = none
+
+// Whether there would be a step to undo or redo, but for another tab's change.
+var lost_undo = false
+var lost_redo = false
+
+// Whether the latest change to the film was another tab's.
+pub var was_changed_elsewhere = false
 
 // Earlier versions of the page saved here. That film stands in until there's a newer one.
 var older_text: Text? = Storage.get(:local, "film")
@@ -22,7 +30,7 @@ live saved = storage.slot(
   from_text: saving.parse,
   to_text: saving.write,
   area: :unsent,  // No other area outlasts a crash.
-  on.outside_change: forget_history(),
+  on.outside_change: follow_other_tab(),
 )
 
 pub live current = @saved.value
@@ -33,7 +41,10 @@ pub live is_unreadable =
 pub live can_undo = @history.can_undo()
 pub live can_redo = @history.can_redo()
 
-fn forget_history() {
+fn follow_other_tab() {
+  @was_changed_elsewhere = true
+  @lost_undo = @lost_undo or @can_undo
+  @lost_redo = @lost_redo or @can_redo
   @history.clear()
   @last_field = none
 }
@@ -46,15 +57,32 @@ fn was_behind() -> Bool {
   @current != seen
 }
 
+// If this tab was behind, this tells the editor so and returns false.
+pub fn can_go_ahead() -> Bool {
+  if not was_behind() { return true }
+  dropped.say_so()
+  false
+}
+
+fn save(changed: Film) {
+  @saved.set(changed)
+  @was_changed_elsewhere = false
+  dropped.move_on()
+}
+
 // A run of typing in one `field` is a single step to undo. Returns false if nothing was changed.
 pub fn change(make_change: fn(edit Film), field: Text? = none) -> ignorable Bool {
-  if was_behind() { return false }
+  if not can_go_ahead() { return false }
   var changed = copy @current
   make_change(edit changed)
   if changed == @current { return false }
   if field is none or field != @last_field { @history.record(@current) }
   @last_field = field
-  @saved.set(changed)
+  @lost_redo = false
+  save(changed)
+
+  // Typing is always a fresh request, though dictation comes with no press.
+  if field is not none { dropped.take_away() }
   true
 }
 
@@ -62,16 +90,22 @@ pub fn change(make_change: fn(edit Film), field: Text? = none) -> ignorable Bool
 pub fn start_typing() { @last_field = none }
 
 pub fn step_back() {
-  if was_behind() { return }
   @last_field = none
   var earlier = copy @current
-  if @history.undo(edit earlier) { @saved.set(earlier) }
+  if not was_behind() and @history.undo(edit earlier) {
+    save(earlier)
+  } else if @lost_undo {
+    dropped.say_so()
+  }
 }
 
 pub fn step_forward() {
-  if was_behind() { return }
   var later = copy @current
-  if @history.redo(edit later) { @saved.set(later) }
+  if not was_behind() and @history.redo(edit later) {
+    save(later)
+  } else if @lost_redo {
+    dropped.say_so()
+  }
 }
 
 pub fn move(from: Place, to: Place) { change(it => _ = moves.move(edit it, from, to)) }

@@ -16,4 +16,8 @@ pub fn starts(tab: BrowserTab, level: Str = "scene") -> List<Text> {
 
 pub fn end_time(tab: BrowserTab) -> Text { tab.texts(css(".finis .time")).join("") }
 
+pub fn says_dropped(tab: BrowserTab) -> Bool {
+  tab.is_visible("Another tab changed the film, so that wasn’t done.")
+}
+
 pub fn choose(tab: BrowserTab, id: Int) { tab.click(css("#entry-{id}")) }

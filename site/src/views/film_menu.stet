@@ -35,8 +35,12 @@ view AnotherFilm(on.close) {
   var refused_name: Text? = none
 
   fn change_to(next: Film) {
-    desk.deselect()
-    project.change(it => it = copy next)
+    // Closing the card can be a change too, and if that's dropped, so is this.
+    if project.can_go_ahead() {
+      desk.deselect()
+      project.change(it => it = copy next)
+    }
+
     on.close()
   }
 

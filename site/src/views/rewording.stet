@@ -1,5 +1,6 @@
 import widgets/dialog { Dialog }
 import ../desk
+import ../dropped
 import ../project
 import ../rules/facts
 import ../rules/scene { Fact }
@@ -13,6 +14,8 @@ pub view Rewording(fact: Fact, on.close) {
   live wording = @twin else facts.tidy(@typed)
 
   fn reword() {
+    // Only another tab can take the fact away while this dialog is open.
+    if not desk.all_facts.has(fact) { dropped.say_so() }
     to = copy @wording
     is_reworded = project.change(it => facts.reword(edit it, fact, to))
     if button_id(if is_reworded { to } else { fact }) is some(id) { Window.focus(id) }

@@ -1,0 +1,29 @@
+// The message that something was dropped because of another tab's change.
+import widgets/toasts
+
+pub fn say_so() {
+  show()
+  finish_press()
+}
+
+// A change has succeeded, so the message goes. But one press can ask for two, as a click does that
+// takes the focus from a typed length, and then she hasn't had time to see it.
+pub fn move_on() {
+  if not finish_press.running { take_away() }
+}
+
+pub fn take_away() { show.stop() }
+
+// Only a toast that has a button can be taken away again.
+action show() {
+  restart if running
+
+  message = "Another tab changed the film, so that wasn’t done."
+  _ = await toasts.show_with_button(message, "OK", kind: :warning, duration: 0s)
+}
+
+action finish_press() {
+  restart if running
+
+  _ = await Window.wait_for_input(takes_escape: false)
+}
