@@ -70,7 +70,7 @@ Two things are checked as the page runs. A film that's read is refused if it rep
 
 ## The code
 
-In site/src, rules/ has the types and plain functions, and views/ has the markup and its styles. Between them, project.stet keeps the saved film, desk.stet has what's selected, held or half typed, and gesture.stet and commands.stet hear the pointer and the keys.
+In site/src, rules/ has the types and plain functions, and views/ has the markup and its styles. Between them, project.stet keeps the saved film, desk.stet has what's selected, held or half typed, and gesture.stet and commands.stet hear the pointer and the keys. dropped.stet has the message about another tab, and unreadable.stet finds a save that can't be read.
 
 Four files in rules/ are only for claims and proofs. meaning.stet and positions.stet say what a place in the outline means, without calling the code that they judge. whole_film.stet carries the rules on notes and times from the flat list of scenes back to the outline, and shifting.stet has lemmas about moves. The plain viewer is site/src/viewer.tests.
 

@@ -4,6 +4,7 @@ import widgets/toasts
 import widgets/tooltips
 import ./commands
 import ./project
+import ./unreadable
 import ./views/bar { Bar }
 import ./views/outline { Outline }
 import ./views/side { Side }
@@ -13,7 +14,8 @@ view Page() {
     <Bar/>
     if project.is_unreadable {
       <p class="alert warning" role="alert">
-        "The film saved in this browser couldn’t be read, so this isn’t your latest work."
+        "The film saved in this browser couldn’t be read, so this isn’t your latest work. "
+        <button class="link" on.click={unreadable.download()}>"Download the unreadable save"</button>
       </p>
     }
     <div class="desk"><Outline/><Side/></div>

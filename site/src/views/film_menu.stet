@@ -2,6 +2,7 @@
 import browser
 import icons { Icon }
 import json
+import storage
 import uploads { DropZone, FileButton }
 import widgets/dialog { Dialog }
 import widgets/menus { Menu, MenuItem }
@@ -11,6 +12,7 @@ import ../project
 import ../rules/film { Film }
 import ../rules/saving
 import ../sample
+import ../unreadable
 
 pub view FilmMenu() {
   var is_changing_film = false
@@ -19,10 +21,22 @@ pub view FilmMenu() {
     view label() { <Icon name={icons.menu}/> }
     <MenuItem on.click={@is_changing_film = true}>"Start or open another film…"</MenuItem>
     <MenuItem on.click={download()}>"Download this film"</MenuItem>
+    <UnreadableSaveItem/>
     <MenuItem on.click={Window.print()}>"Print the contents"</MenuItem>
     <MenuItem on.click={commands.set_help(true)}>"Show the keys"</MenuItem>
   </Menu>
   if @is_changing_film { <AnotherFilm on.close={@is_changing_film = false}/> }
+}
+
+// This looks in the browser's storage each time that the menu opens.
+view UnreadableSaveItem() {
+  var is_there = unreadable.newest() is not none
+  live other_tabs =
+    storage.watch("film", on.outside_change: @is_there = unreadable.newest() is not none)
+
+  if @is_there {
+    <MenuItem on.click={unreadable.download()}>"Download the unreadable save"</MenuItem>
+  }
 }
 
 fn download() {

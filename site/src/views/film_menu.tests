@@ -62,3 +62,15 @@ test "lifting works in a file whose lift has a huge number" {
   tab.click("Restore B")
   expect end_time(tab) == "1:00"
 }
+
+test "a file's two spellings of a fact stay apart, until they're merged in the index" {
+  scenes = `[{"id":3,"reveals":["The bell rings."]},{"id":4,"relies_on":["the bell rings"]}]`
+  acts = `[{"id":1,"sequences":[{"id":2,"scenes":` + scenes + `}]}]`
+  tab = open_tab("/")
+  drop_file(tab, `{"title":"Two","slot":600,"acts":` + acts + `}`)
+  expect tab.texts(css(".index i")) == ["The bell rings.", "the bell rings"]
+  expect tab.is_visible("1 margin note")
+  tab.click("Reword: The bell rings.")
+  tab.click("Merge")
+  expect tab.texts(css(".index i")) == ["the bell rings"] and tab.is_visible("0 margin notes")
+}
