@@ -73,6 +73,7 @@ h1, h2 { letter-spacing: 0 }
 .advice { margin-block: -.35rem -.6rem; color: var(--faint); font-size: .85rem; text-align: right }
 .drop-zone > button { width: 100% }
 .refusal { color: var(--red) }
+.alert { flex-wrap: wrap }
 
 @media (max-height: 30rem) {
   html { scroll-padding-top: 0 }
