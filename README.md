@@ -39,7 +39,7 @@ The first four rules are the brief's. A part is an act, a sequence or a scene.
 
 The unmarked proofs hold for every film. Those marked † are for films in which no two parts share an id. It's proved that a film that's read from a file or the browser is one of those, and that each edit above keeps it so. That the sample and the blank outline are is tested.
 
-Those marked ‡ are for films that have a number left for the lift, since each lift takes the next number. It's proved that every film opens with 2^55 of them left, that a lift uses at most one, and that lifting then can't panic. A file that has fewer has its lifts renumbered as it opens. That this changes nothing else is proved, and that it keeps their order is tested.
+Those marked ‡ are for films that have a number left for the lift, since each lift takes the next number. It's proved that every film opens with at least 2^55 of them left, that a lift uses at most one, and that lifting then can't panic. A file that has fewer has its lifts renumbered as it opens. That this changes nothing else is proved, and that it keeps their order is tested.
 
 The proofs are about the functions in site/src/rules, and cover calls that return. They stop there, so passing values to those functions and drawing their answers are only tested. So are the threads, the reel, the index, entering facts, the focus, saving, undo and the message about another tab. The test of a crash only clears what a crash can take, since it can't kill its browser. Much of the rest is compared with a plain model of a viewer, as generated films open, after each step of a shuffled session of moves, lifts, edits and undos, and during drags.
 

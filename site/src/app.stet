@@ -15,7 +15,9 @@ view Page() {
     if project.is_unreadable {
       <p class="alert warning" role="alert">
         "The film saved in this browser couldn’t be read, so this isn’t your latest work. "
-        <button class="link" on.click={unreadable.download()}>"Download the unreadable save"</button>
+        <button class="link" on.click={unreadable.download()}>
+          "Download the unreadable save"
+        </button>
       </p>
     }
     <div class="desk"><Outline/><Side/></div>

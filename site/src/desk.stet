@@ -144,7 +144,9 @@ pub action delete(line: Line) {
   }
 }
 
-fn id_above(id: Int) -> Int? { @lines.get((try @lines.find_where(line => line.id == id)) - 1)?.id }
+fn id_above(id: Int) -> Int? {
+  @lines.get((try @lines.find_where(line => line.id == id)) - 1)?.id
+}
 
 pub fn is_within_selected(line: Line) -> Bool {
   @selected is some(selected) and selected.place.contains(line.place)
