@@ -47,6 +47,10 @@ Two things are checked as the page runs. A film that's read is refused if it rep
 
 ### What the owner has decided
 
+- **A kept cut** holds the acts, sequences and scenes, their order, the lengths, and what's lifted in what order. Its name can't be blank or another's, ignoring case and outer spaces. Titles, facts and the slot are the film's, so an edit to one shows in every cut. A deleted part stays in the cuts that had it, with its last title and facts, which a rewording reaches too. A new part is never taken for a deleted one.
+- **Going back** plays exactly the scenes that were kept, in their order and at their lengths, and removes no scene from the paper. A part that the cut doesn't have stays, with its scenes lifted, at the end of what it's in. A cut is "on the paper" whenever going back to it would change nothing. If none is, the paper is first kept as "Before going back", "Before going back 2" and so on.
+- **The change list** names every difference in what plays and no other, and its amounts add up to its total. It calls as few scenes moved as will explain the new order, and of equal choices leaves unmoved those that come first in the kept cut. Out lines come first, in the kept cut's order, and the rest follow the paper's.
+- **Kept cuts go with their film** when it's saved, downloaded, opened or replaced. Older saves and files have none, and a file with a cut that can't be read is refused whole. Keeping, renaming, removing and going back are each one step to undo.
 - **A note's link warns first, with no dialog.** If the scene that "Bring it here" or "Restore it" acts on would then have notes, the link is followed by "It would itself lack:" and exactly those facts, in the order of its Relies on. The warning isn't counted as a note.
 - **Nothing is dropped for another tab's sake in silence.** When an edit, a delete, an Undo or a Redo is, the page says "Another tab changed the film, so that wasn’t done." That stays in sight until it's dismissed or the next change succeeds. A tab that merely follows another says nothing.
 - **A save that can't be read can be downloaded,** exactly as it was found, from its warning, and from the menu for as long as the browser has it. That includes an earlier version's, and of several it's the newest. A film that was replaced on purpose lasts only as long as Undo.
