@@ -1,6 +1,7 @@
 // The outline. Acts own their sequences and sequences own their scenes, so nothing can be moved
 // without what's inside it.
 import json { Json }
+import ./cut { Cut }
 import ./meaning { found_at, id_at, is_above }
 import ./positions { count_in_sequences, lays_flat }
 import ./scene { Scene }
@@ -9,8 +10,9 @@ import ./timecode { Seconds }
 pub data Sequence { key id: Int, title: Text = "", scenes: List<Scene> = [] }
 pub data Act { key id: Int, title: Text = "", sequences: List<Sequence> = [] }
 
-// `slot` is the length that the film has to come down to.
-pub data Film { title: Text, slot: Seconds, acts: List<Act> }
+// `slot` is the length that the film has to come down to. `acts` is what's on the paper, and
+// `cuts` are those that have been kept, oldest first.
+pub data Film { title: Text, slot: Seconds, acts: List<Act>, cuts: List<Cut> = [] }
 pub Film is Json { is_saved = true }
 
 pub table Level | with_article: Str {
