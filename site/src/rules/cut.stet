@@ -1,5 +1,5 @@
 // A cut that has been kept. It knows its parts only by id, since titles and facts are the film's.
-import ./film { Act, Sequence }
+import ./film { Act, Level, Sequence }
 import ./scene { Scene }
 import ./timecode { Seconds }
 
@@ -16,6 +16,21 @@ pub data Cut { key id: Int, name: Text, acts: List<KeptAct> }
 
 // Only a cut's name ever changes. Its id isn't enough, since another cut may get that once it's gone.
 pub fn Cut.is_same_as(self, other: Cut) -> Bool { @id == other.id and @acts == other.acts }
+
+pub data KeptPart { id: Int, level: Level }
+
+pub fn Cut.parts(self) -> List<KeptPart> {
+  var found = List<KeptPart>()
+  for act in @acts {
+    found.push(KeptPart { id: act.id, level: :act })
+    for sequence in act.sequences {
+      found.push(KeptPart { id: sequence.id, level: :sequence })
+      for shot in sequence.scenes { found.push(KeptPart { id: shot.id, level: :scene }) }
+    }
+  }
+
+  found
+}
 
 // All that a cut holds of these acts.
 pub fn kept_acts(acts: [Act]) -> List<KeptAct> {

@@ -3,6 +3,7 @@ import ./contents
 import ./film { Act, Film, Level, Part, Place, Sequence }
 import ./meaning { all_but, differs_only_in, found_at, has_distinct_ids, id_at, id_of, is_within }
 import ./scene { Fact, Scene }
+import ./sharing
 import ./shifting
 import ./timecode { Seconds }
 
@@ -78,7 +79,10 @@ pub fn place_for(film: Film, level: Level, near_id: Int) -> Place? {
 pub fn unused_id(film: Film) -> Int {
   claim every place: Place { id_at(film, place) != result }
 
-  used = Set.of(contents.lines(film).map(line => line.id))
+  // A new part is never taken for a deleted one.
+  claim every gone in film.deleted { gone.id != result }
+
+  used = Set.of(contents.lines(film).map(line => line.id) + film.deleted.map(gone => gone.id))
   var id = 1
   while used.has(id) { id += 1 }
   id
@@ -105,12 +109,14 @@ pub fn add_blank(edit film: Film, place: Place, id: Int) {
   }
 }
 
-// Deletes nothing unless the part is still just as the editor saw it.
+// Deletes nothing unless the part is still just as the editor saw it. Kept cuts go on having it.
 pub fn delete(edit film: Film, seen: Part) {
   claim if every place: Place { found_at(old film, place) != seen } { film == old film }
   claim if has_distinct_ids(old film) {
     every place: Place {
-      if found_at(old film, place) == seen { film == all_but(old film, place) }
+      if found_at(old film, place) == seen {
+        film == Film { ..all_but(old film, place), deleted: film.deleted }
+      }
     }
   }
 
@@ -118,5 +124,8 @@ pub fn delete(edit film: Film, seen: Part) {
 
   place = film.place_of(seen.id()) else return
   proof shifting.cutting_keeps_ids_distinct(film, place)
-  if film.part_at(place) == seen { film.remove(place) }
+  if film.part_at(place) != seen { return }
+  words = sharing.all_words(film)
+  film.remove(place)
+  sharing.set_aside(edit film, words)
 }

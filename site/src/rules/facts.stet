@@ -1,7 +1,7 @@
 // Entering facts. A fact is just its words, so these steer the editor to the words she used before.
 import unicode
 import ./audience
-import ./film { Act, Film, Place, Sequence }
+import ./film { Act, Film, Place, Sequence, Words }
 import ./meaning { found_at, has_same_outline, is_told_above, written_at }
 import ./scene { Fact, Scene, has_no_repeats, once_each }
 
@@ -75,13 +75,21 @@ spec fn is_scene_reworded(was: Scene, now: Scene, from: Fact, to: Fact) -> Bool 
 
 // If the film already has the fact `to`, the two become one.
 pub fn reword(edit film: Film, from: Fact, to: Fact) {
-  claim has_same_outline(old film, film)
+  claim has_same_outline(old film, Film { ..film, deleted: old film.deleted })
   claim every place: Place {
     if found_at(old film, place) is some(:scene(was)) {
       found_at(film, place) is some(:scene(now)) and is_scene_reworded(was, now, from, to)
     } else {
       written_at(film, place) == written_at(old film, place)
     }
+  }
+
+  // It reaches the scenes that are only in kept cuts.
+  claim film.deleted.size == old film.deleted.size and every at, was in old film.deleted {
+    now = film.deleted[at]
+    now == Words { ..was, reveals: now.reveals, relies_on: now.relies_on }
+      and is_reworded(was.reveals, now.reveals, from, to)
+      and is_reworded(was.relies_on, now.relies_on, from, to)
   }
 
   // Viewers still know all that they did at each point, so no scene is left in the dark.
@@ -99,6 +107,12 @@ pub fn reword(edit film: Film, from: Fact, to: Fact) {
       ..sequence,
       scenes: sequence.scenes.map(was => reworded_scene(was, from, to)),
     }),
+  })
+
+  film.deleted = film.deleted.map(was => Words {
+    ..was,
+    reveals: reworded(was.reveals, from, to),
+    relies_on: reworded(was.relies_on, from, to),
   })
 }
 

@@ -4,15 +4,33 @@ import json { Json }
 import ./cut { Cut }
 import ./meaning { found_at, id_at, is_above }
 import ./positions { count_in_sequences, lays_flat }
-import ./scene { Scene }
+import ./scene { Fact, Scene }
 import ./timecode { Seconds }
 
 pub data Sequence { key id: Int, title: Text = "", scenes: List<Scene> = [] }
 pub data Act { key id: Int, title: Text = "", sequences: List<Sequence> = [] }
 
-// `slot` is the length that the film has to come down to. `acts` is what's on the paper, and
-// `cuts` are those that have been kept, oldest first.
-pub data Film { title: Text, slot: Seconds, acts: List<Act>, cuts: List<Cut> = [] }
+// What a part has that's the same in every cut.
+pub data Words {
+  key id: Int,
+  level: Level,
+  title: Text,
+  reveals: List<Fact> = [],
+  relies_on: List<Fact> = [],
+}
+
+pub data Film {
+  title: Text,
+  // The length that the film has to come down to.
+  slot: Seconds,
+  // What's on the paper.
+  acts: List<Act>,
+  // The cuts that have been kept, oldest first.
+  cuts: List<Cut> = [],
+  // The parts that a kept cut has, and the paper no longer does.
+  deleted: List<Words> = [],
+}
+
 pub Film is Json { is_saved = true }
 
 pub table Level | with_article: Str {

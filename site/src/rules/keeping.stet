@@ -2,6 +2,7 @@
 import unicode
 import ./cut { Cut, kept_acts }
 import ./film { Film }
+import ./sharing
 
 pub type Refusal = blank | taken(by: Text)
 
@@ -46,7 +47,8 @@ pub fn rename(edit film: Film, chosen: Cut, name: Str) {
 }
 
 pub fn remove(edit film: Film, chosen: Cut) {
-  claim film == Film { ..old film, cuts: all_but(old film.cuts, chosen) }
+  claim film == Film { ..old film, cuts: all_but(old film.cuts, chosen), deleted: film.deleted }
 
   film.cuts = all_but(film.cuts, chosen)
+  sharing.set_aside(edit film, copy film.deleted)
 }
