@@ -1,9 +1,11 @@
 // A film as text, for the browser's storage and for files.
 import json
+import unicode
 import ./contents
 import ./film { Film }
 import ./lifting { has_lifts_left, lifts_to_spare }
 import ./meaning { has_distinct_ids }
+import ./sharing
 
 pub fn write(film: Film) -> Text { json.encode(film) }
 
@@ -16,8 +18,26 @@ pub fn parse(text: Str) -> Film? {
   has_repeats = repeats(contents.lines(found).map(line => line.id))
     or found.scenes().any(scene => repeats(scene.reveals) or repeats(scene.relies_on))
   if has_repeats { return none }
+  sharing.set_aside(edit found, copy found.deleted)
+  if not has_sound_cuts(found) { return none }
   lifting.make_room(edit found)
   found
+}
+
+// Each cut has a name and an id of its own, and the film has words for each of its parts.
+fn has_sound_cuts(film: Film) -> Bool {
+  names = film.cuts.map(kept => unicode.name_key(kept.name))
+  has_repeats = repeats(names)
+    or repeats(film.cuts.map(kept => kept.id))
+    or repeats(film.deleted.map(gone => gone.id))
+    or film.deleted.any(gone => repeats(gone.reveals) or repeats(gone.relies_on))
+  if has_repeats or names.has("") { return false }
+
+  levels = Map.of(sharing.all_words(film), part => (part.id, part.level))
+  film.cuts.all(kept => {
+    parts = kept.parts()
+    not repeats(parts.map(part => part.id)) and parts.all(part => levels.get(part.id) == part.level)
+  })
 }
 
 fn repeats<T: Key + Copy>(items: [T]) -> Bool { Set.of(items).size < items.size }

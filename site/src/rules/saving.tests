@@ -1,3 +1,5 @@
+import ./edits
+import ./keeping
 import ./outlines { sketch_of, sketched }
 import ./scene { once_each }
 
@@ -16,8 +18,55 @@ test "text that isn't a sound film is refused" {
   expect parse(each("", `{}`, `{"title": "Shopping"}`)) is none
 }
 
+// Scene b is only in the two kept cuts.
+fn with_cuts() -> Film {
+  var outline = sketched("aB,|c")
+  edits.set_detail(edit outline, 2, :reveals(["x"]))
+  for name in ["One", "Two"] { keeping.keep(edit outline, name) }
+  edits.delete(edit outline, outline.part_at(:scene(0, 0, 1)))
+  outline
+}
+
+test "kept cuts read back, with their deleted parts" {
+  expect parse(write(with_cuts())) == with_cuts()
+}
+
+test "a film with a kept cut that can't be read is refused whole" {
+  var outline = with_cuts()
+  edit last = outline.cuts[1]
+  match each(0..10) {
+    0 => last.name = " "
+    1 => last.name = " ONE"
+    2 => last.id = 1
+    3 => last.acts[1].sequences[0].scenes[0].id = 1  // It's in the cut twice.
+    4 => last.acts[1].sequences[0].scenes[0].id = 9  // There's no such scene.
+    5 => (last.acts[0].id, last.acts[0].sequences[0].id) = (101, 100)
+    6 => outline.deleted = []
+    7 => outline.deleted = outline.deleted.repeat(2)
+    8 => outline.deleted[0].reveals = ["x", "x"]
+    else => outline.deleted[0].relies_on = ["x", "x"]
+  }
+
+  expect parse(write(outline)) is none
+}
+
+test "so is one whose cut has a field that's missing or out of range" {
+  (sound, damaged) = each(
+    (`"name":"Two",`, ""),
+    (`"name":"Two","acts"`, `"name":"Two","arts"`),
+    (`{"id":3,"length":180,`, `{"id":3,`),
+    (`{"id":3,"length":180,`, `{"id":3,"length":-1,`),
+  )
+  expect parse(write(with_cuts()).replace(sound, damaged)) is none
+}
+
+test "a file whose cuts were taken out by hand opens without their deleted parts" {
+  expect parse(write(Film { ..with_cuts(), cuts: [] }))?.deleted == []
+}
+
 test "any film that repeats no id or fact reads back whole" (drawn: Film) {
-  var outline = copy drawn, id = 0
+  // Drawn cuts would name parts that the film doesn't have, so one is kept below.
+  var outline = Film { ..drawn, cuts: [], deleted: [] }, id = 0
   for edit act in outline.acts {
     act.id = replace(edit id, id + 1)
     for edit sequence in act.sequences {
@@ -30,6 +79,7 @@ test "any film that repeats no id or fact reads back whole" (drawn: Film) {
     }
   }
 
+  keeping.keep(edit outline, "Kept")
   opened = try parse(write(outline))
   expect parse(json.pretty(write(outline))) == opened
   if outline.scenes().all(shot => shot.lift_number <= 1 << 55) {
