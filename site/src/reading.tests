@@ -1,5 +1,5 @@
 // Ways for the page's tests to choose a line, and to read the outline back.
-import test_tabs { BrowserTab, css }
+import test_tabs { BrowserTab, css, open_tab }
 
 // Each sentence in the margin beside one scene.
 pub fn notes_beside(tab: BrowserTab, id: Int) -> List<Text> {
@@ -21,3 +21,22 @@ pub fn says_dropped(tab: BrowserTab) -> Bool {
 }
 
 pub fn choose(tab: BrowserTab, id: Int) { tab.click(css("#entry-{id}")) }
+
+pub fn keep(tab: BrowserTab, name: Str) {
+  tab.click("Keep this cut")
+  tab.type("Name", name)
+  tab.press("enter")
+}
+
+// The sample as it first opens, kept as "Screened".
+pub fn open_screened() -> BrowserTab {
+  tab = open_tab("/")
+  keep(tab, "Screened")
+  tab
+}
+
+pub fn kept_cuts(tab: BrowserTab) -> List<Text> {
+  List.filled_by(tab.count(css(".kept-cut")), at => {
+    tab.texts(css(".kept-cut:nth-child({at + 1}) :is(.cut-name, .time, .standing > *)")).join(", ")
+  })
+}

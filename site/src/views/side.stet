@@ -2,12 +2,13 @@
 import ../desk
 import ./card { Card }
 import ./film_card { FilmCard }
+import ./kept_cuts { KeptCuts }
 import ./knowledge { Index, Knowledge }
 
 pub view Side() {
   if desk.selected is some(line) {
     <aside class="selection" key={line.id}><Card line={line}/><Knowledge line={line}/></aside>
   } else {
-    <aside><FilmCard/><Index/></aside>
+    <aside><FilmCard/><KeptCuts/><Index/></aside>
   }
 }

@@ -1,0 +1,73 @@
+// Keeping, renaming and removing cuts on the page.
+import test_tabs { css, open_tab }
+import ./reading { choose, keep, kept_cuts, open_screened, says_dropped }
+
+with test_tabs
+
+test "a kept cut is listed, a blank or taken name is refused, and Undo takes the cut away" {
+  tab = open_screened()
+  expect kept_cuts(tab) == ["Screened, 1:04:00, 2 margin notes"]
+  (name, why) = each(
+    (" screened ", "There’s already a cut called “Screened”."),
+    ("", "A kept cut needs a name."),
+  )
+  keep(tab, name)
+  expect tab.texts(css("dialog .refusal")) == [why] and tab.is_focused("Name")
+  tab.click("Cancel")
+  expect kept_cuts(tab).size == 1
+  tab.click("Undo")
+  expect kept_cuts(tab) == [] and tab.is_disabled("Undo")
+}
+
+test "cuts are listed oldest first, and renaming and removing are each one step to undo" {
+  tab = open_screened()
+  tab.click("Lift Two Christmas dinners")
+  keep(tab, "A shorter one")
+  expect tab.is_focused("Keep this cut")
+  both = kept_cuts(tab)
+  expect both[1] == "A shorter one, 1:01:40, 1 margin note"
+
+  tab.press_in("Rename Screened", "enter")
+  expect tab.value("Name") == "Screened"
+  for name in ["a SHORTER one", "Tuesday"] {
+    tab.type("Name", name)
+    tab.press("enter")
+  }
+
+  expect tab.texts(css(".cut-name")) == ["Tuesday", "A shorter one"]
+  expect tab.is_focused("Rename Tuesday")
+  tab.press_in("Remove Tuesday", "enter")
+  expect kept_cuts(tab) == both[1..] and tab.is_focused("Keep this cut")
+  for _ in 0..2 { tab.click("Undo") }
+  tab.reload()
+  expect kept_cuts(tab) == both
+}
+
+test "a title and a fact are the film's, so they show in a kept cut" {
+  tab = open_screened()
+  choose(tab, 121)
+  tab.type("Title", "The yard at dawn")
+  tab.type("Reveals", "the brothers no longer speak")
+  tab.click("Close")
+  expect kept_cuts(tab) == ["Screened, 1:04:00, 1 margin note"]
+}
+
+test "a name that another tab takes while it's being typed is refused" {
+  (tab, other) = (open_tab("/"), open_tab("/"))
+  tab.click("Keep this cut")
+  tab.type("Name", "screened")
+  keep(other, "Screened")
+  tab.press("enter")
+  expect tab.has_text(css("dialog .refusal"), "already") and kept_cuts(other).size == 1
+}
+
+test "a renaming is reported if another tab has removed its cut, and renames no other" {
+  (tab, other) = (open_screened(), open_tab("/"))
+  tab.click("Rename Screened")
+  tab.type("Name", "Tuesday")
+  for button in ["Remove Screened", "Lift The parish votes"] { other.click(button) }
+  keep(other, "Wednesday")
+  expect not says_dropped(tab)
+  tab.press("enter")
+  expect says_dropped(tab) and tab.texts(css(".cut-name")) == ["Wednesday"]
+}

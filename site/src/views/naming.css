@@ -1,0 +1,2 @@
+/* Its room is kept, or a refusal would move the buttons. */
+.refusal { min-height: 1lh; overflow-wrap: anywhere }
