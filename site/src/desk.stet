@@ -28,6 +28,10 @@ pub live scenes = @shown.scenes()
 pub live lines = contents.lines(@shown)
 pub live running_time = scene.running_time(@scenes)
 pub live all_facts = facts.mentioned(@scenes)
+
+// What's typed is matched to these, or going back could bring a fact in a second spelling.
+pub live known_facts = facts.with_deleted(@all_facts, project.current.deleted)
+
 pub live selected: Line? = @lines.first_where(line => line.id == @selected_id)
 
 // These two have an item for each of `scenes`, at the same position.
@@ -63,8 +67,8 @@ fn note_unentered() {
   words = replace(edit @unentered, Unentered {})
   if line.level() != :scene or words == (Unentered {}) { return }
   var noted = copy @scenes[line.first]
-  if facts.meant(@all_facts, words.reveals) is some(fact) { noted.reveals.push_unique(fact) }
-  if facts.meant(@all_facts + copy noted.reveals, words.relies_on) is some(fact) {
+  if facts.meant(@known_facts, words.reveals) is some(fact) { noted.reveals.push_unique(fact) }
+  if facts.meant(@known_facts + copy noted.reveals, words.relies_on) is some(fact) {
     noted.relies_on.push_unique(fact)
   }
 

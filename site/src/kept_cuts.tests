@@ -1,6 +1,6 @@
 // Keeping, renaming and removing cuts on the page.
 import test_tabs { css, open_tab }
-import ./reading { choose, keep, kept_cuts, open_screened, says_dropped }
+import ./reading { choose, delete_scene, keep, kept_cuts, open_screened, says_dropped }
 
 with test_tabs
 
@@ -50,6 +50,28 @@ test "a title and a fact are the film's, so they show in a kept cut" {
   tab.type("Reveals", "the brothers no longer speak")
   tab.click("Close")
   expect kept_cuts(tab) == ["Screened, 1:04:00, 1 margin note"]
+}
+
+test "a fact that only deleted scenes have is still the film's, in whatever case it's typed" {
+  set_time_limit(120s)
+  tab = open_screened()
+  for id in [124, 223] { delete_scene(tab, id) }
+  expect not tab.texts(css(".index i")).has("the foundry is in debt")
+  match each(0..3) {
+    0 => {
+      tab.click("Reword: Col has come back")
+      tab.type("Wording", "The Foundry is in debt")
+      tab.click("Merge")
+    }
+    way => {
+      choose(tab, 222)
+      tab.type("Reveals", "The Foundry is in debt")
+      if way == 1 { tab.press("enter") }
+      tab.click("Close")
+    }
+  }
+
+  expect tab.texts(css(".index i")).has("the foundry is in debt")
 }
 
 test "a name that another tab takes while it's being typed is refused" {

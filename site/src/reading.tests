@@ -40,3 +40,8 @@ pub fn kept_cuts(tab: BrowserTab) -> List<Text> {
     tab.texts(css(".kept-cut:nth-child({at + 1}) :is(.cut-name, .time, .standing > *)")).join(", ")
   })
 }
+
+pub fn delete_scene(tab: BrowserTab, id: Int) {
+  choose(tab, id)
+  for button in ["Delete", "Delete the scene"] { tab.click(button) }
+}

@@ -16,6 +16,15 @@ pub fn mentioned(scenes: [Scene]) -> List<Fact> {
   found.sorted_by(fact => audience.first_telling(scenes, fact) else scenes.size)
 }
 
+// These facts, and then those that only a kept cut's deleted scenes have.
+pub fn with_deleted(take known: List<Fact>, deleted: [Words]) -> List<Fact> {
+  for gone in deleted {
+    for fact in gone.relies_on + gone.reveals { known.push_unique(fact) }
+  }
+
+  known
+}
+
 // Drops stray spaces and closing periods.
 pub fn tidy(typed: Str) -> Fact {
   var words = unicode.trim(typed)

@@ -14,7 +14,7 @@ pub view FactField(
   on.change: List<Fact>,
 ) {
   var announcement = ""
-  live suggested = facts.suggestions(desk.all_facts, typed, noted: chosen)
+  live suggested = facts.suggestions(desk.known_facts, typed, noted: chosen)
 
   fn add(fact: Fact) {
     on.search("")
@@ -90,7 +90,7 @@ pub view FactField(
       >
         view row(fact) {
           <span>
-            if not desk.all_facts.has(fact) { <b>"New fact: "</b> }
+            if not desk.known_facts.has(fact) { <b>"New fact: "</b> }
             {fact}
           </span>
         }

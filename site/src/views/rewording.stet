@@ -10,12 +10,12 @@ pub fn button_id(fact: Fact) -> HtmlName? { "fact-{try desk.all_facts.find(fact)
 
 pub view Rewording(fact: Fact, on.close) {
   var typed = fact
-  live twin = facts.spelled(desk.all_facts.filter(other => other != fact), @typed)
+  live twin = facts.spelled(desk.known_facts.filter(other => other != fact), @typed)
   live wording = @twin else facts.tidy(@typed)
 
   fn reword() {
     // Only another tab can take the fact away while this dialog is open.
-    if not desk.all_facts.has(fact) { dropped.say_so() }
+    if not desk.known_facts.has(fact) { dropped.say_so() }
     to = copy @wording
     is_reworded = project.change(it => facts.reword(edit it, fact, to))
     if button_id(if is_reworded { to } else { fact }) is some(id) { Window.focus(id) }
