@@ -91,7 +91,7 @@ pub fn restore(edit film: Film, id: Int) {
 
 fn highest_number(scenes: [Scene]) -> Size { scenes.map(scene => scene.lift_number).max() else 0 }
 
-fn highest_in(film: Film) -> Size {
+pub fn highest_in(film: Film) -> Size {
   claim every place: Place {
     if found_at(film, place) is some(:scene(found)) { found.lift_number <= result }
   }
