@@ -23,7 +23,7 @@ pub var held: Held? = none
 pub var unentered = Unentered {}
 var selected_id: Int? = none
 
-live shown = preview(project.current, @held)
+pub live shown = preview(project.current, @held)
 pub live scenes = @shown.scenes()
 pub live lines = contents.lines(@shown)
 pub live running_time = scene.running_time(@scenes)

@@ -6,7 +6,7 @@ with test_tabs
 
 test "a kept cut is listed, a blank or taken name is refused, and Undo takes the cut away" {
   tab = open_screened()
-  expect kept_cuts(tab) == ["Screened, 1:04:00, 2 margin notes"]
+  expect kept_cuts(tab) == ["Screened, 1:04:00, 2 margin notes, on the paper"]
   (name, why) = each(
     (" screened ", "There’s already a cut called “Screened”."),
     ("", "A kept cut needs a name."),
@@ -25,7 +25,7 @@ test "cuts are listed oldest first, and renaming and removing are each one step 
   keep(tab, "A shorter one")
   expect tab.is_focused("Keep this cut")
   both = kept_cuts(tab)
-  expect both[1] == "A shorter one, 1:01:40, 1 margin note"
+  expect both[1] == "A shorter one, 1:01:40, 1 margin note, on the paper"
 
   tab.press_in("Rename Screened", "enter")
   expect tab.value("Name") == "Screened"
@@ -44,12 +44,13 @@ test "cuts are listed oldest first, and renaming and removing are each one step 
 }
 
 test "a title and a fact are the film's, so they show in a kept cut" {
+  set_time_limit(120s)
   tab = open_screened()
   choose(tab, 121)
   tab.type("Title", "The yard at dawn")
   tab.type("Reveals", "the brothers no longer speak")
   tab.click("Close")
-  expect kept_cuts(tab) == ["Screened, 1:04:00, 1 margin note"]
+  expect kept_cuts(tab) == ["Screened, 1:04:00, 1 margin note, on the paper"]
 }
 
 test "a fact that only deleted scenes have is still the film's, in whatever case it's typed" {

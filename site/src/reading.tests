@@ -45,3 +45,43 @@ pub fn delete_scene(tab: BrowserTab, id: Int) {
   choose(tab, id)
   for button in ["Delete", "Delete the scene"] { tab.click(button) }
 }
+
+pub fn ask_for_another(tab: BrowserTab) {
+  tab.click("Menu")
+  tab.click("Start or open another film…")
+}
+
+pub fn drop_file(tab: BrowserTab, contents: [u8]) {
+  ask_for_another(tab)
+  tab.add_file("film.json", "application/json", contents)
+  tab.drop_files(css(".drop-zone"), ["film.json"])
+}
+
+pub fn set_length(tab: BrowserTab, id: Int, length: Str) {
+  choose(tab, id)
+  tab.type("Length", length)
+  tab.click("Close")
+}
+
+pub fn add_scene_after(tab: BrowserTab, id: Int, title: Str) {
+  choose(tab, id)
+  tab.click("Add a scene after")
+  tab.type("Title", title)
+  tab.click("Close")
+}
+
+pub fn take_out_twelve_minutes(tab: BrowserTab) {
+  for button in [
+    "Lift Nia does the books",
+    "Lift A short history of bronze",
+    "Lift The bank says no",
+    "Lift The bell goes through town",
+    "Restore A name painted out",
+  ] {
+    tab.click(button)
+  }
+
+  set_length(tab, 212, "3:00")
+  set_length(tab, 322, "2:35")
+  tab.click("Bring it here: The hearing test")
+}

@@ -72,7 +72,9 @@ view AnotherFilm(on.close) {
     <DropZone class="stack" on.files={for file in value { open(file) }}>
       <h2>"Another film"</h2>
       <p>
-        "This browser keeps one film, so the next takes the place of “{project.current.name()}”. To keep that, "
+        "This browser keeps one film, so the next takes the place of “{project.current.name()}”"
+        if not project.current.cuts.is_empty() { " and its kept cuts" }
+        ". To keep that, "
         <button class="link" on.click={download()}>"download it first"</button>"."
       </p>
       <button on.click={change_to(sample.blank())}>"Start a blank outline"</button>

@@ -1,18 +1,7 @@
-import test_tabs { BrowserTab, css, open_tab }
-import ../reading { end_time, titles }
+import test_tabs { css, open_tab }
+import ../reading { ask_for_another, drop_file, end_time, titles }
 
 with test_tabs
-
-fn ask_for_another(tab: BrowserTab) {
-  tab.click("Menu")
-  tab.click("Start or open another film…")
-}
-
-fn drop_file(tab: BrowserTab, contents: [u8]) {
-  ask_for_another(tab)
-  tab.add_file("film.json", "application/json", contents)
-  tab.drop_files(css(".drop-zone"), ["film.json"])
-}
 
 test "a downloaded film opens the same in another browser" {
   set_time_limit(120s)

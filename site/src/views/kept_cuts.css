@@ -4,3 +4,4 @@ li { margin: 0 }
 .standing { display: flex; justify-content: space-between; gap: .5rem; color: var(--faint); font-size: .85rem }
 .actions { display: flex; flex-wrap: wrap; align-items: center; gap: .3rem; margin-top: .3rem }
 .end { margin-left: auto }
+.on-paper { color: var(--blue) }

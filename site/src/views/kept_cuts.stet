@@ -1,9 +1,11 @@
 // The card that lists the cuts that have been kept.
 import icons { Icon }
+import ../desk
 import ../dropped
 import ../project
 import ../rules/audience
 import ../rules/cut { Cut }
+import ../rules/going_back
 import ../rules/keeping
 import ../rules/scene { running_time }
 import ../rules/sharing
@@ -62,8 +64,16 @@ view KeptCut(kept: Cut, on.rename) {
     </p>
     <p class="standing">
       <span>{@note_count.with_noun("margin note", "margin notes")}</span>
+      if going_back.is_on_paper(desk.shown, kept) { <i class="on-paper">"on the paper"</i> }
     </p>
     <div class="actions">
+      <button
+        class="small"
+        aria-label="Go back to it: {kept.name}"
+        on.click={project.change(it => going_back.go_back(edit it, kept))}
+      >
+        "Go back to it"
+      </button>
       <button
         class="ghost icon small end"
         aria-label="Rename {kept.name}"
