@@ -87,7 +87,8 @@ h1, h2 { letter-spacing: 0 }
 @media screen and (max-width: 68rem) {
   .desk { grid-template-columns: minmax(0, 1fr) }
 
-  /* The selected line's card covers the bottom of the window. */
+  /* The change list or the selected line's card covers the bottom of the window. */
+  html:has(.change-list) { padding-bottom: 34dvh; scroll-padding-bottom: 36dvh }
   html:has(.selection) { padding-bottom: 45dvh; scroll-padding-bottom: 47dvh }
 }
 
@@ -102,6 +103,6 @@ h1, h2 { letter-spacing: 0 }
   .desk { display: block; padding: 0 }
   .light main.paper { background: none; box-shadow: none }
   .line { break-inside: avoid }
-  .bar, aside, .hint, .grip, .tool, .remedy, .caveat, .add-act { display: none !important }
+  .bar, .cards, .hint, .grip, .tool, .remedy, .caveat, .add-act { display: none !important }
   .leader, .thread { print-color-adjust: exact }
 }

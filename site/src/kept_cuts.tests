@@ -51,6 +51,8 @@ test "a title and a fact are the film's, so they show in a kept cut" {
   tab.type("Reveals", "the brothers no longer speak")
   tab.click("Close")
   expect kept_cuts(tab) == ["Screened, 1:04:00, 1 margin note, on the paper"]
+  tab.click("Compare: Screened")
+  expect reading.change_list(tab) == ["No changes"]
 }
 
 test "a fact that only deleted scenes have is still the film's, in whatever case it's typed" {

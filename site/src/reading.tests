@@ -85,3 +85,5 @@ pub fn take_out_twelve_minutes(tab: BrowserTab) {
   set_length(tab, 322, "2:35")
   tab.click("Bring it here: The hearing test")
 }
+
+pub fn change_list(tab: BrowserTab) -> List<Text> { tab.texts(css("#changes li")) }

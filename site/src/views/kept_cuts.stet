@@ -1,5 +1,6 @@
 // The card that lists the cuts that have been kept.
 import icons { Icon }
+import ../comparing
 import ../desk
 import ../dropped
 import ../project
@@ -73,6 +74,14 @@ view KeptCut(kept: Cut, on.rename) {
         on.click={project.change(it => going_back.go_back(edit it, kept))}
       >
         "Go back to it"
+      </button>
+      <button
+        id="compare-{kept.id}"
+        class="small"
+        aria-label="Compare: {kept.name}"
+        on.click={comparing.start(kept)}
+      >
+        "Compare"
       </button>
       <button
         class="ghost icon small end"

@@ -1,7 +1,9 @@
+.cards { display: flex; flex-direction: column }
 aside { display: grid; grid-template-columns: minmax(0, 1fr); align-content: start; gap: 1rem; scrollbar-width: thin }
 
 @media (min-width: 68.01rem) {
-  aside { position: sticky; top: 6.5rem; max-height: calc(100dvh - 6.5rem); padding: 0 2px 1rem; overflow-y: auto }
+  .cards { position: sticky; top: 6.5rem; max-height: calc(100dvh - 6.5rem) }
+  aside { padding: 0 2px 1rem; overflow-y: auto }
 }
 
 @media (max-width: 68rem) {

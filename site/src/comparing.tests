@@ -1,0 +1,81 @@
+import test_tabs { css, open_tab }
+import ./reading { add_scene_after, change_list, choose, keep, kept_cuts, open_screened }
+
+with test_tabs
+
+test "twelve minutes' changes are listed as they're made, and downloaded" {
+  set_time_limit(120s)
+  tab = open_screened()
+  tab.click("Compare: Screened")
+  expect change_list(tab) == ["No changes"]
+  reading.take_out_twelve_minutes(tab)
+  expect tab.is_visible("52:00 running time") and tab.is_visible("0 margin notes")
+  expected: List<Text> = [
+    "Out: “Nia does the books”, was at 12:50, −2:55",
+    "Out: “A short history of bronze”, was at 28:55, −3:30",
+    "Out: “The bank says no”, was at 32:25, −2:15",
+    "Out: “The bell goes through town”, was at 57:45, −2:10",
+    "In: “A name painted out”, at 10:30, +1:50",
+    "Length: “Col’s side of it”, 4:10 to 3:00, −1:10",
+    "Moved: “The hearing test”, from 42:30 to 33:05",
+    "Length: “Tuning through the night”, 4:25 to 2:35, −1:50",
+    "Total: 1:04:00 to 52:00, −12:00",
+  ]
+  expect change_list(tab) == expected
+  tab.click("Download the list")
+  expect tab.downloads().map(file => (file.name, file.body.utf8_lossy()))
+    == [("Changes since Screened.txt", "Changes since Screened\n{expected.join("\n")}\n")]
+}
+
+test "a scene isn't moved just because its heading or its start changed" {
+  set_time_limit(120s)
+  tab = open_screened()
+  tab.click("Compare: Screened")
+  choose(tab, 124)
+  for button in ["Move later", "Close"] { tab.click(button) }
+  expect change_list(tab) == ["No changes"]
+  expect kept_cuts(tab) == ["Screened, 1:04:00, 2 margin notes"]
+  tab.click("Undo")
+  choose(tab, 210)
+  for _ in 0..2 { tab.click("Move later") }
+  reading.set_length(tab, 213, "2:30")
+  expect change_list(tab) == [
+    "Moved: “Col tunes a school piano”, from 15:45 to 35:50",
+    "Moved: “Col’s side of it”, from 19:00 to 39:05",
+    "Moved: “The long way home”, from 23:10 to 43:15",
+    "Length: “The long way home”, 2:05 to 2:30, +0:25",
+    "Total: 1:04:00 to 1:04:25, +0:25",
+  ]
+}
+
+test "a new scene isn't taken for the deleted one whose place it has" {
+  set_time_limit(120s)
+  tab = open_screened()
+  add_scene_after(tab, 221, "Mixing the loam")
+  keep(tab, "With loam")
+  reading.delete_scene(tab, 1)
+  tab.reload()
+  add_scene_after(tab, 221, "Lighting the furnace")
+  tab.click("Compare: With loam")
+  expect change_list(tab) == [
+    "Out: “Mixing the loam”, was at 28:55, −1:00",
+    "In: “Lighting the furnace”, at 28:55, +1:00",
+    "Total: 1:05:00 to 1:05:00, 0:00",
+  ]
+}
+
+test "the list follows its cut through a renaming, and ends when it's stopped or the cut goes" {
+  (tab, other) = (open_screened(), open_tab("/"))
+  tab.click("Compare: Screened")
+  expect tab.is_focused(css("#changes"))
+  other.click("Rename Screened")
+  other.type("Name", "Tuesday")
+  other.press("enter")
+  expect tab.texts(css(".change-list h2")) == ["Changes since Tuesday"]
+  expect change_list(other) == []
+  tab.click("Stop comparing")
+  expect change_list(tab) == [] and tab.is_focused("Compare: Tuesday")
+  for button in ["Compare: Tuesday", "Remove Tuesday"] { tab.click(button) }
+  keep(tab, "Wednesday")
+  expect change_list(tab) == []
+}
