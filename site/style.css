@@ -103,6 +103,6 @@ h1, h2 { letter-spacing: 0 }
   .desk { display: block; padding: 0 }
   .light main.paper { background: none; box-shadow: none }
   .line { break-inside: avoid }
-  .bar, .cards, .hint, .grip, .tool, .remedy, .caveat, .add-act { display: none !important }
+  .bar, .cards, .hint, .grip, .tool, .remedy, .caveat, .changed, .add-act { display: none !important }
   .leader, .thread { print-color-adjust: exact }
 }

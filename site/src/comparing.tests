@@ -1,4 +1,4 @@
-import test_tabs { css, open_tab }
+import test_tabs { css, open_tab, wait }
 import ./reading { add_scene_after, change_list, choose, keep, kept_cuts, open_screened }
 
 with test_tabs
@@ -78,4 +78,50 @@ test "the list follows its cut through a renaming, and ends when it's stopped or
   for button in ["Compare: Tuesday", "Remove Tuesday"] { tab.click(button) }
   keep(tab, "Wednesday")
   expect change_list(tab) == []
+}
+
+test "each changed scene has a mark, which isn't a margin note and goes when comparing stops" {
+  set_time_limit(120s)
+  tab = open_screened()
+  for button in ["Lift A short history of bronze", "Restore A name painted out"] {
+    tab.click(button)
+  }
+
+  tab.click("Bring it here: The hearing test")
+  reading.set_length(tab, 234, "1:00")
+  expect tab.count(css(".changed")) == 0
+  tab.click("Compare: Screened")
+  expect tab.texts(css(".line:has(.changed) :is(.title, .changed)")) == [
+    "A name painted out",
+    "In",
+    "A short history of bronze",
+    "Out",
+    "The hearing test",
+    "Moved, Length",
+  ]
+  expect tab.count(css(".note, .noted")) == 0 and tab.is_visible("0 margin notes")
+  tab.click("Stop comparing")
+  expect tab.count(css(".changed")) == 0
+}
+
+test "the list and the marks follow a drag, in sight on a desk and on a phone" {
+  set_time_limit(120s)
+  tab = open_screened()
+  tab.click("Compare: Screened")
+  tab.resize(each(1280, 360), 800)
+  tab.point_at(css("#line-111 .entry"), 100.0, 10.0)
+  tab.pointer_down()
+  tab.point_at(css("#line-112 .entry"), 100.0, 10.0)
+  wait(50ms)
+  expect change_list(tab) == [
+    "Moved: “Up the ladder with the verger”, from 2:10 to 0:00",
+    "Total: 1:04:00 to 1:04:00, 0:00",
+  ]
+  expect tab.texts(css("#line-112 .changed")) == ["Moved"]
+  expect kept_cuts(tab) == ["Screened, 1:04:00, 2 margin notes"]
+  box = tab.bounding_box(css(".change-list"))
+  expect box.y >= 0.0 and box.y + box.height <= 800.0
+  tab.press("escape")
+  tab.pointer_up()
+  expect change_list(tab) == ["No changes"]
 }

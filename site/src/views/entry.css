@@ -39,6 +39,8 @@
 .length { color: var(--faint); font-size: .85rem }
 .start { font-size: 1.05rem }
 
+.changed { flex: none; color: var(--blue); font-size: .62rem; letter-spacing: .09em; text-transform: uppercase }
+
 .is-act { padding-top: 1.6rem }
 .is-act .entry { border-bottom: 1px solid var(--ink) }
 .is-act .title { font-size: 1.5rem }
@@ -57,7 +59,12 @@
 
 .lifted :is(.heading, .gloss) { opacity: .45 }
 .lifted .start { font-style: italic }
+.lifted .changed { color: #06233b; font-weight: 700 }
 
 .tool { grid-area: 1 / 3; display: grid; place-items: center; width: 2rem; height: 2rem; min-height: 0; border-radius: 50%; color: #8c7e68 }
 .line:hover .tool, .tool:focus-visible { color: var(--blue) }
 .tool:hover { background: #2f567318 }
+
+@media (max-width: 46rem) {
+  .changed { width: min-content }
+}

@@ -1,5 +1,6 @@
 // One line of the contents.
 import icons { Icon }
+import ../comparing
 import ../desk
 import ../gesture
 import ../rules/contents { Line }
@@ -37,6 +38,7 @@ pub view Entry(line: Line) {
         <span class="title">{line.name()}</span>
         <span class="length time">{timecode.write(shown_length(line))}</span>
         <span class="leader"></span>
+        <ChangeMark id={line.id}/>
         <span class="start time">
           if @is_lifted { "lifted" } else { {timecode.write(line.start(desk.scenes))} }
         </span>
@@ -58,6 +60,13 @@ pub view Entry(line: Line) {
       }
     }
   </li>
+}
+
+// What the change list says of this line, in a word or two.
+view ChangeMark(id: Int) {
+  live labels = comparing.found.filter(it => it.id == id).map(it => it.difference.label())
+
+  if not @labels.is_empty() { <span class="changed">{@labels.join(", ")}</span> }
 }
 
 view AddButton(line: Line, level: Level) {
