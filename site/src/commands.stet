@@ -6,6 +6,7 @@ import ./rules/contents { Line }
 
 pub table Action | label: Str                     | keys: Keys    | needs_selection: Bool {
   next_note      | "Go to the next margin note"   | "n"           | false
+  kept_cuts      | "Go to the kept cuts"          | "k"           | false
   line_above     | "Choose the line above"        | "up"          | true
   line_below     | "Choose the line below"        | "down"        | true
   move_earlier   | "Move the chosen line earlier" | "alt+up"      | true
@@ -32,6 +33,7 @@ pub fn press(key: KeyEvent) {
   if desk.held is not none { return }
   match @listener.press(key, @available) else return {
     :next_note => turn_to_next_note()
+    :kept_cuts => desk.turn_to_kept_cuts()
     :undo => project.step_back()
     :redo => project.step_forward()
     :help => @shows_help = true

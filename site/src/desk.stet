@@ -58,6 +58,12 @@ pub fn deselect() {
   if @selected_id.take() is some(id) { Window.focus("entry-{id}") }
 }
 
+// Their card shows while nothing is selected, and on a narrow screen it's below the whole paper.
+pub fn turn_to_kept_cuts() {
+  deselect()
+  Window.focus("keep")
+}
+
 pub fn set_unentered(words: Unentered) { @unentered = words }
 
 // This waits for the card to close, since a chip that came as its field was left would move

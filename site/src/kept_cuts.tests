@@ -96,3 +96,26 @@ test "a renaming is reported if another tab has removed its cut, and renames no 
   tab.press("enter")
   expect says_dropped(tab) and tab.texts(css(".cut-name")) == ["Wednesday"]
 }
+
+test "the keys alone can keep a cut, compare with it and go back to it" {
+  tab = open_tab("/")
+  for key in ["n", "k", "enter", "a", "enter", "n", "l", "k"] { tab.press(key) }
+  for key in ["shift+tab", "shift+tab", "shift+tab", "enter"] { tab.press(key) }
+  expect reading.change_list(tab)[0] == "Out: “Two Christmas dinners”, was at 10:30, −2:20"
+  for key in ["k", "shift+tab", "shift+tab", "shift+tab", "shift+tab", "enter"] { tab.press(key) }
+  expect reading.change_list(tab) == ["No changes"] and tab.is_focused("Go back to it: a")
+}
+
+test "on a phone the menu leads to the kept cuts, which fit even with a long name" {
+  set_time_limit(120s)
+  name = "A001_C012_0412XY_screening_for_the_commissioner_final_v2"
+  tab = open_tab("/")
+  tab.resize(360, 700)
+  keep(tab, name)
+  tab.click("Compare: {name}")
+  choose(tab, 111)
+  for button in ["Menu", "Go to the kept cuts"] { tab.click(button) }
+  (button, list) = (tab.bounding_box(css("#keep")), tab.bounding_box(css(".change-list")))
+  expect tab.is_focused("Keep this cut") and 0.0 < button.y < list.y - button.height
+  expect not tab.overflows_horizontally(css("html, aside, .change-list"))
+}

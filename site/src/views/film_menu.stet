@@ -19,6 +19,7 @@ pub view FilmMenu() {
 
   <Menu class="ghost icon" aria-label="Menu">
     view label() { <Icon name={icons.menu}/> }
+    <MenuItem on.click={desk.turn_to_kept_cuts()}>"Go to the kept cuts"</MenuItem>
     <MenuItem on.click={@is_changing_film = true}>"Start or open another film…"</MenuItem>
     <MenuItem on.click={download()}>"Download this film"</MenuItem>
     <UnreadableSaveItem/>
