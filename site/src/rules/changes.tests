@@ -1,6 +1,7 @@
 import ./edits
 import ./film { Film }
 import ./outlines { sketched }
+import ./scene { running_time }
 
 fn listed(kept: Film, paper: Film) -> List<Text> {
   (was, now) = (playing(kept.scenes()), playing(paper.scenes()))

@@ -1,7 +1,10 @@
 // Writing in the outline.
 import ./contents
+import ./cut
 import ./film { Act, Film, Level, Part, Place, Sequence }
-import ./meaning { all_but, differs_only_in, found_at, has_distinct_ids, id_at, id_of, is_within }
+import ./meaning {
+  all_but, differs_only_in, found_at, has_distinct_ids, id_at, id_of, is_within, kept_id_at,
+}
 import ./scene { Fact, Scene }
 import ./sharing
 import ./shifting
@@ -80,9 +83,11 @@ pub fn unused_id(film: Film) -> Int {
   claim every place: Place { id_at(film, place) != result }
 
   // A new part is never taken for a deleted one.
-  claim every gone in film.deleted { gone.id != result }
+  claim every kept in film.cuts {
+    every place: Place { kept_id_at(kept.acts, place) != result }
+  }
 
-  used = Set.of(contents.lines(film).map(line => line.id) + film.deleted.map(gone => gone.id))
+  used = Set.of(contents.lines(film).map(line => line.id) + cut.ids_in(film.cuts))
   var id = 1
   while used.has(id) { id += 1 }
   id

@@ -2,6 +2,7 @@
 import unicode
 import ./cut { Cut, kept_acts }
 import ./film { Film }
+import ./meaning { has_distinct_ids, has_distinct_kept_ids }
 import ./sharing
 
 pub type Refusal = blank | taken(by: Text)
@@ -21,6 +22,7 @@ pub fn keep(edit film: Film, name: Str) {
     film.cuts.last() is some(newest)
       and film.cuts == old film.cuts + [newest]
       and newest.acts == kept_acts(film.acts)
+      and (not has_distinct_ids(film) or has_distinct_kept_ids(newest.acts))
   } else {
     film.cuts == old film.cuts
   }

@@ -1,5 +1,6 @@
 // What a place in an outline means. The claims are written in these terms, which call none of the
 // code that they judge, and which the page never runs.
+import ./cut { KeptAct, KeptScene }
 import ./film { Act, Film, Part, Place, Sequence }
 import ./scene { Fact }
 
@@ -86,6 +87,44 @@ pub spec fn has_distinct_ids(film: Film) -> Bool {
     every other: Place {
       if id_at(film, one) is not none and id_at(film, one) == id_at(film, other) { one == other }
     }
+  }
+}
+
+// The same two, for a kept cut.
+pub spec fn kept_id_at(acts: [KeptAct], place: Place) -> Int? {
+  match place {
+    :act(a) => acts.get(a)?.id
+    :sequence(a, q) => acts.get(a)?.sequences.get(q)?.id
+    :scene(a, q, s) => acts.get(a)?.sequences.get(q)?.scenes.get(s)?.id
+  }
+}
+
+pub spec fn has_distinct_kept_ids(acts: [KeptAct]) -> Bool {
+  every one: Place {
+    every other: Place {
+      if kept_id_at(acts, one) is not none and kept_id_at(acts, one) == kept_id_at(acts, other) {
+        one == other
+      }
+    }
+  }
+}
+
+pub spec fn kept_scene_at(acts: [KeptAct], place: Place) -> KeptScene? {
+  :scene(a, q, s) = place else return none
+  acts.get(a)?.sequences.get(q)?.scenes.get(s)
+}
+
+// The paper has each of a kept cut's parts at its place. Each kept scene has the length that it
+// had, and is lifted if it was. Every other scene is lifted.
+pub spec fn shows_cut(film: Film, kept: [KeptAct]) -> Bool {
+  every place: Place {
+    (kept_id_at(kept, place) is none or id_at(film, place) == kept_id_at(kept, place))
+      and if found_at(film, place) is some(:scene(now)) {
+        match kept_scene_at(kept, place) {
+          some(was) => now.length == was.length and now.is_lifted == was.is_lifted
+          none => now.is_lifted
+        }
+      }
   }
 }
 

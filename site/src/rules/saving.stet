@@ -4,7 +4,7 @@ import unicode
 import ./contents
 import ./film { Film }
 import ./lifting { has_lifts_left, lifts_to_spare }
-import ./meaning { has_distinct_ids }
+import ./meaning { has_distinct_ids, has_distinct_kept_ids }
 import ./sharing
 
 pub fn write(film: Film) -> Text { json.encode(film) }
@@ -13,6 +13,9 @@ pub fn write(film: Film) -> Text { json.encode(film) }
 pub fn parse(text: Str) -> Film? {
   claim if result is some(opened) { has_distinct_ids(opened) }
   claim if result is some(opened) { has_lifts_left(opened, lifts_to_spare) }
+  claim if result is some(opened) {
+    every kept in opened.cuts { has_distinct_kept_ids(kept.acts) }
+  }
 
   var found = try json.try_decode<Film>(text)
   has_repeats = repeats(contents.lines(found).map(line => line.id))
@@ -26,6 +29,10 @@ pub fn parse(text: Str) -> Film? {
 
 // Each cut has a name and an id of its own, and the film has words for each of its parts.
 fn has_sound_cuts(film: Film) -> Bool {
+  claim if result {
+    every kept in film.cuts { has_distinct_kept_ids(kept.acts) }
+  }
+
   names = film.cuts.map(kept => unicode.name_key(kept.name))
   has_repeats = repeats(names)
     or repeats(film.cuts.map(kept => kept.id))
@@ -36,7 +43,8 @@ fn has_sound_cuts(film: Film) -> Bool {
   levels = Map.of(sharing.all_words(film), part => (part.id, part.level))
   film.cuts.all(kept => {
     parts = kept.parts()
-    not repeats(parts.map(part => part.id)) and parts.all(part => levels.get(part.id) == part.level)
+    not repeats(parts.map(part => part.id))
+      and parts.all(part => levels.get(part.id) == part.place.level())
   })
 }
 

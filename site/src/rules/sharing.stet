@@ -1,7 +1,8 @@
 // What cuts share. A part's title and facts are held once: on the paper, or else among the film's
 // deleted parts. So no edit can reach one cut and miss another.
 import ./cut { Cut, KeptScene }
-import ./film { Act, Film, Sequence, Words }
+import ./film { Act, Film, Place, Sequence, Words }
+import ./meaning { id_at, kept_id_at, shows_cut }
 import ./scene { Scene }
 
 // The words of every part, whether it's on the paper or only in a kept cut.
@@ -32,7 +33,7 @@ fn on_paper(film: Film) -> List<Words> {
 pub fn set_aside(edit film: Film, words: [Words]) {
   claim film == Film { ..old film, deleted: film.deleted }
 
-  kept = Set.of(film.cuts.flat_map(it => it.parts().map(part => part.id)))
+  kept = Set.of(cut.ids_in(film.cuts))
   shown = Set.of(on_paper(film).map(part => part.id))
   film.deleted = words.filter(part => kept.has(part.id) and not shown.has(part.id))
 }
@@ -40,6 +41,8 @@ pub fn set_aside(edit film: Film, words: [Words]) {
 // A kept cut's outline, with the titles and facts that its parts have now.
 pub fn outline_of(film: Film, kept: Cut) -> Film {
   claim cut.kept_acts(result.acts) == kept.acts
+  claim shows_cut(result, kept.acts)
+  claim every place: Place { id_at(result, place) == kept_id_at(kept.acts, place) }
 
   words = Map.of(all_words(film), part => (part.id, part))
   acts = kept.acts.map(act => Act {
