@@ -32,8 +32,6 @@ pub fn Cut.parts(self) -> List<KeptPart> {
 
       found.push(KeptPart { id: sequence.id, place: :sequence(a, q) })
       for s, shot in sequence.scenes {
-        invariant lists_all_above(@acts, found, :scene(a, q, s))
-
         found.push(KeptPart { id: shot.id, place: :scene(a, q, s) })
       }
     }

@@ -102,12 +102,7 @@ pub proof fn unchanged_cuts_are_alike(
   require every to in 0..now.size { is_unchanged(was, now, unmoved, to) }
   claim are_alike(was, now)
 
-  prove every from in 0..was.size { unmoved.has(from) }
-
-  rising_is_counting(unmoved, was.size)
   spec order = places.map(place => place else 0)
-  prove every k in 1..order.size { order[k - 1] < order[k] }
-  prove every to in 0..now.size { order.has(to) }
   rising_is_counting(order, now.size)
 }
 
@@ -134,8 +129,5 @@ proof fn rising_is_counting(numbers: [Size], count: Int) {
     and every number in 0..count { numbers.has(number) }
   claim numbers.size == count and every k, number in numbers { number == k }
 
-  if count > 0 {
-    prove every k in 0..numbers.size - 1 { numbers[k] < numbers[numbers.size - 1] }
-    rising_is_counting(numbers[..numbers.size - 1], count - 1)
-  }
+  if count > 0 { rising_is_counting(numbers[..numbers.size - 1], count - 1) }
 }

@@ -27,7 +27,6 @@ pub fn is_on_paper(film: Film, kept: Cut) -> Bool {
     }
   }
 
-  prove shows_cut(film, kept.acts)
   has_order_of_lifts(film, kept)
 }
 
@@ -207,11 +206,6 @@ fn append(edit film: Film, take part: Part, outer: Place?) {
     some(:act(a)) => Place.sequence(a, was.acts[a].sequences.size)
     some(:sequence(a, q)) => Place.scene(a, q, was.acts[a].sequences[q].scenes.size)
     else => Place.act(was.acts.size)
-  }
-
-  prove found_at(was, end) is none and found_at(film, end) == part
-  prove every place: Place {
-    place == end or meaning.written_at(film, place) == meaning.written_at(was, place)
   }
 
   prove every place: Place { place == end or id_at(film, place) == id_at(was, place) }

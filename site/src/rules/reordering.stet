@@ -31,7 +31,6 @@ pub fn unmoved(places: [Size?]) -> List<Size> {
   // The first item whose run is as long as is still wanted can always follow the last one chosen.
   var chosen = List<Size>()
   for at, run in runs {
-    invariant can_stay(places, chosen) and chosen.size <= most
     invariant every k, picked in chosen { picked < at and runs[picked] == most - k }
     invariant every k, picked in chosen {
       every passed in start_after(chosen[..k])..picked { runs[passed] != most - k }
@@ -82,13 +81,9 @@ fn longest_runs(places: [Size?]) -> List<Int> {
 
   var runs = List.filled(places.size, 0)
   for at in reverse 0..places.size {
-    invariant runs.size == places.size and every early in 0..at { runs[early] == 0 }
-    invariant every done in at..places.size { is_longest_run(places, runs, done) }
-
     if places[at] is none { continue }
     var longest = 0
     for later in at + 1..places.size {
-      invariant longest >= 0
       invariant every seen in 0..later {
         if stays_before(places, at, seen) { runs[seen] <= longest }
       }

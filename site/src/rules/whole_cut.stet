@@ -102,18 +102,6 @@ proof fn showing_a_cut_plays_it(then: Film, now: Film) {
   require shows_cut(now, kept_acts(then.acts))
   claim plays_the_same(then, now)
 
-  spec kept = kept_acts(then.acts)
-  prove every place: Place { kept_id_at(kept, place) == id_at(then, place) }
-  prove every place: Place {
-    if found_at(now, place) is some(:scene(shot)) {
-      if found_at(then, place) is some(:scene(was)) {
-        shot.id == was.id and shot.length == was.length and shot.is_lifted == was.is_lifted
-      } else {
-        shot.is_lifted
-      }
-    }
-  }
-
   prove id_at(then, :act(now.acts.size)) is none
   prove every a, act in now.acts {
     extends_sequences(
