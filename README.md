@@ -16,9 +16,11 @@ It's a web page with no server, written in Stet. Stet's pages are experimental, 
 - **Answer a note** with its link, which restores the scene that it names or brings it forward.
 - **Choose** a line to edit it. Its card says what lifting it would save and break, and what the audience knows by then. Threads in the left margin show where its facts come from and go.
 - **Enter a fact** as a short sentence, or pick one that the film already has. Click a fact in the index to reword it everywhere.
+- **Keep this cut** under a name, on the card of kept cuts. That shows while no line is chosen, and `k` or the menu leads to it. **Go back to it** puts a kept cut on the paper again.
+- **Compare** lists how the paper differs from a kept cut, and marks the changed scenes, until you stop comparing. The list can be downloaded.
 - The menu prints, downloads, opens a film or starts a blank one. Press `?` for the keys.
 
-The browser keeps one film, and saves each change where it outlasts a crash. Undo goes back 200 steps, until you reload or another tab changes the film.
+The browser keeps one film, with its kept cuts, and saves each change where it outlasts a crash. Undo goes back 200 steps, until you reload or another tab changes the film.
 
 ## Its rules
 
@@ -31,19 +33,23 @@ The first four rules are the brief's. A part is an act, a sequence or a scene.
 | A note appears exactly when no earlier scene in the cut reveals the needed fact. | A scene in the cut gets one note for each such fact, and no others. A note names every other scene that reveals its fact, once each and in order, and they're all later or lifted. | The notes' wording, adding them up for the bar, and matching what's typed to a known fact. |
 | Lifted scenes stay faintly in place, and restoring one loses nothing. | Lifting a part takes out every scene in it, and restoring brings back those that went last, which is at least one if any is out. Neither changes anything else. Lifting a part that has a scene in the cut, and then restoring it, gives back the same film.‡ | Which lines show as lifted, and that they're faint. That test reads the opacity from the style sheets, and not from the screen. |
 | The contents are the film. | Every part has one line, in reading order, with its id and title. The line spans just that part's scenes, in a list that has all the film's scenes in order. | Numbering the acts and sequences. |
-| An edit changes the chosen part and no other. | A new title, length or list of facts goes to the part that's named, and changes nothing else.† Adding a part leaves the rest as it was. Deleting takes just the part that the editor saw, or nothing if that has changed.† | That each control names the right part, during a drag or after another tab's change too. Where a new part goes, and what it starts with. |
+| An edit changes the chosen part and no other. | A new title, length or list of facts goes to the part that's named, and changes nothing else.† Adding a part leaves the rest as it was. Deleting takes from the paper just the part that the editor saw, or nothing if that has changed.† | That each control names the right part, during a drag or after another tab's change too. Where a new part goes, and what it starts with. |
 | Answering a note works. | The note goes, only the scene that it named is restored or moved, and no scene gains a note but that one, which may rely on something untold in its turn.† | Which scenes the link passes. |
 | A link's warning comes true. | It names exactly the facts that its scene has notes for once the link has been used, in the order of that scene's Relies on.† | Its wording, and that the warning and the link are given the same two scenes. |
 | A lift costs what its card said. | It saves just that much time, and just the scenes that were named gain a note.†‡ | What restoring would add. |
-| Rewording a fact changes it everywhere. | Every scene has the new words in place of the old, with its other facts and none twice, even after a merge. Nothing else changes, and nothing that was told becomes untold. | The order of a scene's facts, and telling that new words are a merge. |
+| Rewording a fact changes it everywhere. | Every scene, even a deleted one that a cut keeps, has the new words in place of the old, with its other facts and none twice, even after a merge. Nothing else changes, and nothing that was told becomes untold. | The order of a scene's facts, and telling that new words are a merge. |
+| Going back plays what was kept. | Keeping records the paper. No edit above changes a kept cut,† nor does going back, or keeping, renaming or removing another. Going back, from any paper, plays exactly the scenes that were kept, in their order and at their lengths, and removes no part. What was playing is then in one of the kept cuts. | The order of the lifts, which heading the other parts end up under, the rules on names, and that the film still has a title for each kept part, without which going back would panic. |
+| A cut is marked when it's on the paper. | The paper then has each of the cut's parts in its place, at its length and lifted if it was, and every other scene is lifted. | That a cut is marked whenever going back would change nothing, and at no other time. |
+| Cuts share their titles and facts. | A kept cut is listed and compared with the scenes and lengths that it was kept with. A new part's id is in no kept cut. | That each cut shows the latest titles and facts, and a deleted part its last. A cut's count of notes. |
+| The change list names every difference and no other. | It has just the Out, In, Moved and Length lines that are due, with the right starts and lengths. It's empty just when both play the same, and its amounts add up to the difference in running time.† The scenes that aren't called moved keep their order, no choice has more of them, and of equal choices they're the first in the kept cut. | The lines' order and wording, the Total line, the marks and the download. |
 
-The unmarked proofs hold for every film. Those marked † are for films in which no two parts share an id. It's proved that a film that's read from a file or the browser is one of those, and that each edit above keeps it so. That the sample and the blank outline are is tested.
+The unmarked proofs hold for every film. Those marked † are for films in which no two parts share an id. It's proved that a film that's read from a file or the browser is one of those, that so is each cut that's read or kept, and that each edit above keeps it so, as going back does. That the sample and the blank outline are is tested.
 
-Those marked ‡ are for films that have a number left for the lift, since each lift takes the next number. It's proved that every film opens with at least 2^55 of them left, that a lift uses at most one, and that lifting then can't panic. A file that has fewer has its lifts renumbered as it opens. That this changes nothing else is proved, and that it keeps their order is tested.
+Those marked ‡ are for films that have a number left for the lift, since each lift takes the next number. It's proved that every film opens with at least 2^55 of them left, that a lift uses at most one, that going back leaves 2^55 again if it does anything, and that lifting then can't panic. A file that has fewer has its lifts renumbered as it opens. That this changes nothing else is proved, and that it keeps their order is tested.
 
-The proofs are about the functions in site/src/rules, and cover calls that return. They stop there, so passing values to those functions and drawing their answers are only tested. So are the threads, the reel, the index, entering facts, the focus, saving, undo and the message about another tab. The test of a crash only clears what a crash can take, since it can't kill its browser. Much of the rest is compared with a plain model of a viewer, as generated films open, after each step of a shuffled session of moves, lifts, edits and undos, and during drags.
+The proofs are about the functions in site/src/rules, and cover calls that return. They stop there, so passing values to those functions and drawing their answers are only tested. So are the threads, the reel, the index, entering facts, the focus, saving, undo and the message about another tab. The test of a crash only clears what a crash can take, since it can't kill its browser. Much of the rest is compared with a plain model of a viewer, as generated films open, after each step of a shuffled session of moves, lifts, edits and undos, and during drags. Kept cuts and their change lists are compared with a plain model of an assistant, after each step of 100 shuffled sessions.
 
-Two things are checked as the page runs. A film that's read is refused if it repeats an id or one scene's fact, or gives a lift's number to a scene in the cut, and a time is refused if it's past 99:59:59.
+Two things are checked as the page runs. A film that's read is refused if it repeats an id or one scene's fact, gives a lift's number to a scene in the cut, or has a kept cut with a blank or repeated name or an unknown part. A time is refused if it's past 99:59:59.
 
 ### What the owner has decided
 
@@ -69,19 +75,28 @@ Two things are checked as the page runs. A film that's read is refused if it rep
 - An edit that's made during a drag ends the drag, and puts the held part back. Until then, a link's warning is about the film as it's shown, as its note is.
 - These are dropped for another tab's sake, with the message: whatever is first asked of a tab that slept through the change, a delete whose part changed while the question was open, a rewording whose fact has gone, a drag that's under way, words left on the card of a scene that has gone, and an Undo or a Redo by key whose step was forgotten. A rewording that hasn't been sent yet doesn't count as asked for.
 - If one press drops a change and then makes another, the message stays.
+- Going back counts as the latest lift. So restoring a sequence first brings back the scenes that the cut doesn't have, last lifted first, and then undoes the cut's own lifts.
+- A cut whose lifts were made again in another order isn't on the paper. One whose lifts were made again in the same order is, and so is one with lifted scenes or empty headings after its own.
+- A fact that only deleted scenes have isn't in the index, but it's still suggested, and what's typed is matched to it.
+- Removing a kept cut asks no question, since Undo brings it back. A deleted part goes with the last cut that had it.
+- "Keep this cut" keeps the paper as it is when the name is sent. A renaming whose cut another tab has removed is dropped, with the message.
+- Comparing belongs to one tab, and ends at a reload or when its cut goes. The list and the marks aren't printed. On a narrow screen the list stays at the bottom of the window, but goes below the paper while a line's card is open.
 - A bare number is a length in minutes, and a new scene lasts one.
 - The paper stays cream in dark mode.
 
 ## The code
 
-In site/src, rules/ has the types and plain functions, and views/ has the markup and its styles. Between them, project.stet keeps the saved film, desk.stet has what's selected, held or half typed, and gesture.stet and commands.stet hear the pointer and the keys. dropped.stet has the message about another tab, and unreadable.stet finds a save that can't be read.
+In site/src, rules/ has the types and plain functions, and views/ has the markup and its styles. Between them, project.stet keeps the saved film, desk.stet has what's selected, held or half typed, and gesture.stet and commands.stet hear the pointer and the keys. comparing.stet has the change list, dropped.stet has the message about another tab, and unreadable.stet finds a save that can't be read.
 
-Four files in rules/ are only for claims and proofs. meaning.stet and positions.stet say what a place in the outline means, without calling the code that they judge. whole_film.stet carries the rules on notes and times from the flat list of scenes back to the outline, and shifting.stet has lemmas about moves. The plain viewer is site/src/viewer.tests.
+A kept cut has only ids, lengths and lifts. Titles and facts are held once, on the paper or in the film's list of deleted parts, and rules/sharing.stet puts the two together.
+
+Six files in rules/ are only for claims and proofs. meaning.stet and positions.stet say what a place in the outline means, without calling the code that they judge. whole_film.stet carries the rules on notes and times from the flat list of scenes back to the outline, and shifting.stet has lemmas about moves. differences.stet says what a line of the change list means, and whole_cut.stet carries the rules on cuts through to what plays. The plain viewer is site/src/viewer.tests, and the assistant is rules/assistant.tests.
 
 It uses Stet's look, icons, dialog, menus, toasts, tooltips, shortcuts, Combobox, uploads, extra/undo and extra/sortable/dragging. It leaves these parts:
 
 - **MultiSelect** always has its first option ready for Enter, even in an empty field, and has no setting for that. A fact's field is a Combobox, with chips in the same look.
 - **extra/sortable's lists and boards** are flat, and the outline has three levels that all move. Their `dragging` helper follows the pointer here.
 - **extra/tree_view** tells of a move only at the drop, and here the notes change during the drag. It also lets a row go to any depth, where a scene has to stay in a sequence.
-- **extra/data_table** is for rows to sort and filter, and the contents and the index each have just one order.
+- **extra/data_table** is for rows to sort and filter, and the contents, the index and the kept cuts each have just one order.
+- **extra/diff_view** and **diff** compare texts and lists in their own way, where the change list has set forms and its own rule for which scenes moved.
 - **extra/panes** would fill the window, and the paper scrolls as a page.

@@ -36,7 +36,7 @@ pub fn Difference.label(self) -> Text {
 
 pub fn playing(scenes: [Scene]) -> List<Scene> { scenes.filter(scene => not scene.is_lifted) }
 
-pub fn position_of(scenes: [Scene], id: Int) -> Size? {
+fn position_of(scenes: [Scene], id: Int) -> Size? {
   claim match result {
     some(at) => at < scenes.size and scenes[at].id == id
     none => every scene in scenes { scene.id != id }

@@ -11,8 +11,7 @@ pub data KeptSequence { key id: Int, scenes: List<KeptScene> }
 pub data KeptAct { key id: Int, sequences: List<KeptSequence> }
 pub data Cut { key id: Int, name: Text, acts: List<KeptAct> }
 
-// Only a cut's name ever changes. Its id isn't enough, since another cut may get that once it's
-// gone.
+// Only a cut's name ever changes. Its id isn't enough, since a later cut may be given that.
 pub fn Cut.is_same_as(self, other: Cut) -> Bool { @id == other.id and @acts == other.acts }
 
 pub data KeptPart { id: Int, place: Place }

@@ -1,7 +1,7 @@
-// What each line of the change list means, in the ticket's terms. This is only for claims and
-// proofs. `was` and `now` are the scenes that play in the kept cut and on the paper.
+// What each line of the change list means. This is only for claims and proofs. `was` and `now` are
+// the scenes that play in the kept cut and on the paper.
 import ./changes { Change }
-import ./reordering { can_stay, stays_before }
+import ./reordering { can_stay }
 import ./scene { Scene, time_in_cut }
 
 pub spec fn are_distinct(scenes: [Scene]) -> Bool { scenes.all_distinct(scene => scene.id) }

@@ -3,7 +3,7 @@ import ./cut { Cut, KeptAct, KeptScene, KeptSequence }
 import ./film { Act, Film, Part, Place, Sequence }
 import ./keeping
 import ./lifting { has_lifts_left, lifts_to_spare }
-import ./meaning { found_at, has_distinct_ids, has_distinct_kept_ids, id_at, kept_id_at, shows_cut }
+import ./meaning { has_distinct_ids, has_distinct_kept_ids, id_at, is_above, shows_cut }
 import ./scene { Scene }
 import ./sharing
 
@@ -11,23 +11,8 @@ import ./sharing
 pub fn is_on_paper(film: Film, kept: Cut) -> Bool {
   claim if result { shows_cut(film, kept.acts) }
 
-  if not has_acts(film.acts, kept.acts) { return false }
-  prove every a, act in film.acts {
-    has_sequences(act.sequences, if a < kept.acts.size { kept.acts[a].sequences[..] } else { [] })
-  }
-
-  prove every a, act in film.acts {
-    every q, sequence in act.sequences {
-      if a < kept.acts.size and q < kept.acts[a].sequences.size {
-        sequence.id == kept.acts[a].sequences[q].id
-          and has_scenes(sequence.scenes, kept.acts[a].sequences[q].scenes)
-      } else {
-        has_scenes(sequence.scenes, [])
-      }
-    }
-  }
-
-  has_order_of_lifts(film, kept)
+  proof having_its_acts_shows_a_cut(film, kept)
+  has_acts(film.acts, kept.acts) and has_order_of_lifts(film, kept)
 }
 
 // Each kept part is in its place and as it was kept. Any scene that comes after them is lifted.
@@ -61,6 +46,26 @@ fn has_scenes(scenes: [Scene], kept: [KeptScene]) -> Bool {
   }
 }
 
+proof fn having_its_acts_shows_a_cut(film: Film, kept: Cut) {
+  claim if has_acts(film.acts, kept.acts) { shows_cut(film, kept.acts) }
+
+  if not has_acts(film.acts, kept.acts) { return }
+  prove every a, act in film.acts {
+    has_sequences(act.sequences, if a < kept.acts.size { kept.acts[a].sequences[..] } else { [] })
+  }
+
+  prove every a, act in film.acts {
+    every q, sequence in act.sequences {
+      if a < kept.acts.size and q < kept.acts[a].sequences.size {
+        sequence.id == kept.acts[a].sequences[q].id
+          and has_scenes(sequence.scenes, kept.acts[a].sequences[q].scenes)
+      } else {
+        has_scenes(sequence.scenes, [])
+      }
+    }
+  }
+}
+
 // The numbers themselves don't count, so a scene that's restored and lifted again may be as it was.
 fn has_order_of_lifts(film: Film, kept: Cut) -> Bool {
   var lifts = List<(Size, Size)>()
@@ -80,7 +85,7 @@ spec fn has_part(film: Film, id: Int) -> Bool {
   any place: Place { id_at(film, place) == id }
 }
 
-pub spec fn loses_no_part(was: Film, now: Film) -> Bool {
+spec fn loses_no_part(was: Film, now: Film) -> Bool {
   every place: Place {
     if id_at(was, place) is some(id) { has_part(now, id) }
   }
@@ -168,7 +173,7 @@ spec fn is_laid_up_to(paper: Film, kept: Cut, laid: Film, next: Place) -> Bool {
   shows_cut(laid, kept.acts)
     and (has_distinct_ids(laid) or not has_distinct_kept_ids(kept.acts))
     and every place: Place {
-      if id_at(paper, place) is some(id) and meaning.is_above(place, next) { has_part(laid, id) }
+      if id_at(paper, place) is some(id) and is_above(place, next) { has_part(laid, id) }
     }
 }
 

@@ -9,8 +9,8 @@ pub type Refusal = blank | taken(by: Text)
 
 // Why a cut can't have this name, beside these others.
 pub fn refusal(others: [Cut], name: Str) -> Refusal? {
-  if unicode.trim(name).is_empty() { return Refusal.blank }
   wanted = unicode.name_key(name)
+  if wanted.is_empty() { return Refusal.blank }
   holder = try others.first_where(other => unicode.name_key(other.name) == wanted)
   Refusal.taken(holder.name)
 }

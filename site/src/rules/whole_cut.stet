@@ -1,17 +1,14 @@
 // The rules on going back and on the change list, carried through to the scenes that play. Each
 // public lemma makes the calls that the page makes.
 import ./changes { playing }
+import ./contents
 import ./cut { Cut, kept_acts }
 import ./differences { are_distinct, total }
-import ./film { Act, Film, Place, Sequence }
+import ./film { Act, Film, Sequence }
 import ./going_back
-import ./meaning {
-  found_at, has_distinct_ids, has_distinct_kept_ids, id_at, kept_id_at, kept_scene_at, shows_cut,
-}
-import ./positions { position }
+import ./meaning { found_at, has_distinct_ids, id_at, shows_cut }
 import ./scene { Scene, time_in_cut }
 import ./sharing
-import ./contents
 import ./whole_film
 
 // The id and the length of each scene that plays, in order.
