@@ -125,3 +125,17 @@ test "the list and the marks follow a drag, in sight on a desk and on a phone" {
   tab.pointer_up()
   expect change_list(tab) == ["No changes"]
 }
+
+test "on a phone the list makes way for a line's card, and is below the paper" {
+  set_time_limit(120s)
+  tab = open_screened()
+  tab.click("Compare: Screened")
+  tab.resize(360, 740)
+  choose(tab, 111)
+  paper = tab.bounding_box(css(".paper"))
+  expect tab.bounding_box(css(".change-list")).y >= paper.y + paper.height
+  tab.type("Length", "2:00")
+  tab.click("Close")
+  expect change_list(tab)[0] == "Length: “Sunday, and no bell”, 2:10 to 2:00, −0:10"
+  expect tab.bounding_box(css(".change-list")).y < 740.0
+}

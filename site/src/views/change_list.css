@@ -2,7 +2,7 @@
 h2 { overflow: hidden; font-size: 1rem; text-overflow: ellipsis; white-space: nowrap }
 footer { flex-wrap: wrap }
 
-ol { margin: 0; padding: 0; overflow-y: auto; overscroll-behavior: contain; scrollbar-width: thin; list-style: none }
+ol { margin: 0; padding: 0; overflow-y: auto; scrollbar-width: thin; list-style: none }
 li { margin: 0; padding: .1rem 0 .1rem 1rem; text-indent: -1rem; font-size: .88rem; font-variant-numeric: lining-nums }
 
 /* The total stays in sight, however long the list is. */
@@ -15,5 +15,5 @@ li:last-child:not(:only-child) { position: sticky; bottom: 0; border-top: 1px so
 
 /* On a narrow screen it rises from the bottom, unless the selected line's card is there. */
 @media (max-width: 68rem) {
-  .change-list:not(.selection + *) { position: fixed; inset: auto 0 0; z-index: 4; max-height: 34dvh }
+  .change-list:not(:global(.selection) + *) { position: fixed; inset: auto 0 0; z-index: 4; max-height: 34dvh }
 }
