@@ -15,6 +15,7 @@ It's a web page with no server, written in Stet. Stet's pages are experimental, 
 - **Lift** a scene with the scissors. It stays faintly in place until you restore it.
 - **Answer a note** with its link, which restores the scene that it names or brings it forward.
 - **Choose** a line to edit it. Its card says what lifting it would save and break, and what the audience knows by then. Threads in the left margin show where its facts come from and go.
+- **Give a sequence or an act its length** on its card, and its scenes are trimmed or stretched in proportion.
 - **Enter a fact** as a short sentence, or pick one that the film already has. Click a fact in the index to reword it everywhere.
 - **Keep this cut** under a name, on the card of kept cuts. That shows while no line is chosen, and `k` or the menu leads to it. **Go back to it** puts a kept cut on the paper again.
 - **Compare** lists how the paper differs from a kept cut, and marks the changed scenes, until you stop comparing. The list can be downloaded.
@@ -53,6 +54,7 @@ Two things are checked as the page runs. A film that's read is refused if it rep
 
 ### What the owner has decided
 
+- **A heading's length** is read, refused and taken as a scene's is, and the heading then shows exactly that. Only lengths change, and only inside it. Each scene gets its old length times the new total over the old, rounded down, and may end up at 0:00. The seconds left over go one each to the scenes that lost most by that, and of equals to the earlier. An act shares straight among its scenes. 0:00 is refused with "To take it all out, lift it.", and a heading that runs 0:00 has no Length field. It's one step to undo, and none if the length is the same.
 - **A kept cut** holds the acts, sequences and scenes, their order, the lengths, and what's lifted in what order. Its name can't be blank or another's, ignoring case and outer spaces. Titles, facts and the slot are the film's, so an edit to one shows in every cut. A deleted part stays in the cuts that had it, with its last title and facts, which a rewording reaches too. A new part is never taken for a deleted one.
 - **Going back** plays exactly the scenes that were kept, in their order and at their lengths, and removes no scene from the paper. A part that the cut doesn't have stays, with its scenes lifted, at the end of what it's in. A cut is "on the paper" whenever going back to it would change nothing. If none is, the paper is first kept as "Before going back", "Before going back 2" and so on.
 - **The change list** names every difference in what plays and no other, and its amounts add up to its total. It calls as few scenes moved as will explain the new order, and of equal choices leaves unmoved those that come first in the kept cut. Out lines come first, in the kept cut's order, and the rest follow the paper's.
@@ -65,6 +67,7 @@ Two things are checked as the page runs. A film that's read is refused if it rep
 ## Where the brief was silent
 
 - A lifted scene has no margin notes, since nobody sees it. Its card still marks what it would lack.
+- A heading's length is shared among its scenes that are in the cut. A lifted scene keeps its own, since the heading doesn't count it and restoring it must lose nothing.
 - A scene can't supply a fact to itself. A fact that no scene reveals gets a note that says so.
 - Restoring a sequence or an act takes back the latest lift inside it, so a scene that had been lifted before that stays out. Its card says how many scenes will come back, and can go on to the earlier lifts.
 - A typed fact is the same as a known one if they differ only in case, spacing, the style of apostrophes and quotes, or closing periods.
