@@ -5,6 +5,7 @@ import ../project
 import ../rules/audience
 import ../rules/contents { Line }
 import ../rules/edits { Detail }
+import ../rules/fitting
 import ../rules/moves { Direction }
 import ../rules/timecode
 import ./fact_field { FactField }
@@ -46,6 +47,13 @@ pub view Card(line: Line) {
           label="Length"
           seconds={desk.scenes[line.first].length}
           on.enter={set_detail(line, :length(value))}
+        />
+      } else if line.length(desk.scenes) > 0 {
+        <TimeField
+          label="Length"
+          seconds={line.length(desk.scenes)}
+          zero_refusal="To take it all out, lift it."
+          on.enter={project.change(it => fitting.set_length(edit it, line.id, value))}
         />
       }
     </div>

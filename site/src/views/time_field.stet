@@ -1,19 +1,24 @@
 import page
 import ../rules/timecode { Seconds }
 
+type Refusal = unreadable | zero
+
 // A time is taken at Enter or when the field is left, since half of one may mean something else.
-pub view TimeField(label: Str, seconds: Seconds, on.enter: Seconds) {
+// A heading can run longer than any time that can be typed, so `seconds` is a plain Int.
+pub view TimeField(label: Str, seconds: Int, zero_refusal: Str? = none, on.enter: Seconds) {
   var id = page.uuid()
   var typed: Text? = none
-  var is_refused = false
+  var refusal: Refusal? = none
 
   // The browser sends no change if the text ends as it began, or if Escape closes the card.
   fn enter() {
-    parsed = timecode.parse(@typed else return)
-    @is_refused = parsed is none
-    if parsed is some(entered) {
-      @typed = none
-      on.enter(entered)
+    match timecode.parse(@typed else return) {
+      none => @refusal = :unreadable
+      some(0) if zero_refusal is not none => @refusal = :zero
+      some(entered) => {
+        (@typed, @refusal) = (none, none)
+        on.enter(entered)
+      }
     }
   }
 
@@ -22,7 +27,7 @@ pub view TimeField(label: Str, seconds: Seconds, on.enter: Seconds) {
     <input
       class="time"
       autocomplete="off"
-      aria-invalid={@is_refused}
+      aria-invalid={@refusal is not none}
       aria-describedby="advice-{@id}"
       value={@typed else timecode.write(seconds)}
       on.input={@typed = value}
@@ -33,8 +38,10 @@ pub view TimeField(label: Str, seconds: Seconds, on.enter: Seconds) {
   </label>
 
   // This line is always there, or a refusal would move whatever is being clicked below it.
-  <p id="advice-{@id}" class="advice" class.refusal={@is_refused} aria-live="polite">
-    if @is_refused {
+  <p id="advice-{@id}" class="advice" class.refusal={@refusal is not none} aria-live="polite">
+    if @refusal == :zero and zero_refusal is some(advice) {
+      {advice}
+    } else if @refusal == :unreadable {
       "Write it like 3:20. It’s still {timecode.write(seconds)}."
     } else {
       "min:sec"

@@ -1,0 +1,155 @@
+import test_tabs { BrowserTab, css, open_tab }
+import ./reading { change_list, choose, end_time, kept_cuts, says_dropped, set_length, starts }
+import ./rules/edits
+import ./rules/saving
+import ./sample
+
+with test_tabs
+
+// What's beside each of these lines.
+fn lengths(tab: BrowserTab, ids: [Int]) -> List<Text> {
+  ids.flat_map(id => tab.texts(css("#line-{id} .length")))
+}
+
+fn enter(tab: BrowserTab, length: Str) {
+  tab.type("Length", length)
+  tab.press("enter")
+}
+
+test "a sequence is trimmed in proportion, as one step to undo" {
+  set_time_limit(120s)
+  tab = open_tab("/")
+  choose(tab, 230)
+  expect tab.value("Length") == "10:40"
+  enter(tab, "8:00")
+  expect lengths(tab, [230, 231, 232, 233, 234]) == ["8:00", "2:53", "1:56", "1:04", "2:07"]
+  expect starts(tab, level: "act")[2] == "42:40" and end_time(tab) == "1:01:20"
+  expect tab.is_visible("2 margin notes")
+  tab.click("Undo")
+  expect lengths(tab, [231, 232, 233, 234]) == ["3:50", "2:35", "1:25", "2:50"]
+  expect tab.value("Length") == "10:40" and tab.is_disabled("Undo")
+}
+
+test "an act's length goes straight to its scenes, and outlasts a reload" {
+  set_time_limit(120s)
+  tab = open_tab("/")
+  choose(tab, 300)
+  enter(tab, "15")
+  expect lengths(tab, [311, 312, 321, 322, 331, 332, 333])
+    == ["2:25", "2:41", "1:20", "3:33", "1:44", "2:17", "1:00"]
+  expect lengths(tab, [300, 310, 320, 330]) == ["15:00", "5:06", "4:53", "5:01"]
+  expect tab.value("Length") == "15:00" and end_time(tab) == "1:00:20"
+  tab.reload()
+  expect end_time(tab) == "1:00:20"
+}
+
+test "a heading's length is taken however its card is closed" {
+  set_time_limit(120s)
+  tab = open_tab("/")
+  choose(tab, 320)
+  tab.type("Length", "7:00")
+  match each("button", "escape", "its line", "another line") {
+    "button" => tab.click("Close")
+    "escape" => tab.press("escape")
+    "its line" => choose(tab, 320)
+    else => choose(tab, 330)
+  }
+
+  expect lengths(tab, [321, 322]) == ["1:55", "5:05"] and end_time(tab) == "1:04:55"
+}
+
+test "of equal scenes the earlier get the seconds left over, and one at 0:00 stays there" {
+  set_time_limit(120s)
+  tab = open_tab("/")
+  for id in [331, 332, 333] { set_length(tab, id, "1:00") }
+  set_length(tab, 330, "2:02")
+  expect lengths(tab, [331, 332, 333]) == ["0:41", "0:41", "0:40"]
+  set_length(tab, 321, "0:00")
+  set_length(tab, 320, "3:00")
+  expect lengths(tab, [321, 322]) == ["0:00", "3:00"]
+}
+
+test "0:00 and a slip are refused, and the same length leaves nothing to undo" {
+  set_time_limit(120s)
+  tab = open_tab("/")
+  choose(tab, 230)
+  for (typed, refusal) in [
+    ("0:00", "To take it all out, lift it."),
+    ("8:5", "Write it like 3:20. It’s still 10:40."),
+    ("0", "To take it all out, lift it."),
+    ("100:00:00", "Write it like 3:20. It’s still 10:40."),
+  ] {
+    enter(tab, typed)
+    expect tab.texts(css(".refusal")) == [refusal]
+    expect tab.attribute("Length", "aria-invalid") == "true"
+  }
+
+  enter(tab, "10:40")
+  expect tab.count(css(".refusal")) == 0
+  expect end_time(tab) == "1:04:00" and tab.is_disabled("Undo")
+}
+
+test "a heading has no Length field while it's empty, lifted or all at 0:00" {
+  set_time_limit(120s)
+  tab = open_tab("/")
+  tab.click("Add a sequence to The Note")
+  expect tab.is_visible("Title") and not tab.is_visible("Length")
+
+  choose(tab, 100)
+  enter(tab, "0:00")
+  tab.click("Lift all its scenes")
+  expect not tab.is_visible("Length")
+  tab.click(css(".cost .restore"))
+  expect tab.value("Length") == "15:45" and tab.count(css(".refusal")) == 0
+
+  for id in [321, 322] { set_length(tab, id, "0") }
+  choose(tab, 320)
+  expect not tab.is_visible("Length")
+}
+
+test "a lifted scene has no share, and comes back as long as it was" {
+  set_time_limit(120s)
+  tab = open_tab("/")
+  choose(tab, 120)
+  expect tab.value("Length") == "7:45"
+  enter(tab, "6:00")
+  expect lengths(tab, [120, 121, 122, 123, 124]) == ["6:00", "1:56", "1:50", "1:48", "2:16"]
+  tab.click("Restore A name painted out")
+  expect tab.value("Length") == "7:50"
+}
+
+test "a heading that's longer than can be typed shows its length, and can be trimmed" {
+  set_time_limit(120s)
+  tab = open_tab("/")
+  for id in [321, 322] { set_length(tab, id, "99:59:59") }
+  choose(tab, 320)
+  expect tab.value("Length") == "199:59:58"
+  enter(tab, "99:59:59")
+  expect lengths(tab, [320, 321, 322]) == ["99:59:59", "50:00:00", "49:59:59"]
+}
+
+test "a kept cut keeps its lengths, and the change list has each scene's" {
+  set_time_limit(120s)
+  tab = reading.open_screened()
+  tab.click("Compare: Screened")
+  set_length(tab, 220, "7:00")
+  expect kept_cuts(tab) == ["Screened, 1:04:00, 2 margin notes"]
+  expect change_list(tab) == [
+    "Length: “Building the core”, 3:40 to 2:44, −0:56",
+    "Length: “A short history of bronze”, 3:30 to 2:36, −0:54",
+    "Length: “The bank says no”, 2:15 to 1:40, −0:35",
+    "Total: 1:04:00 to 1:01:35, −2:25",
+  ]
+}
+
+test "a tab that slept through another's change drops the length, and says so" {
+  set_time_limit(120s)
+  tab = open_tab("/")
+  choose(tab, 230)
+  var newer = sample.harrow_and_sons()
+  edits.set_detail(edit newer, 232, :length(120))
+  tab.store(:unsent, "film", saving.write(newer), is_heard: false)
+  enter(tab, "8:00")
+  expect says_dropped(tab) and tab.stored(:unsent, "film") == saving.write(newer)
+  expect lengths(tab, [230]) == ["10:05"] and tab.value("Length") == "10:05"
+}
