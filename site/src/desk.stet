@@ -9,9 +9,11 @@ import ./rules/contents { Line }
 import ./rules/edits
 import ./rules/facts
 import ./rules/film { Film, Level, Place }
+import ./rules/fitting
 import ./rules/lifting
 import ./rules/moves { Direction }
 import ./rules/scene { Scene }
+import ./rules/timecode { Seconds }
 
 // A part that's being dragged. The film itself doesn't change until it's dropped.
 pub data Held { id: Int, from: Place, to: Place }
@@ -99,6 +101,12 @@ pub fn next_place(line: Line, direction: Direction) -> Place? {
 pub fn step(line: Line, direction: Direction) {
   project.move(line.place, next_place(line, direction) else return)
   Window.scroll_into_view("line-{line.id}")
+}
+
+// A held part goes back even if the film doesn't change, or the heading could show another length.
+pub fn fit(heading: Line, length: Seconds) {
+  put_back()
+  project.change(it => fitting.set_length(edit it, heading.id, length))
 }
 
 pub fn lift(line: Line) { project.change(it => lifting.lift(edit it, line.id)) }

@@ -146,3 +146,21 @@ test "answering a note that only the drag has caused doesn't make it real" {
   tab.pointer_up()
   expect titles(tab)[0] == "Sunday, and no bell" and notes_beside(tab, 112) == []
 }
+
+test "a heading shows the length that's entered while one of its scenes is held elsewhere" {
+  set_time_limit(120s)
+  length = each("7:00", "8:00", "5:15")
+  tab = open_tab("/")
+  before = titles(tab)
+  choose(tab, 110)
+  hold(tab, 113, 150.0)
+  expect tab.value("Length") == "5:15"
+  tab.type("Length", length)
+  tab.press("enter")
+  expect tab.texts(css("#line-110 .length")) == [length]
+  tab.pointer_up()
+  expect tab.texts(css("#line-110 .length")) == [length]
+
+  // The text that the field already had is no edit, so the drag goes on to its drop.
+  expect (titles(tab) == before) == (length != "5:15")
+}

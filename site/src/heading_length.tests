@@ -1,4 +1,4 @@
-import test_tabs { BrowserTab, css, open_tab }
+import test_tabs { BrowserTab, css, open_blank_tab, open_tab }
 import ./reading { change_list, choose, end_time, kept_cuts, says_dropped, set_length, starts }
 import ./rules/edits
 import ./rules/saving
@@ -152,4 +152,38 @@ test "a tab that slept through another's change drops the length, and says so" {
   enter(tab, "8:00")
   expect says_dropped(tab) and tab.stored(:unsent, "film") == saving.write(newer)
   expect lengths(tab, [230]) == ["10:05"] and tab.value("Length") == "10:05"
+}
+
+test "a heading's length can be given by keys alone" {
+  set_time_limit(120s)
+  tab = open_tab("/")
+  tab.press_in(css("#entry-230"), "enter")
+  for key in ["e", "tab"] { tab.press(key) }
+  expect tab.is_focused("Length")
+  for key in ["ctrl+a", "8", "enter"] { tab.press(key) }
+  expect tab.is_focused("Length") and tab.value("Length") == "8:00"
+  tab.press("escape")
+  expect tab.is_focused(css("#entry-230")) and end_time(tab) == "1:01:20"
+  tab.press("ctrl+z")
+  expect end_time(tab) == "1:04:00"
+}
+
+test "on a phone the field and its refusal are in sight, and a tap on Close takes the length" {
+  set_time_limit(120s)
+  tab = open_blank_tab()
+  tab.add_touch_screen()
+  tab.resize(360, 740)
+  tab.visit("/")
+  tab.tap(css("#entry-100"))
+  below = tab.bounding_box(css(".cost")).y
+  enter(tab, "0:00")
+  for box in [tab.bounding_box("Length"), tab.bounding_box(css(".refusal"))] {
+    expect box.x >= 0.0 and box.x + box.width <= 360.0
+    expect box.y >= 0.0 and box.y + box.height <= 740.0
+  }
+
+  expect tab.bounding_box(css(".cost")).y == below
+  tab.type("Length", "12")
+  tab.tap("Close")
+  expect lengths(tab, [100]) == ["12:00"]
 }

@@ -5,7 +5,6 @@ import ../project
 import ../rules/audience
 import ../rules/contents { Line }
 import ../rules/edits { Detail }
-import ../rules/fitting
 import ../rules/moves { Direction }
 import ../rules/timecode
 import ./fact_field { FactField }
@@ -53,7 +52,7 @@ pub view Card(line: Line) {
           label="Length"
           seconds={line.length(desk.scenes)}
           zero_refusal="To take it all out, lift it."
-          on.enter={project.change(it => fitting.set_length(edit it, line.id, value))}
+          on.enter={desk.fit(line, value)}
         />
       }
     </div>
