@@ -14,6 +14,7 @@ type Step =
   | answer
   | retitle
   | retime
+  | retime_heading
   | reveal_fact
   | need_fact
   | drop_fact
@@ -69,6 +70,7 @@ fn can_take(step: Step, rows: [Row], at: Int) -> Bool {
     :restore => rows[at..end_of(rows, at)].any(inside => inside.is_lifted)
     :answer => not suppliers(rows, at).is_empty()
     :retime => row.depth == :scene
+    :retime_heading => row.depth != :scene and viewer.time_to_watch(rows[at..end_of(rows, at)]) > 0
     :reveal_fact => row.depth == :scene and row.reveals.size < facts.size
     :need_fact => row.depth == :scene and row.needs.size < facts.size
     :drop_fact | :reword => not (row.reveals + row.needs).is_empty()
@@ -121,6 +123,16 @@ fn recut(
     :retime => {
       rows[at].length += 1 + pick
       enter(tab, "Length", viewer.clock(rows[at].length))
+    }
+    :retime_heading => {
+      total = 1 + pick % (2 * viewer.time_to_watch(rows[at..end]))
+      enter(tab, "Length", viewer.clock(total))
+      sharers = rows_where(
+        rows,
+        it => at < it < end and rows[it].depth == :scene and not rows[it].is_lifted,
+      )
+      lengths = sharers.map(it => rows[it].length)
+      for number, sharer in sharers { rows[sharer].length = viewer.share(lengths, number, total) }
     }
     :reveal_fact | :need_fact => {
       edit noted = if step == :need_fact { rows[at].needs } else { rows[at].reveals }

@@ -28,7 +28,7 @@ pub fn looks_lifted(rows: [Row], at: Int) -> Bool {
 }
 
 fn watched(rows: [Row]) -> List<Row> { rows.filter(row => not row.is_lifted) }
-fn time_to_watch(rows: [Row]) -> Int { watched(rows).sum(row => row.length) }
+pub fn time_to_watch(rows: [Row]) -> Int { watched(rows).sum(row => row.length) }
 fn learned(rows: [Row]) -> List<Text> { watched(rows).flat_map(row => row.reveals) }
 
 pub fn puzzles(rows: [Row], at: Int) -> List<Text> {
@@ -132,6 +132,15 @@ pub fn marked(take rows: List<Row>, at: Int, is_lifted: Bool) -> List<Row> {
   rows
 }
 
+// A scene's share of `total`, as it's worked out on a calculator. It gets a second that's left over
+// if there are more of those than scenes with a better claim.
+pub fn share(lengths: [Int], at: Int, total: Int) -> Int {
+  whole = lengths.sum()
+  left_over = total - lengths.sum(length => length * total / whole)
+  claims = List.filled_by(lengths.size, other => (lengths[other] * total % whole, -Int(other)))
+  lengths[at] * total / whole + Int(claims.count(other => other > claims[at]) < left_over)
+}
+
 pub fn entry(at: Int) -> Text { css(".line:nth-child({at + 1}) .entry") }
 
 // This uses a key, since a click on a line would need Chromium.
@@ -141,6 +150,10 @@ pub fn choose_row(tab: BrowserTab, at: Int) {
 
 // The cost of a lift is found by making it, and watching the film again.
 pub fn check_cards(tab: BrowserTab, rows: [Row], chosen: Int) {
+  has_length = rows[chosen].depth == :scene or time_to_watch(rows[chosen..end_of(rows, chosen)]) > 0
+  expect tab.is_visible("Length") == has_length
+  if has_length { expect tab.value("Length") == line(rows, chosen)[1] }
+
   expect Set.of(tab.texts(css(".known i"))) == Set.of(learned(rows[..chosen]))
 
   // Even a lifted scene's card marks what it would lack.

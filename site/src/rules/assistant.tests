@@ -5,6 +5,7 @@ import ./changes
 import ./edits
 import ./facts
 import ./film { Film }
+import ./fitting
 import ./going_back
 import ./keeping
 import ./lifting
@@ -13,7 +14,7 @@ import ./outlines { sketched }
 import ./saving
 import ./scene { running_time }
 import ./sharing
-import ../viewer { clock }
+import ../viewer { clock, share }
 
 // A line of the paper. `lift` is none while a scene plays, and for a heading.
 data Row { id: Int, under: Int?, length: Int? = none, lift: Int? = none }
@@ -60,6 +61,17 @@ fn in_lift_order(rows: [Row], counted: [Row]) -> List<Row> {
 
 fn is_on_paper(paper: [Row], kept: [Row]) -> Bool {
   in_lift_order(gone_back(paper, kept), kept) == in_lift_order(paper, kept)
+}
+
+fn retimed(rows: [Row], heading: Int, total: Int) -> List<Row> {
+  unders = rows.filter(row => row.id == heading or row.under == heading).map(row => some(row.id))
+  sharers = showings(rows.filter(row => unders.has(row.under)))
+  lengths = sharers.map(it => it.length)
+  if lengths.sum() == 0 { return rows.list() }
+  rows.map(row => {
+    at = sharers.find_where(it => it.id == row.id) else return row
+    Row { ..row, length: share(lengths, at, total) }
+  })
 }
 
 data Showing { id: Int, start: Int, length: Int }
@@ -132,6 +144,7 @@ type Step =
   | restore
   | retitle
   | retime
+  | retime_heading
   | tell
   | reword
   | add
@@ -156,6 +169,11 @@ fn Session.recut(edit self, step: Step, pick: Int, words: Text) {
     :restore => lifting.restore(edit @outline, id)
     :retitle => edits.retitle(edit @outline, id, words)
     :retime => edits.set_detail(edit @outline, id, :length(pick / 100 % 3 * 60))
+    :retime_heading => {
+      total = 1 + pick / 100 % 600
+      fitting.set_length(edit @outline, id, total)
+      expect rows_in(@outline) == retimed(rows, id, total)
+    }
     :tell => edits.set_detail(edit @outline, id, :reveals([fact]))
     :reword => {
       facts.reword(edit @outline, fact, other)

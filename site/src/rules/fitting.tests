@@ -1,4 +1,5 @@
 import ./outlines { sketched }
+import ../viewer { share }
 
 fn lengths_after(sketch: Str, id: Int, length: Seconds) -> List<Int> {
   var outline = sketched(sketch)
@@ -37,4 +38,11 @@ test "the longest times are shared exactly" {
   expect shared_out(359_999, [359_999, 359_999, 1]) == [179_999, 179_999, 1]
   expect shared_out(359_999, [1]) == [359_999]
   expect shared_out(359_999, List.filled(1000, 359_999)) == List.filled(999, 360) + [359]
+}
+
+test "the shares are those that a calculator gives" (lengths: List<Seconds>, total: Seconds) {
+  // A small spread makes for many ties.
+  spread = each(360_000, 4)
+  weights = lengths.map(length => length % spread) + [1]
+  expect shared_out(total, weights) == List.filled_by(weights.size, at => share(weights, at, total))
 }
