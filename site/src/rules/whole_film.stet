@@ -3,11 +3,13 @@
 import ./audience
 import ./contents { Line }
 import ./film { Act, Film, Part, Place, Sequence }
+import ./fitting
 import ./lifting
 import ./meaning { found_at, has_distinct_ids, is_above, is_told_above }
 import ./positions { count_in, count_in_acts, count_in_sequences, lays_flat, position }
 import ./remedies
 import ./scene { Fact, Scene, time_in_cut }
+import ./timecode { Seconds }
 
 pub proof fn notes_follow_the_outline(film: Film, line: Line, fact: Fact) {
   require contents.lines(film).has(line)
@@ -148,6 +150,40 @@ pub proof fn times_follow_the_outline(film: Film, line: Line) {
   }
 
   time_of_part(film, film.scenes(), line.place)
+}
+
+// `line` is a heading that has a Length field, and `redrawn` is its line once a length is taken.
+pub proof fn a_heading_shows_its_length(film: Film, line: Line, length: Seconds, redrawn: Line) {
+  require has_distinct_ids(film) and contents.lines(film).has(line) and line.level() != :scene
+  require line.length(film.scenes()) returns _ and line.length(film.scenes()) > 0
+  require fitting.with_length(film, line.id, length) returns _
+
+  spec fitted = fitting.with_length(film, line.id, length)
+
+  require contents.lines(fitted).has(redrawn) and redrawn.id == line.id
+
+  claim if redrawn.length(fitted.scenes()) returns shown { shown == length }
+
+  times_follow_the_outline(film, line)
+  times_follow_the_outline(fitted, redrawn)
+  prove film.place_of(line.id) == line.place and redrawn.place == line.place
+  time_under_a_heading(film, line.place)
+  time_under_a_heading(fitted, line.place)
+}
+
+proof fn time_under_a_heading(film: Film, heading: Place) {
+  require heading is not :scene(_, _, _)
+  claim if found_at(film, heading) is some(part) {
+    time_in_cut(fitting.scenes_under(film, heading)) == time_in(part)
+  }
+
+  if found_at(film, heading) is some(:act(act)) { time_adds_up(act.sequences) }
+}
+
+proof fn time_adds_up(sequences: [Sequence]) {
+  claim time_in_cut(sequences.flat_map(sequence => sequence.scenes)) == time_in_sequences(sequences)
+
+  if not sequences.is_empty() { time_adds_up(sequences[..sequences.size - 1]) }
 }
 
 proof fn time_of_part(film: Film, flat: [Scene], place: Place) {
