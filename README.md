@@ -35,6 +35,7 @@ The first four rules are the brief's. A part is an act, a sequence or a scene.
 | Lifted scenes stay faintly in place, and restoring one loses nothing. | Lifting a part takes out every scene in it, and restoring brings back those that went last, which is at least one if any is out. Neither changes anything else. Lifting a part that has a scene in the cut, and then restoring it, gives back the same film.‡ | Which lines show as lifted, and that they're faint. That test reads the opacity from the style sheets, and not from the screen. |
 | The contents are the film. | Every part has one line, in reading order, with its id and title. The line spans just that part's scenes, in a list that has all the film's scenes in order. | Numbering the acts and sequences. |
 | An edit changes the chosen part and no other. | A new title, length or list of facts goes to the part that's named, and changes nothing else.† Adding a part leaves the rest as it was. Deleting takes from the paper just the part that the editor saw, or nothing if that has changed.† | That each control names the right part, during a drag or after another tab's change too. Where a new part goes, and what it starts with. |
+| A heading shows the length that it was given. | A heading that had any time to share then has exactly that length on its line.† Only lengths change, and only those of its scenes that are in the cut. Each gets its share rounded down, and the seconds left over go to those that lost most, and of equals to the earlier. The same length changes nothing. | Refusing 0:00, which cards have the field, what it shows and when it's taken. |
 | Answering a note works. | The note goes, only the scene that it named is restored or moved, and no scene gains a note but that one, which may rely on something untold in its turn.† | Which scenes the link passes. |
 | A link's warning comes true. | It names exactly the facts that its scene has notes for once the link has been used, in the order of that scene's Relies on.† | Its wording, and that the warning and the link are given the same two scenes. |
 | A lift costs what its card said. | It saves just that much time, and just the scenes that were named gain a note.†‡ | What restoring would add. |
@@ -67,7 +68,8 @@ Two things are checked as the page runs. A film that's read is refused if it rep
 ## Where the brief was silent
 
 - A lifted scene has no margin notes, since nobody sees it. Its card still marks what it would lack.
-- A heading's length is shared among its scenes that are in the cut. A lifted scene keeps its own, since the heading doesn't count it and restoring it must lose nothing.
+- A heading's length is shared among its scenes that are in the cut. A lifted scene keeps its own, since the heading doesn't count it and restoring it must lose nothing. So a heading whose scenes are all lifted has no Length field.
+- Lengths are shared from what they are now, so a scene that has come down to 0:00 stays there when its heading is stretched again. Undo brings it back.
 - A scene can't supply a fact to itself. A fact that no scene reveals gets a note that says so.
 - Restoring a sequence or an act takes back the latest lift inside it, so a scene that had been lifted before that stays out. Its card says how many scenes will come back, and can go on to the earlier lifts.
 - A typed fact is the same as a known one if they differ only in case, spacing, the style of apostrophes and quotes, or closing periods.
