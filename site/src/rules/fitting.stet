@@ -164,7 +164,7 @@ fn shared_out(length: Seconds, weights: [Int]) -> List<Int> {
       }
     }
 
-    // Of equals, this finds the first.
+    // Of equals, this finds the first. Its loss then falls below zero, so it isn't found again.
     neediest = losses.find_max_by(loss => loss) else panic("there is a weight")
     shares[neediest] += 1
     losses[neediest] -= whole
