@@ -25,31 +25,34 @@ The browser keeps one film, with its kept cuts, and saves each change where it o
 
 ## Its rules
 
-The first four rules are the brief's. A part is an act, a sequence or a scene.
+The first four rules are the brief's. A part is an act, a sequence or a scene, and a heading is an act or a sequence. The paper is the outline that's being edited. The marks † and ‡ are explained below the table.
 
 | Rule | Proved | Only tested |
 |-|-|-|
 | A sequence always moves with everything inside it. | A move to any place that has room succeeds. The part arrives whole, the rest of the outline is unchanged, and no scene is lost, repeated or altered. | Which move a drag or a key asks for. |
 | The running time counts only scenes still in the cut. | The running time is the sum of those scenes' lengths. A line's start is that sum for the scenes above it, and a heading's length for those inside it. The running and lifted times add up to all the footage. | How times are written and read, and how much has to come out. |
-| A note appears exactly when no earlier scene in the cut reveals the needed fact. | A scene in the cut gets one note for each such fact, and no others. A note names every other scene that reveals its fact, once each and in order, and they're all later or lifted. | The notes' wording, adding them up for the bar, and matching what's typed to a known fact. |
-| Lifted scenes stay faintly in place, and restoring one loses nothing. | Lifting a part takes out every scene in it, and restoring brings back those that went last, which is at least one if any is out. Neither changes anything else. Lifting a part that has a scene in the cut, and then restoring it, gives back the same film.‡ | Which lines show as lifted, and that they're faint. That test reads the opacity from the style sheets, and not from the screen. |
-| The contents are the film. | Every part has one line, in reading order, with its id and title. The line spans just that part's scenes, in a list that has all the film's scenes in order. | Numbering the acts and sequences. |
+| A note appears exactly when no earlier scene in the cut reveals the needed fact. | A scene in the cut gets one note for each such fact, and no others. A note names every other scene that reveals its fact, once each and in order. Those are all later or lifted. | The notes' wording, adding them up for the bar, and matching what's typed to a known fact. |
+| Lifted scenes stay faintly in place, and restoring one loses nothing. | Lifting a part takes out every scene in it. Restoring it brings back those that were lifted last, and always at least one if any is out. Neither changes anything else. Lifting a part that has a scene in the cut, and then restoring it, gives back the same film.‡ | Which lines show as lifted, and that they're faint. That test reads the opacity from the style sheets, and not from the screen. |
+| The contents are the film. | Every part has one line, in reading order, with its title. The line stands for just that part's scenes. | Numbering the acts and sequences. |
 | An edit changes the chosen part and no other. | A new title, length or list of facts goes to the part that's named, and changes nothing else.† Adding a part leaves the rest as it was. Deleting takes from the paper just the part that the editor saw, or nothing if that has changed.† | That each control names the right part, during a drag or after another tab's change too. Where a new part goes, and what it starts with. |
-| A heading shows the length that it was given. | A heading that had any time to share then has exactly that length on its line.† Only lengths change, and only those of its scenes that are in the cut. Each gets its share rounded down, and the seconds left over go to those that lost most, and of equals to the earlier. The same length changes nothing. | Refusing 0:00, which cards have the field, what it shows and when it's taken. |
-| Answering a note works. | The note goes, only the scene that it named is restored or moved, and no scene gains a note but that one, which may rely on something untold in its turn.† | Which scenes the link passes. |
+| A heading shows the length that it was given. | A heading that ran longer than 0:00 gets exactly the new length.† Only the lengths of its scenes that are in the cut change. Each gets its share, rounded down. The seconds left over go to those that lost most by that, and in a tie to the earlier. Giving it the length that it has changes nothing. | Refusing 0:00, which cards have the field, what the field shows, and when what's typed is taken. Those last two have known bugs, which can change lengths unasked: see REVIEWS.md. |
+| Answering a note works. | The note goes, and only the scene that it named is restored or moved. No other scene gains a note, though that one may.† | That the link acts on the scene that it names. |
 | A link's warning comes true. | It names exactly the facts that its scene has notes for once the link has been used, in the order of that scene's Relies on.† | Its wording, and that the warning and the link are given the same two scenes. |
 | A lift costs what its card said. | It saves just that much time, and just the scenes that were named gain a note.†‡ | What restoring would add. |
 | Rewording a fact changes it everywhere. | Every scene, even a deleted one that a cut keeps, has the new words in place of the old, with its other facts and none twice, even after a merge. Nothing else changes, and nothing that was told becomes untold. | The order of a scene's facts, and telling that new words are a merge. |
-| Going back plays what was kept. | Keeping records the paper. No edit above changes a kept cut,† nor does going back, or keeping, renaming or removing another. Going back, from any paper, plays exactly the scenes that were kept, in their order and at their lengths, and removes no part. What was playing is then in one of the kept cuts. | The order of the lifts, which heading the other parts end up under, the rules on names, and that the film still has a title for each kept part, without which going back would panic. |
-| A cut is marked when it's on the paper. | The paper then has each of the cut's parts in its place, at its length and lifted if it was, and every other scene is lifted. | That a cut is marked whenever going back would change nothing, and at no other time. |
-| Cuts share their titles and facts. | A kept cut is listed and compared with the scenes and lengths that it was kept with. A new part's id is in no kept cut. | That each cut shows the latest titles and facts, and a deleted part its last. A cut's count of notes. |
-| The change list names every difference and no other. | It has just the Out, In, Moved and Length lines that are due, with the right starts and lengths. It's empty just when both play the same, and its amounts add up to the difference in running time.† The scenes that aren't called moved keep their order, no choice has more of them, and of equal choices they're the first in the kept cut. | The lines' order and wording, the Total line, the marks and the download. |
+| A kept cut stays as it was kept. | Keeping records the paper, if the name is accepted. No edit above changes a kept cut's order, lengths or lifts.† Nor does going back, keeping another or renaming one. | Which names are accepted. That renaming or removing a cut acts on that one, and leaves the others. |
+| Going back plays what was kept. | From any paper, it plays exactly the scenes that were kept, in their order and at their lengths. It takes no part off the paper. What was playing is then in one of the kept cuts, though a lifted scene's length may not be. | That every part keeps its title and facts. Where the parts that the cut doesn't have end up, and that they keep their lengths. The order of the lifts. That the film still has a title for each kept part, without which going back would panic. |
+| A cut is marked when it's on the paper. | If a cut is marked, the paper has each of its parts in its place, at its length and lifted if it was. Every other scene is lifted. | That a cut is marked whenever going back would change nothing, and at no other time. |
+| Cuts share their titles and facts. | A kept cut's running time and change list use the scenes and lengths that were kept. A new part is never taken for one that a kept cut has. | That each cut shows the latest titles and facts, and a deleted part its last. A cut's count of notes. |
+| The change list names every difference and no other. | It has every Out, In and Length line that's due, and no other. Every line has the right starts and lengths. It's empty just when both play the same, and its amounts add up to the difference in running time.† Given each scene's new place, it calls as few moved as it can, and in a tie leaves unmoved those that come first in the kept cut. | Finding those places, and so which scenes are called moved. That no line is given twice. The lines' order and wording, the Total line, the marks and the download. |
 
-The unmarked proofs hold for every film. Those marked † are for films in which no two parts share an id. It's proved that a film that's read from a file or the browser is one of those, that so is each cut that's read or kept, and that each edit above keeps it so, as going back does. That the sample and the blank outline are is tested.
+† These hold for films in which no two parts share an id. A save or a file is checked for that each time it's read, and so are its kept cuts. It's proved that no edit above makes two parts share an id, and that keeping a cut and going back don't. The sample and the blank outline are only tested. Proofs with no mark hold for every film.
 
-Those marked ‡ are for films that have a number left for the lift, since each lift takes the next number. It's proved that every film opens with at least 2^55 of them left, that a lift uses at most one, that going back leaves 2^55 again if it does anything, and that lifting then can't panic. A file that has fewer has its lifts renumbered as it opens. That this changes nothing else is proved, and that it keeps their order is tested.
+‡ Each lift is numbered, and these hold until the numbers run out, which they won't in use. It's proved that a film has at least 2^55 left once it's read, and again whenever going back changes it. It's also proved that a lift uses at most one, and can't panic while one is left. A file with fewer has its lifts renumbered as it opens. It's proved that this changes nothing else, and tested that it keeps their order.
 
-The proofs are about the functions in site/src/rules, and cover calls that return. They stop there, so passing values to those functions and drawing their answers are only tested. So are the threads, the reel, the index, entering facts, the focus, saving, undo and the message about another tab. The test of a crash only clears what a crash can take, since it can't kill its browser. Much of the rest is compared with a plain model of a viewer, as generated films open, after each step of a shuffled session of moves, lifts, edits and undos, and during drags. Kept cuts and their change lists are compared with a plain model of an assistant, after each step of 100 shuffled sessions.
+The proofs are about the functions in site/src/rules, and say nothing of a call that panics or never ends. What the page asks of those functions, when it asks, and how it draws their answers are only tested. So are the threads, the reel, the index, entering facts, the focus, undo and the message about another tab. So is saving, including that a saved or downloaded film opens again as it was. The test of a crash can't kill its browser, so it clears what a crash can take.
+
+Tests compare the page with a plain model of a viewer: as generated films open, during drags, and after each step of a shuffled session of moves, lifts, edits and undos. Kept cuts and their change lists are compared with a plain model of an assistant, after each step of 100 shuffled sessions.
 
 Two things are checked as the page runs. A film that's read is refused if it repeats an id or one scene's fact, gives a lift's number to a scene in the cut, or has a kept cut with a blank or repeated name or an unknown part. A time is refused if it's past 99:59:59.
 
