@@ -33,3 +33,46 @@ I saw each of these. They follow README.md, or it doesn't say, but each could co
 - **Should removing a cut warn when it has the last copy of a deleted scene?** Keep a cut, delete “The hearing test”, remove the cut and reload. The scene and its facts are gone for good.
 - **Should a lifted scene be trimmed with its heading?** The ticket says “every scene inside”. Enter 4:00 for “The Foundry”, and restore “A name painted out”. It's still 1:50, so it's now the longest there, and the sequence runs 5:50.
 - **Should a scene that has come down to 0:00 grow again?** Enter 0:01 for “The Pour”, and then 0:45. Its first scene has it all, and the other three stay at 0:00.
+
+## 2027-01-08, at a60cf5d
+
+The code is the same as for the review above, so I looked where that didn't, and didn't try its two bugs again. I used the built page in Chromium, with its own mouse, key and touch events, and found four more bugs.
+
+These held: dragging every line away and back, long drags with the wheel or a finger, dragging into empty headings, double clicks, keys in the delete dialog and the menu, very fast typing, an input method for Japanese, the pointer resting on a suggestion, dark mode, plain HTTP, blocked storage (it warns), and files saved again with a byte order mark (opened) or as Latin-1 (refused).
+
+### Bugs
+
+Each starts from the sample as it first opens.
+
+**1. After a save has failed, that tab writes over another tab's saved work, and neither says so.**
+
+- **Input.** In tab A, lift “The bank says no”. Fill the site's storage, which I did with other keys in localStorage. Add a scene to “Easter”, and A says that it couldn't be saved. Open tab B, and delete “Sunday, and no bell”. Free the storage. In B, retitle “A short history of bronze” as “Theirs”. Both of B's changes are now saved. Go back to A, and lift “Nia tells Col”.
+- **Right answer.** B's saved work stays, or she's told that one tab's work has to go. README.md says that nothing is dropped for another tab's sake in silence, and a tab that has missed a change otherwise says “Another tab changed the film, so that wasn’t done.”
+- **What it did.** A never showed B's changes. Its lift was saved over them, and its warning went away. In both tabs and in the save, the deleted scene is back and **“Theirs” is gone**, with no message in either tab.
+
+**2. Words left on a scene's card are noted on a different scene, even one in another film.**
+
+- **Input.** Start a blank outline, title its scene “Harbour”, and download the film. Start another blank outline, and title its scene “Kennel”. Type `the dog is dead` in Reveals, without Enter. In a second tab, open the downloaded film. Go back to the first tab, and click Close.
+- **Right answer.** “Harbour” reveals nothing, and the first tab says “Another tab changed the film, so that wasn’t done.” README.md says so of “words left on the card of a scene that has gone”.
+- **What it did.** The card stayed open, now as that of “Harbour”, with the words still in its field. After Close, **“Harbour” reveals “the dog is dead”**. That's saved, with no message.
+- **Also.** It happens in one tab, if she clicks Undo with the words in the field, and that step brings back the film before. Redo is then lost too. And it happens within one film: add a scene and leave words on its card, and while that tab is frozen, delete the scene in a second tab and add one to another sequence. The new scene gets the words.
+
+**3. On a printout, the threads point at the wrong lines.**
+
+- **Input.** Print the sample on A4. I used Chromium's printing to PDF, and not the menu's dialog or a printer.
+- **Right answer.** As on the screen, threads run from “A name painted out” and “Col’s side of it” to “Two Christmas dinners”, and from “The hearing test” to “Martin calls it perfect”. README.md says that they show where facts come from and go.
+- **What it did.** Every thread is drawn two or three lines too high. The first two start under “The parish votes” and at the heading of Act Two, and point at **“Martin opens the yard”**, which lacks nothing. The third runs from **“The first strike” to the heading “The Pour”**. The notes and times are right.
+- **Also.** Letter paper does the same, and so do a chosen act's blue threads.
+
+**4. On a phone that's held sideways, the change list can't be read.**
+
+- **Input.** On an emulated touch screen of 844 by 390, keep a cut, lift “The bank says no” and “Nia tells Col”, and tap Compare.
+- **Right answer.** The two Out lines and the Total can be read, by scrolling if need be. README.md says that on a narrow screen the list stays at the bottom of the window.
+- **What it did.** The Total covers all but 9 pixels of the list, so scrolling never shows a whole Out line. In a window 340 high, as a browser's own bar might leave, only the top of the Total shows. At 740 by 300 the list has no height at all, and there's just its heading and buttons.
+
+### For the owner to decide
+
+- **Should the warning about a failed save come back?** With the storage full, add a scene, click Dismiss, and add another 15 s later. Nothing more is said, and a reload loses both without asking.
+- **Is moving an act fast enough in a long film with many facts?** I gave scene n a fact of its own, and had it rely on those of scenes n/2 and n/4. Moving the first of three acts later brings about a note for each scene, and took up to 1 s with 150 scenes, 2 s with 300, 9 s with 600 and 17 s with 990, where Undo took 26 s. With 600 scenes and 8 random facts on each, a letter typed in a title took 1.4 s.
+- **Should a very long title be shortened in the download's name?** With a title of 300 letters, or of 120 Japanese characters, “Download this film” saved no file, and the page said nothing. I had no window in which to see whether the browser did.
+- **Should deleting a scene first note the words in its field?** Type a fact in Reveals without Enter, delete the scene, and Undo. It comes back without the fact, though README.md says that closing a card in any way keeps it.
