@@ -1,15 +1,12 @@
 import test_tabs { BrowserTab, css, open_blank_tab, open_tab }
-import ./reading { change_list, choose, end_time, kept_cuts, says_dropped, set_length, starts }
+import ./reading {
+  change_list, choose, end_time, kept_cuts, lengths, says_dropped, set_length, starts,
+}
 import ./rules/edits
 import ./rules/saving
 import ./sample
 
 with test_tabs
-
-// What's beside each of these lines.
-fn lengths(tab: BrowserTab, ids: [Int]) -> List<Text> {
-  ids.flat_map(id => tab.texts(css("#line-{id} .length")))
-}
 
 fn enter(tab: BrowserTab, length: Str) {
   tab.type("Length", length)
@@ -186,4 +183,32 @@ test "on a phone the field and its refusal are in sight, and a tap on Close take
   tab.type("Length", "12")
   tab.tap("Close")
   expect lengths(tab, [100]) == ["12:00"]
+}
+
+test "Ctrl+Z takes back a heading's length at once and exactly, however the card is then left" {
+  set_time_limit(120s)
+  (field, way_out) = (each("Length", "Title"), each("escape", "tab", "Close"))
+  tab = open_tab("/")
+  choose(tab, 230)
+  enter(tab, "8:00")
+  tab.press_in(field, "ctrl+z")
+  as_it_was: List<Text> = ["10:40", "3:50", "2:35", "1:25", "2:50"]
+  expect lengths(tab, [230, 231, 232, 233, 234]) == as_it_was and tab.value("Length") == "10:40"
+  if way_out == "Close" { tab.click("Close") } else { tab.press(way_out) }
+  expect lengths(tab, [230, 231, 232, 233, 234]) == as_it_was and tab.is_disabled("Undo")
+  tab.click("Redo")
+  expect lengths(tab, [231, 232, 233, 234]) == ["2:53", "1:56", "1:04", "2:07"]
+}
+
+test "an act's length that Ctrl+Z took back leaves nothing in the change list" {
+  set_time_limit(120s)
+  tab = reading.open_screened()
+  tab.click("Compare: Screened")
+  choose(tab, 300)
+  enter(tab, "15:00")
+  tab.press("ctrl+z")
+  tab.click("Close")
+  expect lengths(tab, [311, 312, 321, 322, 331, 332, 333])
+    == ["3:00", "3:20", "1:40", "4:25", "2:10", "2:50", "1:15"]
+  expect change_list(tab) == ["No changes"]
 }

@@ -14,6 +14,11 @@ pub fn starts(tab: BrowserTab, level: Str = "scene") -> List<Text> {
   tab.texts(css(".is-{level} .start"))
 }
 
+// What's beside each of these lines.
+pub fn lengths(tab: BrowserTab, ids: [Int]) -> List<Text> {
+  ids.flat_map(id => tab.texts(css("#line-{id} .length")))
+}
+
 pub fn end_time(tab: BrowserTab) -> Text { tab.texts(css(".finis .time")).join("") }
 
 pub fn says_dropped(tab: BrowserTab) -> Bool {
