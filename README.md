@@ -80,6 +80,7 @@ Two things are checked as the page runs. A film that's read is refused if it rep
 - Escape in a fact field that has words in it empties that field, and leaves the card open. Closing a card in any way keeps a length or a fact that's still in its field. A reload doesn't.
 - After a rewording, the focus is on the reworded fact, or on the one that it was merged with. After a delete, it's on the line above.
 - Each visit to a title is one step to undo.
+- In a card's field, Ctrl+Z and Ctrl+Shift+Z do what Undo and Redo do. But from the first key that's typed there, until the field is left or its entry is taken, they only take back that typing and bring it again.
 - An edit that's made during a drag ends the drag, and puts the held part back. Until then, a link's warning is about the film as it's shown, as its note is.
 - These are dropped for another tab's sake, with the message: whatever is first asked of a tab that slept through the change, a delete whose part changed while the question was open, a rewording whose fact has gone, a drag that's under way, words left on the card of a scene that has gone, and an Undo or a Redo by key whose step was forgotten. A rewording that hasn't been sent yet doesn't count as asked for.
 - If one press drops a change and then makes another, the message stays.

@@ -10,6 +10,7 @@ import ../rules/timecode
 import ./fact_field { FactField }
 import ./lifting_cost { LiftingCost }
 import ./time_field { TimeField }
+import ./title_field { TitleField }
 
 pub view Card(line: Line) {
   <section class="index-card" aria-label="Selected {line.level().name}">
@@ -27,20 +28,14 @@ pub view Card(line: Line) {
       </button>
     </header>
     <div class="fields">
-      <label>
-        <span class="small-caps">"Title"</span>
-        <input
-          id="title"
-          autocomplete="off"
-          placeholder="Untitled {line.level().name}"
-          value={line.title}
-          on.focus={project.start_typing()}
-          on.input={project.change(
-            it => edits.retitle(edit it, line.id, value),
-            field: "title {line.id}",
-          )}
-        />
-      </label>
+      <TitleField
+        title={line.title}
+        placeholder="Untitled {line.level().name}"
+        on.retitle={project.change(
+          it => edits.retitle(edit it, line.id, value),
+          field: "title {line.id}",
+        )}
+      />
       if line.level() == :scene {
         <TimeField
           label="Length"

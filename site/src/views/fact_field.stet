@@ -2,27 +2,31 @@ import widgets/combobox { Combobox }
 import ../desk
 import ../rules/facts
 import ../rules/scene { Fact }
+import ./typing { typing }
 
 // This isn't a MultiSelect, whose Enter takes the first option even when nothing has been typed.
 pub view FactField(
   id: HtmlName,
   label: Str,
   chosen: List<Fact>,
-  typed: Str,
+  typed: Text,
   untold: List<Fact> = [],
   on.search: Text,
   on.change: List<Fact>,
 ) {
   var announcement = ""
   live suggested = facts.suggestions(desk.known_facts, typed, noted: chosen)
+  live run = typing(typed, on.put_back: on.search(value))
 
   fn add(fact: Fact) {
+    @run.finish()
     on.search("")
     on.change(chosen + [fact])
     @announcement = "Added: {fact}"
   }
 
   fn remove(fact: Fact) {
+    @run.finish()
     Window.focus(id)
     on.change(chosen.filter(other => other != fact))
     @announcement = "Removed: {fact}"
@@ -47,6 +51,7 @@ pub view FactField(
   }
 
   fn press_in_field(key: KeyEvent) {
+    @run.press(key)
     if key.key == "Escape" and not typed.is_empty() {
       on.search("")
       key.stop_propagation()  // Otherwise the page would close the card.
@@ -84,9 +89,14 @@ pub view FactField(
         options={@suggested.filter(fact => not chosen.has(fact))}
         mode={if typed.is_empty() { :suggest } else { :auto_highlight }}
         no_options={if facts.tidy(typed).is_empty() { "" } else { "That’s already noted" }}
-        on.input={on.search(value)}
+        on.beforeinput={@run.before_input(event)}
+        on.input={
+          @run.go_on()
+          on.search(value)
+        }
         on.pick={add(value)}
         on.keydown={press_in_field(event)}
+        on.blur={@run.finish()}
       >
         view row(fact) {
           <span>

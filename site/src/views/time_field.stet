@@ -1,5 +1,6 @@
 import page
 import ../rules/timecode { Seconds }
+import ./typing { typing }
 
 type Refusal = unreadable | zero
 
@@ -9,6 +10,7 @@ pub view TimeField(label: Str, seconds: Int, zero_refusal: Str? = none, on.enter
   var id = page.uuid()
   var typed: Text? = none
   var refusal: Refusal? = none
+  live run = typing(@typed, on.put_back: (@typed, @refusal) = (value, none))
 
   // The browser sends no change if the text ends as it began, or if Escape closes the card.
   fn enter() {
@@ -17,6 +19,7 @@ pub view TimeField(label: Str, seconds: Int, zero_refusal: Str? = none, on.enter
       some(0) if zero_refusal is not none => @refusal = :zero
       some(entered) => {
         (@typed, @refusal) = (none, none)
+        @run.finish()
         on.enter(entered)
       }
     }
@@ -30,9 +33,17 @@ pub view TimeField(label: Str, seconds: Int, zero_refusal: Str? = none, on.enter
       aria-invalid={@refusal is not none}
       aria-describedby="advice-{@id}"
       value={@typed else timecode.write(seconds)}
-      on.input={@typed = value}
+      on.beforeinput={@run.before_input(event)}
+      on.input={
+        @run.go_on()
+        @typed = value
+      }
       on.change={enter()}
-      on.blur={enter()}
+      on.blur={
+        @run.finish()
+        enter()
+      }
+      on.keydown={@run.press(event)}
       on.keydown.escape={enter()}
     />
   </label>

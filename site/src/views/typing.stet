@@ -1,0 +1,49 @@
+// Undo and Redo in a card's field. The browser's own is kept out, since it runs on through every
+// field on the page, and puts back text that would then be taken as if it were new.
+import extra/undo { History }
+import widgets/shortcuts
+import ../commands { Action }
+import ../project
+
+// A run of typing lasts until its field is left or its entry is taken. During one, the keys take
+// back just that run. Otherwise they do what the buttons do. `held` is what the field holds.
+pub helper typing<T: Copy + Equal + Owned>(held: T, on.put_back: T) {
+  var run = History<T>.new()
+  live is_under_way = @run.can_undo() or @run.can_redo()
+
+  // Call this as something is typed, before `held` changes.
+  pub fn go_on() {
+    if not @run.can_undo() { @run.record(held) }
+  }
+
+  pub fn finish() { @run.clear() }
+
+  pub fn press(key: KeyEvent) {
+    keys = shortcuts.keys_of(key)
+    if keys == Action.undo.keys {
+      if @is_under_way { take_back() } else { project.step_back() }
+    } else if keys == Action.redo.keys {
+      if @is_under_way { type_again() } else { project.step_forward() }
+    } else {
+      return
+    }
+
+    key.prevent_default()
+  }
+
+  // The browser's menu has an Undo too, and so does a phone that's shaken.
+  pub fn before_input(input: TextEvent) {
+    if input.input_type.starts_with("history") { input.prevent_default() }
+    if input.input_type == "historyUndo" { take_back() }
+  }
+
+  fn take_back() {
+    var earlier = copy held
+    if @run.undo(edit earlier) { on.put_back(earlier) }
+  }
+
+  fn type_again() {
+    var later = copy held
+    if @run.redo(edit later) { on.put_back(later) }
+  }
+}
