@@ -212,3 +212,20 @@ test "an act's length that Ctrl+Z took back leaves nothing in the change list" {
     == ["3:00", "3:20", "1:40", "4:25", "2:10", "2:50", "1:15"]
   expect change_list(tab) == ["No changes"]
 }
+
+test "on a phone, entering the same length doesn't stretch or trim the scenes after a drag" {
+  set_time_limit(120s)
+  (dragged, down, length) = each((113, 90.0, "5:15"), (121, -60.0, "10:30"))
+  tab = open_blank_tab()
+  tab.add_touch_screen()
+  tab.resize(390, 1200)
+  tab.visit("/")
+  tab.tap(css("#entry-110"))
+  enter(tab, "8:00")
+  tab.finger_down(css("#line-{dragged} .grip"), 10.0, 10.0)
+  tab.finger_move(css("#line-{dragged} .grip"), 10.0, 10.0 + down)
+  tab.finger_up()
+  expect lengths(tab, [110]) == [length] and tab.value("Length") == length
+  tab.tap("Close")
+  expect lengths(tab, [110, 111, 112]) == [length, "2:10", "3:05"] and end_time(tab) == "1:04:00"
+}
