@@ -73,6 +73,7 @@ Two things are checked as the page runs. A film that's read is refused if it rep
 - A lifted scene has no margin notes, since nobody sees it. Its card still marks what it would lack.
 - A heading's length is shared among its scenes that are in the cut. A lifted scene keeps its own, since the heading doesn't count it and restoring it must lose nothing. So a heading whose scenes are all lifted has no Length field.
 - Lengths are shared from what they are now, so a scene that has come down to 0:00 stays there when its heading is stretched again. Undo brings it back.
+- A time's field follows the film unless it holds other text that hasn't been taken, which may have been refused. Typing what it already shows is no entry.
 - A scene can't supply a fact to itself. A fact that no scene reveals gets a note that says so.
 - Restoring a sequence or an act takes back the latest lift inside it, so a scene that had been lifted before that stays out. Its card says how many scenes will come back, and can go on to the earlier lifts.
 - A typed fact is the same as a known one if they differ only in case, spacing, the style of apostrophes and quotes, or closing periods.

@@ -5,24 +5,33 @@ import ./typing { typing }
 type Refusal = unreadable | zero
 
 // A time is taken at Enter or when the field is left, since half of one may mean something else.
+// This doesn't wait for on.change, which the browser leaves out if the text ends as it began.
 // A heading can run longer than any time that can be typed, so `seconds` is a plain Int.
 pub view TimeField(label: Str, seconds: Int, zero_refusal: Str? = none, on.enter: Seconds) {
   var id = page.uuid()
   var typed: Text? = none
   var refusal: Refusal? = none
-  live run = typing(@typed, on.put_back: (@typed, @refusal) = (value, none))
+  live run = typing(@typed, on.put_back: hold(value))
 
-  // The browser sends no change if the text ends as it began, or if Escape closes the card.
+  // The text that the field would show anyway is no entry, so the field goes on following the film.
+  fn hold(text: Text?) {
+    @typed = if text == timecode.write(seconds) { none } else { text }
+    if @typed is none { @refusal = none }
+  }
+
   fn enter() {
-    match timecode.parse(@typed else return) {
-      none => @refusal = :unreadable
-      some(0) if zero_refusal is not none => @refusal = :zero
-      some(entered) => {
-        (@typed, @refusal) = (none, none)
-        @run.finish()
-        on.enter(entered)
+    if @typed is some(text) {
+      match timecode.parse(text) {
+        none => @refusal = :unreadable
+        some(0) if zero_refusal is not none => @refusal = :zero
+        some(entered) => {
+          hold(none)
+          on.enter(entered)
+        }
       }
     }
+
+    if @refusal is none { @run.finish() }
   }
 
   <label>
@@ -36,14 +45,14 @@ pub view TimeField(label: Str, seconds: Int, zero_refusal: Str? = none, on.enter
       on.beforeinput={@run.before_input(event)}
       on.input={
         @run.go_on()
-        @typed = value
+        hold(value)
       }
-      on.change={enter()}
       on.blur={
         @run.finish()
         enter()
       }
       on.keydown={@run.press(event)}
+      on.keydown.enter={enter()}
       on.keydown.escape={enter()}
     />
   </label>
