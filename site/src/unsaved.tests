@@ -1,6 +1,10 @@
-// Two tabs, after one of them has failed to save.
+// Several tabs, when saves can fail.
+import random
 import test_tabs { BrowserTab, css, open_tab }
-import ./reading { choose, drop_file, end_time, titles }
+import ./reading { choose, drop_file, end_time, says_dropped, titles }
+import ./rules/film { Film }
+import ./rules/saving
+import ./rushes { open_film }
 
 with test_tabs
 
@@ -31,5 +35,67 @@ test "the saved film wins, and the tab that couldn't save offers its own as a do
   for each_tab in [tab, other] {
     each_tab.reload()
     expect titles(each_tab).has("Theirs")
+  }
+}
+
+// In these sessions a film is known by its title.
+fn shown(tab: BrowserTab) -> Text { tab.value("Title") }
+
+fn saved(tab: BrowserTab) -> Text {
+  saving.parse(tab.stored(:unsent, "film") else return "Rushes")?.title else "unreadable"
+}
+
+// Takes the download that's offered, if there is one.
+fn rescued(tab: BrowserTab) -> Text? {
+  if not tab.is_visible(warning) { return none }
+  tab.click(offer)
+  if says_dropped(tab) { tab.click("OK") }
+  tab.click(css(".toast [aria-label=Dismiss]"))
+  saving.parse(try tab.downloads().last()?.text())?.title
+}
+
+type Step = retitle | undo | redo | fill_storage | make_room | unheard_save
+
+test "no tab writes over a save that it hasn't shown, or drops unsaved work without offering it" {
+  set_time_limit(120s)
+  var dice = random.new(each(0..8)), is_full = false
+  tabs = [open_film([]), open_tab("/"), open_tab("/")]
+  var last_save_shown = tabs.map(shown)
+  for number in 0..60 {
+    at = dice.below(tabs.size)
+    (tab, title) = (tabs[at], "Cut {number}")
+    (was_saved, was_shown) = (saved(tab), shown(tab))
+    step = if dice.below(3) == 0 { Step.retitle } else { Step.all[dice.below(Step.all.size)] }
+    match step {
+      :retitle => {
+        tab.press_in("Title", "ctrl+a")
+        tab.paste("Title", title)
+      }
+      :undo => tab.press_in("Menu", "ctrl+z")
+      :redo => tab.press_in("Menu", "ctrl+shift+z")
+      :fill_storage | :make_room => {
+        is_full = step == :fill_storage
+        for any_tab in tabs { any_tab.set_storage_full(is_full) }
+      }
+      :unheard_save if is_full => {}
+      :unheard_save => tab.store(
+        :unsent,
+        "film",
+        saving.write(Film { title, slot: 60, acts: [] }),
+        is_heard: false,
+      )
+    }
+
+    if step is :retitle | :undo | :redo and last_save_shown[at] != was_saved {
+      expect saved(tab) == was_saved and shown(tab) == was_saved
+      if was_shown != last_save_shown[at] { expect rescued(tab) == was_shown }
+    } else if step == :retitle {
+      expect shown(tab) == title and (is_full or saved(tab) == title)
+    }
+
+    for other_at, other in tabs {
+      expect not other.is_visible(warning)
+      if shown(other) == saved(tab) { last_save_shown[other_at] = saved(tab) }
+    }
   }
 }
