@@ -1,5 +1,7 @@
-// The message that something was dropped because of another tab's change.
+// The messages that something was dropped because of another tab's change.
 import widgets/toasts
+import ./downloading
+import ./rules/film { Film }
 
 pub fn say_so() {
   show()
@@ -20,6 +22,17 @@ action show() {
 
   message = "Another tab changed the film, so that wasn’t done."
   _ = await toasts.show_with_button(message, "OK", kind: :warning, duration: 0s)
+}
+
+// This is the only copy of that work, so it stays until it's dismissed, even once it's downloaded.
+pub action offer_unsaved(unsaved: Film) {
+  overlap if running
+
+  message = "Another tab saved the film, so this tab’s unsaved changes were dropped."
+  button = "Download the film it had"
+  while await toasts.show_with_button(message, button, kind: :warning, duration: 0s) {
+    downloading.download(unsaved)
+  }
 }
 
 action finish_press() {

@@ -19,14 +19,18 @@ var lost_redo = false
 // Whether the latest change to the film was another tab's.
 pub var was_changed_elsewhere = false
 
+// What the storage held when a save last failed.
+var text_at_failure: Text? = none
+
 // Earlier versions of the page saved here. That film stands in until there's a newer one.
 var older_text: Text? = Storage.get(:local, "film")
 live older: Film? = saving.parse(@older_text else "")
+live first_film = @older else sample.harrow_and_sons()
 
 // Another tab's change clears the history, or Undo would erase that tab's work.
 live saved = storage.slot(
   "film",
-  @older else sample.harrow_and_sons(),
+  @first_film,
   from_text: saving.parse,
   to_text: saving.write,
   area: :unsent,  // No other area outlasts a crash.
@@ -54,7 +58,24 @@ fn follow_other_tab() {
 fn was_behind() -> Bool {
   seen = copy @current
   @saved.read_again()
+  if @saved.has_failed { give_way_to_other_tab() }
   @current != seen
+}
+
+// A slot whose save has failed stops following other tabs. If one of them has saved, its film wins.
+fn give_way_to_other_tab() {
+  text = Storage.get(:unsent, "film") else return
+  if text == @text_at_failure { return }
+  theirs = saving.parse(text) else return  // The slot sets aside what it can't read.
+  last_saved = saving.parse(@text_at_failure else "") else @first_film
+  if @current != last_saved and @current != theirs { dropped.offer_unsaved(@current) }
+  store(theirs)
+  follow_other_tab()
+}
+
+fn store(changed: Film) {
+  @saved.set(changed)
+  if @saved.has_failed { @text_at_failure = Storage.get(:unsent, "film") }
 }
 
 // If this tab was behind, this tells the editor so and returns false.
@@ -65,7 +86,7 @@ pub fn can_go_ahead() -> Bool {
 }
 
 fn save(changed: Film) {
-  @saved.set(changed)
+  store(changed)
   @was_changed_elsewhere = false
   dropped.move_on()
 }

@@ -1,6 +1,6 @@
 // Several tabs, when saves can fail.
 import random
-import test_tabs { BrowserTab, css, open_tab }
+import test_tabs { BrowserTab, css, open_tab, wait }
 import ./reading { choose, drop_file, end_time, says_dropped, titles }
 import ./rules/film { Film }
 import ./rules/saving
@@ -36,6 +36,37 @@ test "the saved film wins, and the tab that couldn't save offers its own as a do
     each_tab.reload()
     expect titles(each_tab).has("Theirs")
   }
+}
+
+test "the offer stays in sight on a phone, through later changes and a download" {
+  set_time_limit(120s)
+  (tab, other) = (open_tab("/"), open_tab("/"))
+  tab.resize(360, 740)
+  tab.set_storage_full(true)
+  tab.click("Lift The parish votes")
+  tab.set_storage_full(false)
+  other.click("Lift The bank says no")
+  for _ in 0..2 { tab.press_in("Lift Nia tells Col", "enter") }
+  expect end_time(tab) == "58:25" and end_time(other) == "58:25" and not says_dropped(tab)
+  tab.click(offer)
+  tab.hover("Menu")
+  wait(10m)
+  box = tab.bounding_box(offer)
+  expect box.x >= 0.0 and box.x + box.width <= 360.0 and box.y + box.height <= 740.0
+}
+
+test "work goes on if the save has been cleared, or can't be read and so is set aside" {
+  text: Text? = each(none, some("torn"))
+  tab = open_tab("/")
+  tab.click("Lift The parish votes")
+  tab.set_storage_full(true)
+  tab.click("Lift A short history of bronze")
+  tab.set_storage_full(false)
+  tab.store(:unsent, "film", text)
+  tab.click("Lift The bank says no")
+  expect not tab.is_visible(warning) and tab.stored(:unsent, "film.unread") == text
+  tab.reload()
+  expect end_time(tab) == "55:30"
 }
 
 // In these sessions a film is known by its title.

@@ -1,13 +1,12 @@
 // What can be done with the film as a whole.
-import browser
 import icons { Icon }
-import json
 import storage
 import uploads { DropZone, FileButton }
 import widgets/dialog { Dialog }
 import widgets/menus { Menu, MenuItem }
 import ../commands
 import ../desk
+import ../downloading { download }
 import ../project
 import ../rules/film { Film }
 import ../rules/saving
@@ -21,7 +20,7 @@ pub view FilmMenu() {
     view label() { <Icon name={icons.menu}/> }
     <MenuItem on.click={desk.turn_to_kept_cuts()}>"Go to the kept cuts"</MenuItem>
     <MenuItem on.click={@is_changing_film = true}>"Start or open another film…"</MenuItem>
-    <MenuItem on.click={download()}>"Download this film"</MenuItem>
+    <MenuItem on.click={download(project.current)}>"Download this film"</MenuItem>
     <UnreadableSaveItem/>
     <MenuItem on.click={Window.print()}>"Print the contents"</MenuItem>
     <MenuItem on.click={commands.set_help(true)}>"Show the keys"</MenuItem>
@@ -38,12 +37,6 @@ view UnreadableSaveItem() {
   if @is_there {
     <MenuItem on.click={unreadable.download()}>"Download the unreadable save"</MenuItem>
   }
-}
-
-fn download() {
-  Files.download(
-    File([json.pretty(saving.write(project.current))], "{project.current.name()}.json")
-  )
 }
 
 view AnotherFilm(on.close) {
@@ -76,7 +69,7 @@ view AnotherFilm(on.close) {
         "This browser keeps one film, so the next takes the place of “{project.current.name()}”"
         if not project.current.cuts.is_empty() { " and its kept cuts" }
         ". To keep that, "
-        <button class="link" on.click={download()}>"download it first"</button>"."
+        <button class="link" on.click={download(project.current)}>"download it first"</button>"."
       </p>
       <button on.click={change_to(sample.blank())}>"Start a blank outline"</button>
       <FileButton accept=".json" multiple={false} on.files={for file in value { open(file) }}>
