@@ -2,7 +2,9 @@
 import test_tabs { BrowserTab, css, open_tab }
 import ./reading { ask_for_another, choose, drop_file, lengths, says_dropped, titles }
 import ./rules/edits
+import ./rules/film { Film }
 import ./rules/saving
+import ./rushes { open_film }
 import ./sample
 
 with test_tabs
@@ -60,4 +62,75 @@ test "nor to a scene that another tab added, in place of a new one, while this t
   tab.store(:unsent, "film", saving.write(theirs), is_heard: is_heard)
   close_any_card(tab)
   expect tab.stored(:unsent, "film") == saving.write(theirs) and says_dropped(tab)
+}
+
+// Each field that holds its text back, on the card of the film, an act, a sequence and a scene. A
+// time that's refused stays in its field even when that's left.
+const drafts: List<(Int?, Text, Text)> = [
+  (none, "Slot", "5:00"),
+  (some(1), "Length", "5:00"),
+  (some(2), "Length", "5:0"),
+  (some(3), "Length", "5:00"),
+  (some(3), "Reveals", "the dog is dead"),
+  (some(3), "Relies on", "the dog is dead"),
+]
+
+// A film whose parts have the ids of a blank outline's.
+fn twin() -> Film { Film { ..sample.blank(), title: "Twin" } }
+
+// A blank outline that has taken the place of its twin, with a card open.
+fn open_after_twin(card: Int?) -> BrowserTab {
+  tab = open_film([])
+  tab.store(:unsent, "film", saving.write(twin()))
+  ask_for_another(tab)
+  tab.click("Start a blank outline")
+  if card is some(id) { tab.press_in(css("#entry-{id}"), "enter") }
+  tab
+}
+
+type Upset = replaced | emptied | replaced_unheard | undone
+
+test "whatever takes a part away, nothing that was typed for it is taken by another" {
+  set_time_limit(120s)
+  ((card, field, text), upset) = (each(drafts), each(Upset.all))
+  way_out = each("enter", "escape", "tab")
+  tab = open_after_twin(card)
+  tab.type(field, text)
+  next = if upset == :emptied { Film { ..twin(), acts: [] } } else { twin() }
+  if upset == :undone {
+    tab.fire_event("Undo", "click")  // A finger on a button may leave the focus in the field.
+  } else {
+    tab.store(:unsent, "film", saving.write(next), is_heard: upset != :replaced_unheard)
+  }
+
+  if upset != :replaced_unheard { expect not tab.is_visible(field) or tab.value(field) != text }
+  tab.press(way_out)
+  tab.press_in("Menu", "k")
+  expect tab.stored(:unsent, "film") == saving.write(next)
+
+  // A time that's refused asks for nothing, so a tab that's asleep has no cause to look.
+  expect says_dropped(tab) == (upset != :undone and (upset, text) != (:replaced_unheard, "5:0"))
+  expect tab.is_enabled("Redo") == (upset == :undone)
+}
+
+test "Ctrl+Z doesn't carry what a field held over to the film that replaces its own" {
+  set_time_limit(120s)
+  field = each("Title", "Length", "Reveals")
+  tab = open_after_twin(3)
+  tab.type(field, "5:0")
+  tab.press("tab")
+  tab.press_in(field, "x")
+  tab.store(:unsent, "film", saving.write(twin()))
+  for key in ["ctrl+z", "escape"] { tab.press(key) }
+  expect tab.stored(:unsent, "film") == saving.write(twin())
+}
+
+test "an Undo or a Redo that leaves a part in its film leaves what was typed for it too" {
+  set_time_limit(120s)
+  ((card, field, text), buttons) = (each(drafts), each("Undo", "Undo Redo"))
+  tab = open_after_twin(card)
+  tab.type("Title", "Kennel")
+  tab.type(field, text)
+  for button in buttons.words() { tab.fire_event(button, "click") }
+  expect tab.value(field) == text and not says_dropped(tab)
 }
