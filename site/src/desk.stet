@@ -18,11 +18,14 @@ import ./rules/timecode { Seconds }
 // A part that's being dragged. The film itself doesn't change until it's dropped.
 pub data Held { id: Int, from: Place, to: Place }
 
-// The words in the open card's two fields for facts, which haven't been entered yet.
-pub data Unentered { reveals: Text = "", relies_on: Text = "" }
+// What's in the open card's fields for a time and for facts, and hasn't been entered yet.
+pub data Unentered { time: Text? = none, reveals: Text = "", relies_on: Text = "" }
+
+// Whose fields those are. The film's own card has no id.
+data Owner { edition: Int, id: Int?, has_length: Bool }
 
 pub var held: Held? = none
-pub var unentered = Unentered {}
+var typed: (Owner, Unentered)? = none
 var selected_id: Int? = none
 
 pub live shown = preview(project.current, @held)
@@ -36,6 +39,21 @@ pub live known_facts = facts.with_deleted(@all_facts, project.current.deleted)
 
 pub live selected: Line? = @lines.first_where(line => line.id == @selected_id)
 
+// What its Length field shows. A heading that runs 0:00 has no such field.
+pub live selected_length: Int? = if @selected is some(line) { editable_length(line, @scenes) } else { none }
+
+live owner = Owner {
+  edition: project.edition,
+  id: @selected?.id,
+  has_length: @selected_length is not none,
+}
+
+// Nothing can read what was typed for one owner once the card is another's.
+pub live unentered = match @typed {
+  some((typed_for, words)) if typed_for == @owner => words
+  else => Unentered {}
+}
+
 // These two have an item for each of `scenes`, at the same position.
 pub live scene_lines = contents.scene_lines(@lines)
 pub live notes = audience.margins(@scenes)
@@ -43,6 +61,11 @@ pub live notes = audience.margins(@scenes)
 fn preview(take outline: Film, held: Held?) -> Film {
   if held is some(part) { moves.move(edit outline, part.from, part.to) }
   outline
+}
+
+fn editable_length(line: Line, all: [Scene]) -> Int? {
+  if line.level() == :scene { return all[line.first].length }
+  if line.length(all) > 0 { line.length(all) } else { none }
 }
 
 pub fn line_with(id: Int) -> Line? { @lines.first_where(line => line.id == id) }
@@ -66,14 +89,17 @@ pub fn turn_to_kept_cuts() {
   Window.focus("keep")
 }
 
-pub fn set_unentered(words: Unentered) { @unentered = words }
+pub fn set_unentered(words: Unentered) {
+  @typed = if words == (Unentered {}) { none } else { (@owner, words) }
+}
 
 // This waits for the card to close, since a chip that came as its field was left would move
 // whatever is being clicked below it.
 fn note_unentered() {
+  words = copy @unentered
+  if words.reveals.is_empty() and words.relies_on.is_empty() { return }
   line = copy (@selected else return)
-  words = replace(edit @unentered, Unentered {})
-  if line.level() != :scene or words == (Unentered {}) { return }
+  @typed = none
   var noted = copy @scenes[line.first]
   if facts.meant(@known_facts, words.reveals) is some(fact) { noted.reveals.push_unique(fact) }
   if facts.meant(@known_facts + copy noted.reveals, words.relies_on) is some(fact) {
@@ -86,12 +112,11 @@ fn note_unentered() {
   })
 }
 
-// Closing a card takes its words, so any that are left were for a scene that has gone.
-task clear_unentered {
-  restart on @selected?.id, @selected?.level()
+task drop_unentered {
+  restart on @owner
 
-  if @unentered != (Unentered {}) and project.was_changed_elsewhere { dropped.say_so() }
-  @unentered = Unentered {}
+  (typed_for, _) = @typed.take() else return
+  if typed_for.edition != project.edition and project.was_changed_elsewhere { dropped.say_so() }
 }
 
 pub fn next_place(line: Line, direction: Direction) -> Place? {

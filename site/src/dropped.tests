@@ -72,8 +72,10 @@ test "the press that drops a length doesn't take the message away by a second ch
   tab.type("Length", "7")
   newer = miss_a_change(tab)
   if by_click { tab.click("Lift this scene") } else { tab.press("escape") }
-  expect says_dropped(tab) and tab.stored(:unsent, "film") != newer
-  tab.press("ctrl+z")
+
+  // Escape closes the card, but its words were typed before the other tab's change.
+  expect says_dropped(tab) and (tab.stored(:unsent, "film") != newer) == by_click
+  if by_click { tab.press("ctrl+z") } else { tab.click("Lift The hearing test") }
   expect not says_dropped(tab)
 }
 

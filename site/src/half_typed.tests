@@ -108,8 +108,9 @@ test "whatever takes a part away, nothing that was typed for it is taken by anot
   tab.press_in("Menu", "k")
   expect tab.stored(:unsent, "film") == saving.write(next)
 
-  // A time that's refused asks for nothing, so a tab that's asleep has no cause to look.
-  expect says_dropped(tab) == (upset != :undone and (upset, text) != (:replaced_unheard, "5:0"))
+  // A tab that's asleep isn't asked to take a time that's refused, or words that Escape rubs out.
+  is_asked = text == "5:00" or (text != "5:0" and way_out != "escape")
+  expect says_dropped(tab) == if upset == :replaced_unheard { is_asked } else { upset != :undone }
   expect tab.is_enabled("Redo") == (upset == :undone)
 }
 

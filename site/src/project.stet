@@ -7,7 +7,14 @@ import ./rules/moves
 import ./rules/saving
 import ./sample
 
-var history = History<Film>.new(max_steps: 200)
+// Other films, and later parts of this one, use the same ids. So an id only stands for the same part
+// while this stays the same. It changes when the film is replaced, and whenever another tab changes
+// it, since there's no telling what that tab did on the way.
+pub var edition = 0
+
+data Version { film: Film, edition: Int }
+
+var history = History<Version>.new(max_steps: 200)
 
 // The field that made the latest change, if it was typed.
 var last_field: Text? = none
@@ -38,6 +45,7 @@ live saved = storage.slot(
 )
 
 pub live current = @saved.value
+live version = Version { film: @current, edition: @edition }
 
 pub live is_unreadable =
   @saved.is_unreadable or (@saved.found is none and @older_text is not none and @older is none)
@@ -46,6 +54,7 @@ pub live can_undo = @history.can_undo()
 pub live can_redo = @history.can_redo()
 
 fn follow_other_tab() {
+  @edition += 1
   @was_changed_elsewhere = true
   @lost_undo = @lost_undo or @can_undo
   @lost_redo = @lost_redo or @can_redo
@@ -97,7 +106,7 @@ pub fn change(make_change: fn(edit Film), field: Text? = none) -> ignorable Bool
   var changed = copy @current
   make_change(edit changed)
   if changed == @current { return false }
-  if field is none or field != @last_field { @history.record(@current) }
+  if field is none or field != @last_field { @history.record(@version) }
   @last_field = field
   @lost_redo = false
   save(changed)
@@ -107,23 +116,32 @@ pub fn change(make_change: fn(edit Film), field: Text? = none) -> ignorable Bool
   true
 }
 
+pub fn replace_film(next: Film) {
+  if change(it => it = copy next) { @edition += 1 }
+}
+
 // Coming back to a field starts a new run, so that Undo can return to what it held.
 pub fn start_typing() { @last_field = none }
 
+fn return_to(version: Version) {
+  @edition = version.edition
+  save(version.film)
+}
+
 pub fn step_back() {
   @last_field = none
-  var earlier = copy @current
+  var earlier = copy @version
   if not was_behind() and @history.undo(edit earlier) {
-    save(earlier)
+    return_to(earlier)
   } else if @lost_undo {
     dropped.say_so()
   }
 }
 
 pub fn step_forward() {
-  var later = copy @current
+  var later = copy @version
   if not was_behind() and @history.redo(edit later) {
-    save(later)
+    return_to(later)
   } else if @lost_redo {
     dropped.say_so()
   }

@@ -36,19 +36,17 @@ pub view Card(line: Line) {
           field: "title {line.id}",
         )}
       />
-      if line.level() == :scene {
-        <TimeField
-          label="Length"
-          seconds={desk.scenes[line.first].length}
-          on.enter={set_detail(line, :length(value))}
-        />
-      } else if line.length(desk.scenes) > 0 {
-        <TimeField
-          label="Length"
-          seconds={line.length(desk.scenes)}
-          zero_refusal="To take it all out, lift it."
-          on.enter={desk.fit(line, value)}
-        />
+      if desk.selected_length is some(seconds) {
+        if line.level() == :scene {
+          <TimeField label="Length" seconds={seconds} on.enter={set_detail(line, :length(value))}/>
+        } else {
+          <TimeField
+            label="Length"
+            seconds={seconds}
+            zero_refusal="To take it all out, lift it."
+            on.enter={desk.fit(line, value)}
+          />
+        }
       }
     </div>
     if line.level() == :scene { <SceneFacts line={line}/> }

@@ -46,7 +46,7 @@ view AnotherFilm(on.close) {
     // Closing the card can be a change too, and if that's dropped, so is this.
     if project.can_go_ahead() {
       desk.deselect()
-      project.change(it => it = copy next)
+      project.replace_film(next)
     }
 
     on.close()

@@ -1,4 +1,5 @@
 import page
+import ../desk { Unentered }
 import ../rules/timecode { Seconds }
 import ./typing { typing }
 
@@ -9,14 +10,20 @@ type Refusal = unreadable | zero
 // A heading can run longer than any time that can be typed, so `seconds` is a plain Int.
 pub view TimeField(label: Str, seconds: Int, zero_refusal: Str? = none, on.enter: Seconds) {
   var id = page.uuid()
-  var typed: Text? = none
   var refusal: Refusal? = none
+  live typed = desk.unentered.time
   live run = typing(@typed, on.put_back: hold(value))
 
   // The text that the field would show anyway is no entry, so the field goes on following the film.
   fn hold(text: Text?) {
-    @typed = if text == timecode.write(seconds) { none } else { text }
-    if @typed is none { @refusal = none }
+    time = if text == timecode.write(seconds) { none } else { text }
+    desk.set_unentered(Unentered { ..desk.unentered, time })
+  }
+
+  task clear_refusal {
+    run while @typed is none
+
+    @refusal = none
   }
 
   fn enter() {
@@ -31,7 +38,7 @@ pub view TimeField(label: Str, seconds: Int, zero_refusal: Str? = none, on.enter
       }
     }
 
-    if @refusal is none { @run.finish() }
+    if @typed is none { @run.finish() }
   }
 
   <label>

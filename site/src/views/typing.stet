@@ -18,6 +18,12 @@ pub helper typing<T: Copy + Equal + Owned>(held: T, on.put_back: T) {
 
   pub fn finish() { @run.clear() }
 
+  task finish_with_the_film {
+    restart on project.edition
+
+    finish()
+  }
+
   pub fn press(key: KeyEvent) {
     keys = shortcuts.keys_of(key)
     if keys == Action.undo.keys {
