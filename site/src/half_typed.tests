@@ -135,3 +135,38 @@ test "an Undo or a Redo that leaves a part in its film leaves what was typed for
   for button in buttons.words() { tab.fire_event(button, "click") }
   expect tab.value(field) == text and not says_dropped(tab)
 }
+
+test "words are dropped even if the scene that another tab puts in their own's place is just like it" {
+  set_time_limit(120s)
+  tab = open_tab("/")
+  tab.click("Add a scene to Easter")
+  tab.type("Reveals", "the dog is dead")
+
+  // A tab that wakes hears of both saves at once, and finds the same film.
+  same = tab.stored(:unsent, "film")
+  tab.store(:unsent, "film", saving.write(sample.harrow_and_sons()), is_heard: false)
+  tab.store(:unsent, "film", same)
+  close_any_card(tab)
+  expect tab.stored(:unsent, "film") == same and says_dropped(tab)
+}
+
+test "a length that was taken as she turned to another tab is reported if that tab does away with it" {
+  set_time_limit(120s)
+  (card, way_out) = (each(2, 3), each("away", "away and back", "tab"))
+  (next, is_lost) = each((twin(), true), (Film { ..twin(), acts: [] }, true), (lengthened(), false))
+  tab = open_after_twin(card)
+  tab.type("Length", "5:00")
+
+  // The browser tells the field that it's been left, though it's still the page's active element.
+  if way_out == "tab" { tab.press("tab") } else { tab.fire_event("Length", "blur") }
+  expect lengths(tab, [3]) == ["5:00"]
+  if way_out == "away and back" { tab.press("end") }
+  tab.store(:unsent, "film", saving.write(next))
+  expect says_dropped(tab) == (is_lost and way_out == "away")
+}
+
+fn lengthened() -> Film {
+  var longer = twin()
+  edits.set_detail(edit longer, 3, :length(300))
+  longer
+}
