@@ -66,7 +66,7 @@ Two things are checked as the page runs. A film that's read is refused if it rep
 - **A note's link warns first, with no dialog.** If the scene that "Bring it here" or "Restore it" acts on would then have notes, the link is followed by "It would itself lack:" and exactly those facts, in the order of its Relies on. The warning isn't counted as a note.
 - **Nothing is dropped for another tab's sake in silence.** When an edit, a delete, an Undo or a Redo is, the page says "Another tab changed the film, so that wasn’t done." That stays in sight until it's dismissed or the next change succeeds. A tab that merely follows another says nothing.
 - **No tab writes over saved work that it hasn't shown.** If a tab has failed to save and another then saves, the saved film wins. At its next change, Undo or Redo, the first tab shows that film instead, says that its own unsaved changes were dropped, and offers the film that it had as a download. If no other tab has saved, work goes on, and is saved with the first change for which there's room.
-- **What's typed is taken at most once, and only by the part that it was typed for.** A half-typed fact or time is dropped if its part goes or its film is replaced. If Undo or Redo did that, nothing is said, and the step can still be reversed. The page can't tell which parts another tab has replaced, so the rule there is simple: **any change from another tab drops it,** with the message.
+- **What's typed is taken at most once, and only by the part that it was typed for.** A half-typed fact or time is dropped if its part goes or its film is replaced. If Undo or Redo did that, nothing is said, and the step can still be reversed. The page can't tell which parts another tab has replaced, so the rule there is simple: **it's dropped, with the message, whenever another tab has saved, or may have.**
 - **A save that can't be read can be downloaded,** exactly as it was found, from its warning, and from the menu for as long as the browser has it. That includes an earlier version's, and of several it's the newest. A film that was replaced on purpose lasts only as long as Undo.
 - **Opening a file doesn't merge facts.** It opens as written, and they can be merged in the index.
 
@@ -86,6 +86,8 @@ Two things are checked as the page runs. A film that's read is refused if it rep
 - In a card's field, Ctrl+Z and Ctrl+Shift+Z do what Undo and Redo do. But from the first key that's typed there, until the field is left or its entry is taken, they only take back that typing and bring it again.
 - An edit that's made during a drag ends the drag, and puts the held part back. Until then, a link's warning is about the film as it's shown, as its note is.
 - These are dropped for another tab's sake, with the message: whatever is first asked of a tab that slept through the change, a delete whose part changed while the question was open, a rewording whose fact has gone, a drag that's under way, a fact or a time that's still in its field, and an Undo or a Redo by key whose step was forgotten. A rewording that hasn't been sent yet doesn't count as asked for.
+- A tab that's brought back from another site by Back can't tell whether another has saved, so it drops what was half typed.
+- Turning to another tab leaves a Length field, and so takes its entry. If none of the new lengths is left by the next press here, the page gives the message.
 - The offer of a tab's unsaved film stays until it's dismissed or the tab is reloaded. A save that can't be read doesn't win over unsaved work. It's set aside, for the menu to download.
 - If one press drops a change and then makes another, the message stays.
 - Going back counts as the latest lift. So restoring a sequence first brings back the scenes that the cut doesn't have, last lifted first, and then undoes the cut's own lifts.

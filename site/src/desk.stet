@@ -1,6 +1,7 @@
 // What the editor has in front of her. Every view draws from these values, so during a drag the
 // whole page shows what a drop would do. A line's place may then be another part's in the saved
 // film, which is why edits go by id.
+import storage
 import widgets/dialog
 import ./dropped
 import ./project
@@ -117,6 +118,29 @@ task drop_unentered {
 
   (typed_for, _) = @typed.take() else return
   if typed_for.edition != project.edition and project.was_changed_elsewhere { dropped.say_so() }
+}
+
+// A tab that has slept may find the film just as it was, though its part is now another.
+live other_tabs = storage.watch(
+  "film",
+  on.outside_change: if @typed.take() is not none { dropped.say_so() },
+)
+
+// Turning to another tab leaves a Length field, so its entry is taken without her seeing. If none of
+// the new lengths is left by the time that she's back, that's as good as dropped.
+pub action watch_new_lengths(before: List<Scene>) {
+  restart if running
+
+  earlier = Set.of(before.map(shot => (shot.id, shot.length)))
+  given = Set.of(@scenes.map(shot => (shot.id, shot.length)).filter(it => not earlier.has(it)))
+  if given.is_empty() { return }
+  await race(
+    () => _ = await Window.wait_for_input(takes_escape: false),
+    () => {
+      await until not @scenes.any(shot => given.has((shot.id, shot.length)))
+      dropped.say_so()
+    },
+  )
 }
 
 pub fn next_place(line: Line, direction: Direction) -> Place? {

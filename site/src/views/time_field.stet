@@ -1,3 +1,4 @@
+import browser
 import page
 import ../desk { Unentered }
 import ../rules/timecode { Seconds }
@@ -41,9 +42,20 @@ pub view TimeField(label: Str, seconds: Int, zero_refusal: Str? = none, on.enter
     if @typed is none { @run.finish() }
   }
 
+  fn leave() {
+    @run.finish()
+    if @typed is none { return }
+    before = copy desk.scenes
+    enter()
+
+    // The field stays the active element if it's the whole tab that has been left.
+    if document.active_element?.id == "time-{@id}" { desk.watch_new_lengths(before) }
+  }
+
   <label>
     <span class="small-caps">{label}</span>
     <input
+      id="time-{@id}"
       class="time"
       autocomplete="off"
       aria-invalid={@refusal is not none}
@@ -54,10 +66,7 @@ pub view TimeField(label: Str, seconds: Int, zero_refusal: Str? = none, on.enter
         @run.go_on()
         hold(value)
       }
-      on.blur={
-        @run.finish()
-        enter()
-      }
+      on.blur={leave()}
       on.keydown={@run.press(event)}
       on.keydown.enter={enter()}
       on.keydown.escape={enter()}
