@@ -28,3 +28,16 @@ test "threads join the scenes that tell facts to those that rely on them" {
   expect ends(tab, ".thread:not(.broken)")
     == ["Col’s side of it / A shoebox of receipts", "A shoebox of receipts / Nia tells Col"]
 }
+
+// Chromium misplaces them once the contents are split into sheets, which a test's page never is.
+test "a printout has no threads, whichever line is chosen, and the screen keeps them" {
+  set_time_limit(120s)
+  tab = open_tab("/")
+  if each(none, some(200), some(230), some(311)) is some(id) { choose(tab, id) }
+  (on_screen, read) = (ends(tab, ".thread"), tab.texts(css(".heading, .untold, .supplier span")))
+  tab.set_printing(true)
+  expect not tab.is_visible(css("#contents > :not(.line)"))
+  expect tab.texts(css(".heading, .untold, .supplier span")) == read
+  tab.set_printing(false)
+  expect ends(tab, ".thread") == on_screen
+}
