@@ -97,6 +97,7 @@ Two things are checked as the page runs. A film that's read is refused if it rep
 - "Keep this cut" keeps the paper as it is when the name is sent. A renaming whose cut another tab has removed is dropped, with the message.
 - Comparing belongs to one tab, and ends at a reload or when its cut goes. The list and the marks aren't printed. On a narrow screen the list stays at the bottom of the window, but goes below the paper while a line's card is open.
 - A bare number is a length in minutes, and a new scene lasts one.
+- Threads aren't printed, since the browser can't be relied on to place them once the contents are split into sheets. A printed note still names its scenes.
 - The paper stays cream in dark mode.
 
 ## The code

@@ -104,5 +104,8 @@ h1, h2 { letter-spacing: 0 }
   .light main.paper { background: none; box-shadow: none }
   .line { break-inside: avoid }
   .bar, .cards, .hint, .grip, .tool, .remedy, .caveat, .changed, .add-act { display: none !important }
-  .leader, .thread { print-color-adjust: exact }
+  .leader { print-color-adjust: exact }
+
+  /* A browser misplaces these once the contents run over more than one sheet. */
+  .thread { display: none !important }
 }
