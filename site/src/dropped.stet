@@ -28,9 +28,9 @@ action show() {
 pub action offer_unsaved(unsaved: Film) {
   overlap if running
 
-  message = "Another tab saved the film, so this tab’s unsaved changes were dropped."
-  button = "Download the film it had"
-  while await toasts.show_with_button(message, button, kind: :warning, duration: 0s) {
+  message = "Another tab saved the film, so this tab’s unsaved changes were dropped. "
+    + "The film that it had can be downloaded."
+  while await toasts.show_with_button(message, "Download", kind: :warning, duration: 0s) {
     downloading.download(unsaved)
   }
 }

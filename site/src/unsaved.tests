@@ -8,8 +8,8 @@ import ./rushes { open_film }
 
 with test_tabs
 
-const warning = "Another tab saved the film, so this tab’s unsaved changes were dropped."
-const offer = "Download the film it had"
+const warning = "Another tab saved the film, so this tab’s unsaved changes were dropped. The film that it had can be downloaded."
+const offer = "Download"
 
 test "the saved film wins, and the tab that couldn't save offers its own as a download" {
   set_time_limit(120s)
