@@ -38,6 +38,19 @@ test "the saved film wins, and the tab that couldn't save offers its own as a do
   }
 }
 
+// Otherwise a title's first letter would bring in their film, and the rest would go to their scene.
+test "a tab that's awake shows the other's film before anything more is typed" {
+  tab = open_tab("/")
+  tab.set_storage_full(true)
+  tab.click("Add a scene to Easter")
+  tab.set_storage_full(false)
+  other = open_tab("/")
+  other.click("Add a scene to Holy Week")
+  other.type("Title", "Theirs")
+  expect titles(tab) == titles(other) and tab.value("Title") == "Theirs"
+  expect tab.is_visible(warning) and not says_dropped(tab)
+}
+
 test "the offer stays in sight on a phone, through later changes and a download" {
   set_time_limit(120s)
   (tab, other) = (open_tab("/"), open_tab("/"))
@@ -46,7 +59,7 @@ test "the offer stays in sight on a phone, through later changes and a download"
   tab.click("Lift The parish votes")
   tab.set_storage_full(false)
   other.click("Lift The bank says no")
-  for _ in 0..2 { tab.press_in("Lift Nia tells Col", "enter") }
+  tab.press_in("Lift Nia tells Col", "enter")
   expect end_time(tab) == "58:25" and end_time(other) == "58:25" and not says_dropped(tab)
   tab.click(offer)
   tab.hover("Menu")
@@ -95,7 +108,7 @@ test "no tab writes over a save that it hasn't shown, or drops unsaved work with
   for number in 0..60 {
     at = dice.below(tabs.size)
     (tab, title) = (tabs[at], "Cut {number}")
-    (was_saved, was_shown) = (saved(tab), shown(tab))
+    (was_saved, was_shown) = (saved(tab), tabs.map(shown))
     step = if dice.below(3) == 0 { Step.retitle } else { Step.all[dice.below(Step.all.size)] }
     match step {
       :retitle => {
@@ -117,16 +130,20 @@ test "no tab writes over a save that it hasn't shown, or drops unsaved work with
       )
     }
 
-    if step is :retitle | :undo | :redo and last_save_shown[at] != was_saved {
+    is_request = step is :retitle | :undo | :redo
+    is_behind = last_save_shown[at] != was_saved
+    if is_request and is_behind {
       expect saved(tab) == was_saved and shown(tab) == was_saved
-      if was_shown != last_save_shown[at] { expect rescued(tab) == was_shown }
     } else if step == :retitle {
       expect shown(tab) == title and (is_full or saved(tab) == title)
     }
 
-    for other_at, other in tabs {
-      expect not other.is_visible(warning)
-      if shown(other) == saved(tab) { last_save_shown[other_at] = saved(tab) }
+    for each_at, each_tab in tabs {
+      is_own_change = each_at == at and is_request and not is_behind
+      had = was_shown[each_at]
+      is_dropped = had != last_save_shown[each_at] and shown(each_tab) != had and not is_own_change
+      expect rescued(each_tab) == if is_dropped { had } else { none }
+      if shown(each_tab) == saved(tab) { last_save_shown[each_at] = saved(tab) }
     }
   }
 }
