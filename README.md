@@ -65,7 +65,7 @@ Two things are checked as the page runs. A film that's read is refused if it rep
 - **Kept cuts go with their film** when it's saved, downloaded, opened or replaced. Older saves and files have none, and a file with a cut that can't be read is refused whole. Keeping, renaming, removing and going back are each one step to undo.
 - **A note's link warns first, with no dialog.** If the scene that "Bring it here" or "Restore it" acts on would then have notes, the link is followed by "It would itself lack:" and exactly those facts, in the order of its Relies on. The warning isn't counted as a note.
 - **Nothing is dropped for another tab's sake in silence.** When an edit, a delete, an Undo or a Redo is, the page says "Another tab changed the film, so that wasn’t done." That stays in sight until it's dismissed or the next change succeeds. A tab that merely follows another says nothing.
-- **No tab writes over saved work that it hasn't shown.** If a tab has failed to save and another then saves, the saved film wins. At its next change, Undo or Redo, the first tab shows that film instead, says that its own unsaved changes were dropped, and offers the film that it had as a download. If no other tab has saved, work goes on, and is saved with the first change for which there's room.
+- **No tab writes over saved work that it hasn't shown.** If a tab has failed to save and another then saves, the saved film wins. The first tab shows that film as soon as it hears of it, and by its next change at the latest. It says that its own unsaved changes were dropped, and offers the film that it had as a download. If no other tab has saved, work goes on, and is saved with the first change for which there's room.
 - **What's typed is taken at most once, and only by the part that it was typed for.** A half-typed fact or time is dropped if its part goes or its film is replaced. If Undo or Redo did that, nothing is said, and the step can still be reversed. The page can't tell which parts another tab has replaced, so the rule there is simple: **it's dropped, with the message, whenever another tab has saved, or may have.**
 - **A save that can't be read can be downloaded,** exactly as it was found, from its warning, and from the menu for as long as the browser has it. That includes an earlier version's, and of several it's the newest. A film that was replaced on purpose lasts only as long as Undo.
 - **Opening a file doesn't merge facts.** It opens as written, and they can be merged in the index.

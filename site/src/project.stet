@@ -44,6 +44,8 @@ live saved = storage.slot(
   on.outside_change: follow_other_tab(),
 )
 
+live other_tabs = storage.watch("film", on.outside_change: give_way_if_unsaved())
+
 pub live current = @saved.value
 live version = Version { film: @current, edition: @edition }
 
@@ -67,12 +69,13 @@ fn follow_other_tab() {
 fn was_behind() -> Bool {
   seen = copy @current
   @saved.read_again()
-  if @saved.has_failed { give_way_to_other_tab() }
+  give_way_if_unsaved()
   @current != seen
 }
 
 // A slot whose save has failed stops following other tabs. If one of them has saved, its film wins.
-fn give_way_to_other_tab() {
+fn give_way_if_unsaved() {
+  if not @saved.has_failed { return }
   text = Storage.get(:unsent, "film") else return
   if text == @text_at_failure { return }
   theirs = saving.parse(text) else return  // The slot sets aside what it can't read.
