@@ -41,7 +41,11 @@ pub live known_facts = facts.with_deleted(@all_facts, project.current.deleted)
 pub live selected: Line? = @lines.first_where(line => line.id == @selected_id)
 
 // What its Length field shows. A heading that runs 0:00 has no such field.
-pub live selected_length: Int? = if @selected is some(line) { editable_length(line, @scenes) } else { none }
+pub live selected_length: Int? = if @selected is some(line) {
+  editable_length(line, @scenes)
+} else {
+  none
+}
 
 live owner = Owner {
   edition: project.edition,
@@ -121,13 +125,11 @@ task drop_unentered {
 }
 
 // A tab that has slept may find the film just as it was, though its part is now another.
-live other_tabs = storage.watch(
-  "film",
-  on.outside_change: if @typed.take() is not none { dropped.say_so() },
-)
+live other_tabs =
+  storage.watch("film", on.outside_change: if @typed.take() is not none { dropped.say_so() })
 
-// Turning to another tab leaves a Length field, so its entry is taken without her seeing. If none of
-// the new lengths is left by the time that she's back, that's as good as dropped.
+// Turning to another tab leaves a Length field, so its entry is taken without her seeing. If none
+// of the new lengths is left by the time that she's back, that's as good as dropped.
 pub action watch_new_lengths(before: List<Scene>) {
   restart if running
 

@@ -136,7 +136,7 @@ test "an Undo or a Redo that leaves a part in its film leaves what was typed for
   expect tab.value(field) == text and not says_dropped(tab)
 }
 
-test "words are dropped even if the scene that another tab puts in their own's place is just like it" {
+test "words are dropped even if another tab replaces their scene with one that's just like it" {
   set_time_limit(120s)
   tab = open_tab("/")
   tab.click("Add a scene to Easter")
@@ -150,7 +150,7 @@ test "words are dropped even if the scene that another tab puts in their own's p
   expect tab.stored(:unsent, "film") == same and says_dropped(tab)
 }
 
-test "a length that was taken as she turned to another tab is reported if that tab does away with it" {
+test "a length that's taken by turning to another tab is reported if that tab does away with it" {
   set_time_limit(120s)
   (card, way_out) = (each(2, 3), each("away", "away and back", "tab"))
   (next, is_lost) = each((twin(), true), (Film { ..twin(), acts: [] }, true), (lengthened(), false))
@@ -165,6 +165,7 @@ test "a length that was taken as she turned to another tab is reported if that t
   expect says_dropped(tab) == (is_lost and way_out == "away")
 }
 
+// Another tab has retitled the film, and left its scene at 5:00.
 fn lengthened() -> Film {
   var longer = twin()
   edits.set_detail(edit longer, 3, :length(300))

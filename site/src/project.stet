@@ -7,9 +7,9 @@ import ./rules/moves
 import ./rules/saving
 import ./sample
 
-// Other films, and later parts of this one, use the same ids. So an id only stands for the same part
-// while this stays the same. It changes when the film is replaced, and whenever another tab changes
-// it, since there's no telling what that tab did on the way.
+// Other films, and later parts of this one, use the same ids. So an id only stands for the same
+// part while this stays the same. It changes when the film is replaced, and whenever another tab
+// changes it, since there's no telling what that tab did on the way.
 pub var edition = 0
 
 data Version { film: Film, edition: Int }

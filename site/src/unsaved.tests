@@ -8,7 +8,9 @@ import ./rushes { open_film }
 
 with test_tabs
 
-const warning = "Another tab saved the film, so this tab’s unsaved changes were dropped. The film that it had can be downloaded."
+const warning = "Another tab saved the film, so this tab’s unsaved changes were dropped. "
+  + "The film that it had can be downloaded."
+
 const offer = "Download"
 
 test "the saved film wins, and the tab that couldn't save offers its own as a download" {
@@ -51,6 +53,18 @@ test "a tab that's awake shows the other's film before anything more is typed" {
   expect tab.is_visible(warning) and not says_dropped(tab)
 }
 
+test "one that slept through the save gives way at its next change, or at Undo" {
+  tab = open_tab("/")
+  tab.set_storage_full(true)
+  tab.click("Add a scene to Easter")
+  tab.set_storage_full(false)
+  theirs = saving.write(Film { title: "Theirs", slot: 60, acts: [] })
+  tab.store(:unsent, "film", theirs, is_heard: false)
+  tab.click(each("Lift Nia tells Col", "Undo"))
+  expect shown(tab) == "Theirs" and tab.stored(:unsent, "film") == theirs and says_dropped(tab)
+  expect rescued(tab) == "Harrow & Sons"
+}
+
 test "the offer stays in sight on a phone, through later changes and a download" {
   set_time_limit(120s)
   (tab, other) = (open_tab("/"), open_tab("/"))
@@ -82,7 +96,7 @@ test "work goes on if the save has been cleared, or can't be read and so is set 
   expect end_time(tab) == "55:30"
 }
 
-// In these sessions a film is known by its title.
+// Here a film is known by its title.
 fn shown(tab: BrowserTab) -> Text { tab.value("Title") }
 
 fn saved(tab: BrowserTab) -> Text {
