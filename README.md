@@ -35,7 +35,7 @@ The first four rules are the brief's. A part is an act, a sequence or a scene, a
 | Lifted scenes stay faintly in place, and restoring one loses nothing. | Lifting a part takes out every scene in it. Restoring it brings back those that were lifted last, and always at least one if any is out. Neither changes anything else. Lifting a part that has a scene in the cut, and then restoring it, gives back the same film.‡ | Which lines show as lifted, and that they're faint. That test reads the opacity from the style sheets, and not from the screen. |
 | The contents are the film. | Every part has one line, in reading order, with its title. The line stands for just that part's scenes. | Numbering the acts and sequences. |
 | An edit changes the chosen part and no other. | A new title, length or list of facts goes to the part that's named, and changes nothing else.† Adding a part leaves the rest as it was. Deleting takes from the paper just the part that the editor saw, or nothing if that has changed.† | That each control names the right part, during a drag or after another tab's change too. Where a new part goes, and what it starts with. |
-| A heading shows the length that it was given. | A heading that ran longer than 0:00 gets exactly the new length.† Only the lengths of its scenes that are in the cut change. Each gets its share, rounded down. The seconds left over go to those that lost most by that, and in a tie to the earlier. Giving it the length that it has changes nothing. | Refusing 0:00, which cards have the field, what the field shows, and when what's typed is taken. Those last two have known bugs, which can change lengths unasked: see REVIEWS.md. |
+| A heading shows the length that it was given. | A heading that ran longer than 0:00 gets exactly the new length.† Only the lengths of its scenes that are in the cut change. Each gets its share, rounded down. The seconds left over go to those that lost most by that, and in a tie to the earlier. Giving it the length that it has changes nothing. | Refusing 0:00, which cards have the field, what the field shows, and when what's typed is taken. |
 | Answering a note works. | The note goes, and only the scene that it named is restored or moved. No other scene gains a note, though that one may.† | That the link acts on the scene that it names. |
 | A link's warning comes true. | It names exactly the facts that its scene has notes for once the link has been used, in the order of that scene's Relies on.† | Its wording, and that the warning and the link are given the same two scenes. |
 | A lift costs what its card said. | It saves just that much time, and just the scenes that were named gain a note.†‡ | What restoring would add. |
@@ -50,9 +50,9 @@ The first four rules are the brief's. A part is an act, a sequence or a scene, a
 
 ‡ Each lift is numbered, and these hold until the numbers run out, which they won't in use. It's proved that a film has at least 2^55 left once it's read, and again whenever going back changes it. It's also proved that a lift uses at most one, and can't panic while one is left. A file with fewer has its lifts renumbered as it opens. It's proved that this changes nothing else, and tested that it keeps their order.
 
-The proofs are about the functions in site/src/rules, and say nothing of a call that panics or never ends. What the page asks of those functions, when it asks, and how it draws their answers are only tested. So are the threads, the reel, the index, entering facts, the focus, undo and the message about another tab. So is saving, including that a saved or downloaded film opens again as it was. The test of a crash can't kill its browser, so it clears what a crash can take.
+The proofs are about the functions in site/src/rules, and say nothing of a call that panics or never ends. What the page asks of those functions, when it asks, and how it draws their answers are only tested. So are the threads, the reel, the index, entering facts, the focus, undo, which part takes what's typed, and the messages about another tab. So is saving, including that a saved or downloaded film opens again as it was, and that no tab writes over work that it hasn't shown. The test of a crash can't kill its browser, so it clears what a crash can take.
 
-Tests compare the page with a plain model of a viewer: as generated films open, during drags, and after each step of a shuffled session of moves, lifts, edits and undos. Kept cuts and their change lists are compared with a plain model of an assistant, after each step of 100 shuffled sessions.
+Tests compare the page with a plain model of a viewer: as generated films open, during drags, and after each step of a shuffled session of moves, lifts, edits and undos. Kept cuts and their change lists are compared with a plain model of an assistant, after each step of 100 shuffled sessions. Three tabs share a storage that fills and empties, in eight more. Ctrl+Z is tried in every field of every card, and half-typed text against each way that its part can go. A test's tab never sleeps or loses the focus, so those are imitated.
 
 Two things are checked as the page runs. A film that's read is refused if it repeats an id or one scene's fact, gives a lift's number to a scene in the cut, or has a kept cut with a blank or repeated name or an unknown part. A time is refused if it's past 99:59:59.
 
@@ -100,9 +100,25 @@ Two things are checked as the page runs. A film that's read is refused if it rep
 - Threads aren't printed, since the browser can't be relied on to place them once the contents are split into sheets. A printed note still names its scenes.
 - The paper stays cream in dark mode.
 
+## Limits
+
+REVIEWS.md has the steps for most of these. Its other bugs have been fixed.
+
+- On a phone that's held sideways, the change list has too little room to be read.
+- Turning to another tab takes a half-typed length, so the 1 of 12 trims a heading to 1:00.
+- Closing a card drops a refused length without saying so, and a reload drops one that hasn't been entered.
+- A fact that's still in its field is left out of "download it first", and is lost if its scene is deleted.
+- Going back doesn't keep a lifted scene's new length. Only Undo has it.
+- Removing the last cut that has a deleted scene loses that scene, with no warning.
+- A lifted scene isn't trimmed with its heading, and one at 0:00 doesn't grow again.
+- Once it's dismissed, the warning about a failed save doesn't come back, and a reload loses the unsaved work without asking.
+- A long film with many facts is slow. Moving an act can take 2 s with 300 scenes, and 17 s with 990.
+- A film with a very long title, such as 300 letters, may not download, and the page doesn't say so.
+- A browser has no lock on its storage, so of two tabs that save within a few milliseconds, one can lose its change.
+
 ## The code
 
-In site/src, rules/ has the types and plain functions, and views/ has the markup and its styles. Between them, project.stet keeps the saved film, desk.stet has what's selected, held or half typed, and gesture.stet and commands.stet hear the pointer and the keys. comparing.stet has the change list, dropped.stet has the messages about another tab, and unreadable.stet finds a save that can't be read.
+In site/src, rules/ has the types and plain functions, and views/ has the markup and its styles. Between them, project.stet keeps the saved film, desk.stet has what's selected, held or half typed, and gesture.stet and commands.stet hear the pointer and the keys. comparing.stet has the change list, dropped.stet has the messages about another tab, and unreadable.stet finds a save that can't be read. Ids are used again, by other films and by later parts, so what's half typed is held for one id in one of project.stet's editions. views/typing.stet gives a card's fields their Ctrl+Z.
 
 A kept cut has only ids, lengths and lifts. Titles and facts are held once, on the paper or in the film's list of deleted parts, and rules/sharing.stet puts the two together.
 
