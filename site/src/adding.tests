@@ -89,3 +89,15 @@ test "after a delete, the focus is on the line above, or on the contents if ther
   tab.press_in(css("dialog .danger"), "enter")
   expect tab.is_focused(css(focused))
 }
+
+test "acts are numbered in words up to nine, and an empty heading has no length to give or lift" {
+  set_time_limit(120s)
+  tab = open_tab("/")
+  for _ in 0..7 { tab.click("Add an act") }
+  expect tab.texts(css(".is-act .numeral"))[8..] == ["Act Nine", "Act 10"]
+  expect starts(tab, level: "act")[3..] == List<Text>.filled(7, "1:04:00")
+  tab.click(css(".line:nth-child({tab.count(css(".line"))}) .tool"))
+  expect tab.texts(css(".is-sequence .numeral")).last() == "9"
+  expect tab.is_visible("The sequence at 1:04:00")
+  expect not tab.is_visible("Length") and tab.count(css(".cost")) == 0
+}

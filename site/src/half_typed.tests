@@ -1,6 +1,8 @@
 // Words and times that are still in their fields when their part goes.
 import test_tabs { BrowserTab, css, open_tab }
-import ./reading { ask_for_another, choose, drop_file, lengths, says_dropped, titles }
+import ./reading {
+  ask_for_another, choose, drop_file, facts_of, lengths, notes_beside, says_dropped, titles,
+}
 import ./rules/edits
 import ./rules/film { Film }
 import ./rules/saving
@@ -170,4 +172,32 @@ fn lengthened() -> Film {
   var longer = twin()
   edits.set_detail(edit longer, 3, :length(300))
   longer
+}
+
+test "another tab's change to another scene drops the words, which can then be typed again" {
+  set_time_limit(120s)
+  (tab, other) = (open_tab("/"), open_tab("/"))
+  choose(tab, 222)
+  tab.type("Reveals", "bronze rings")
+  other.click("Lift The parish votes")
+  expect tab.value("Title") == "A short history of bronze" and tab.value("Reveals") == ""
+  expect says_dropped(tab) and other.count(css(".toast")) == 0
+  tab.type("Reveals", "bronze rings")
+  tab.press("enter")
+  expect not says_dropped(tab)
+  for either in [tab, other] { expect facts_of(either, 222) == ["reveals bronze rings"] }
+}
+
+test "one new fact that's left in both fields is noted in one spelling, as one step to undo" {
+  set_time_limit(120s)
+  tab = open_tab("/")
+  choose(tab, 222)
+  tab.type("Reveals", "Bronze rings.")
+  tab.type("Relies on", "bronze RINGS")
+  tab.click("Close")
+  expect facts_of(tab, 222) == ["reveals Bronze rings", "relies on Bronze rings"]
+  expect notes_beside(tab, 222)[1] == "Only this scene itself reveals it."
+  expect tab.is_visible("3 margin notes")
+  tab.click("Undo")
+  expect facts_of(tab, 222) == [] and tab.is_disabled("Undo")
 }

@@ -150,3 +150,18 @@ test "a warning includes what the scene lacks already, and like its link it isn'
   tab.set_printing(true)
   expect not tab.is_visible(css(".caveat"))
 }
+
+test "a card names all that a lift would strand, and follows a lifted scene's new length" {
+  set_time_limit(120s)
+  tab = open_tab("/")
+  choose(tab, 113)
+  expect tab.is_visible("The scene at 5:15")
+  stranded = "“Building the core”, “Eleven hundred degrees” and “The bell goes through town”"
+  expect tab.texts(css(".cost p")) == ["Lifting it saves 2:45, but adds a note to {stranded}."]
+  choose(tab, 122)
+  expect tab.is_visible("Lifted scene")
+  tab.type("Length", "2:30")
+  tab.press("enter")
+  expect tab.texts(css(".cost p")) == ["Restoring it adds 2:30."]
+  expect end_time(tab) == "1:04:00" and tab.is_visible("2:30 lifted")
+}

@@ -92,3 +92,11 @@ pub fn take_out_twelve_minutes(tab: BrowserTab) {
 }
 
 pub fn change_list(tab: BrowserTab) -> List<Text> { tab.texts(css("#changes li")) }
+
+// The four figures in the bar.
+pub fn tally(tab: BrowserTab) -> List<Text> { tab.texts(css(".tally p")) }
+
+// What's written under a scene's title.
+pub fn facts_of(tab: BrowserTab, id: Int) -> List<Text> {
+  tab.texts(css("#line-{id} .gloss > span"))
+}

@@ -1,7 +1,7 @@
 // Several tabs, when saves can fail.
 import random
 import test_tabs { BrowserTab, css, open_tab, wait }
-import ./reading { choose, drop_file, end_time, says_dropped, titles }
+import ./reading { choose, drop_file, end_time, facts_of, says_dropped, titles }
 import ./rules/film { Film }
 import ./rules/saving
 import ./rushes { open_film }
@@ -63,6 +63,25 @@ test "one that slept through the save gives way at its next change, or at Undo" 
   tab.click(each("Lift Nia tells Col", "Undo"))
   expect shown(tab) == "Theirs" and tab.stored(:unsent, "film") == theirs and says_dropped(tab)
   expect rescued(tab) == "Harrow & Sons"
+}
+
+test "words that are half typed go with the unsaved film, and aren't in its download" {
+  set_time_limit(120s)
+  tab = open_tab("/")
+  tab.set_storage_full(true)
+  tab.click("Lift The parish votes")
+  choose(tab, 222)
+  tab.type("Relies on", "Col has come back")
+  tab.set_storage_full(false)
+  open_tab("/").click("Lift The bank says no")
+  expect end_time(tab) == "1:01:45" and tab.value("Relies on") == "" and tab.is_disabled("Undo")
+  expect says_dropped(tab) and tab.is_visible(warning)
+
+  tab.click(offer)
+  elsewhere = open_tab("/", browser: "other")
+  drop_file(elsewhere, tab.downloads()[0].body)
+  expect end_time(elsewhere) == "1:01:15" and facts_of(elsewhere, 222) == []
+  expect titles(elsewhere).has("A short history of bronze")
 }
 
 test "the offer stays in sight on a phone, through later changes and a download" {

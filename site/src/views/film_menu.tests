@@ -1,5 +1,5 @@
 import test_tabs { css, open_tab }
-import ../reading { ask_for_another, drop_file, end_time, titles }
+import ../reading { ask_for_another, drop_file, end_time, tally, titles }
 
 with test_tabs
 
@@ -62,4 +62,19 @@ test "a file's two spellings of a fact stay apart, until they're merged in the i
   tab.click("Reword: The bell rings.")
   tab.click("Merge")
   expect tab.texts(css(".index i")) == ["the bell rings"] and tab.is_visible("0 margin notes")
+}
+
+test "a blank outline can come down to a slot of 0:00, and is downloaded with no title" {
+  set_time_limit(120s)
+  tab = open_tab("/")
+  ask_for_another(tab)
+  tab.click("Start a blank outline")
+  tab.type("Slot", "0")
+  tab.press("enter")
+  expect tally(tab)[1] == "1:00 to come out" and tab.count(css(".clip")) == 1
+  tab.click("Lift Untitled scene")
+  expect tally(tab)[..3] == ["0:00 running time", "0:00 to spare", "1:00 lifted"]
+  expect tab.count(css(".clip")) == 0 and tab.texts(css(".reel .slot")) == ["0:00 slot"]
+  for button in ["Menu", "Download this film"] { tab.click(button) }
+  expect tab.downloads().map(file => file.name) == ["Untitled film.json"]
 }

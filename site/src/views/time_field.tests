@@ -1,5 +1,5 @@
 import test_tabs { css, open_blank_tab, open_tab }
-import ../reading { lengths, says_dropped }
+import ../reading { choose, lengths, says_dropped }
 
 with test_tabs
 
@@ -39,4 +39,17 @@ test "unless it's being typed in, the field follows its heading, and leaving it 
   saved = tab.stored(:unsent, "film")
   tab.press("escape")
   expect tab.stored(:unsent, "film") == saved and not says_dropped(tab)
+}
+
+test "a slot that's refused doesn't pass to a scene's Length, or come back with its card" {
+  set_time_limit(120s)
+  tab = open_tab("/")
+  tab.type("Slot", "4:5")
+  tab.press("enter")
+  expect tab.texts(css(".refusal")) == ["Write it like 3:20. It’s still 52:00."]
+  choose(tab, 111)
+  expect tab.value("Length") == "2:10" and tab.count(css(".refusal")) == 0
+  tab.click("Close")
+  expect tab.value("Slot") == "52:00" and tab.count(css(".refusal, .toast")) == 0
+  expect tab.is_disabled("Undo")
 }
