@@ -1,9 +1,9 @@
 // What the editor has in front of her. Every view draws from these values, so during a drag the
 // whole page shows what a drop would do. A line's place may then be another part's in the saved
 // film, which is why edits go by id.
-import storage
 import widgets/dialog
 import ./dropped
+import ./half_typed
 import ./project
 import ./rules/audience
 import ./rules/contents { Line }
@@ -19,14 +19,7 @@ import ./rules/timecode { Seconds }
 // A part that's being dragged. The film itself doesn't change until it's dropped.
 pub data Held { id: Int, from: Place, to: Place }
 
-// What's in the open card's fields for a time and for facts, and hasn't been entered yet.
-pub data Unentered { time: Text? = none, reveals: Text = "", relies_on: Text = "" }
-
-// Whose fields those are. The film's own card has no id.
-data Owner { edition: Int, id: Int?, has_length: Bool }
-
 pub var held: Held? = none
-var typed: (Owner, Unentered)? = none
 var selected_id: Int? = none
 
 pub live shown = preview(project.current, @held)
@@ -47,18 +40,6 @@ pub live selected_length: Int? = if @selected is some(line) {
   none
 }
 
-live owner = Owner {
-  edition: project.edition,
-  id: @selected?.id,
-  has_length: @selected_length is not none,
-}
-
-// Nothing can read what was typed for one owner once the card is another's.
-pub live unentered = match @typed {
-  some((typed_for, words)) if typed_for == @owner => words
-  else => Unentered {}
-}
-
 // These two have an item for each of `scenes`, at the same position.
 pub live scene_lines = contents.scene_lines(@lines)
 pub live notes = audience.margins(@scenes)
@@ -77,14 +58,14 @@ pub fn line_with(id: Int) -> Line? { @lines.first_where(line => line.id == id) }
 
 // Selects a line, and brings it into sight.
 pub fn turn_to(id: Int) {
-  if id != @selected_id { note_unentered() }
+  if id != @selected_id { half_typed.take_facts() }
   @selected_id = id
   Window.scroll_into_view("line-{id}")
   Window.focus("entry-{id}")
 }
 
 pub fn deselect() {
-  note_unentered()
+  half_typed.take_facts()
   if @selected_id.take() is some(id) { Window.focus("entry-{id}") }
 }
 
@@ -92,57 +73,6 @@ pub fn deselect() {
 pub fn turn_to_kept_cuts() {
   deselect()
   Window.focus("keep")
-}
-
-pub fn set_unentered(words: Unentered) {
-  @typed = if words == (Unentered {}) { none } else { (@owner, words) }
-}
-
-// This waits for the card to close, since a chip that came as its field was left would move
-// whatever is being clicked below it.
-fn note_unentered() {
-  words = copy @unentered
-  if words.reveals.is_empty() and words.relies_on.is_empty() { return }
-  line = copy (@selected else return)
-  @typed = none
-  var noted = copy @scenes[line.first]
-  if facts.meant(@known_facts, words.reveals) is some(fact) { noted.reveals.push_unique(fact) }
-  if facts.meant(@known_facts + copy noted.reveals, words.relies_on) is some(fact) {
-    noted.relies_on.push_unique(fact)
-  }
-
-  project.change(it => {
-    edits.set_detail(edit it, line.id, :reveals(noted.reveals))
-    edits.set_detail(edit it, line.id, :relies_on(noted.relies_on))
-  })
-}
-
-task drop_unentered {
-  restart on @owner
-
-  (typed_for, _) = @typed.take() else return
-  if typed_for.edition != project.edition and project.was_changed_elsewhere { dropped.say_so() }
-}
-
-// A tab that has slept may find the film just as it was, though its part is now another.
-live other_tabs =
-  storage.watch("film", on.outside_change: if @typed.take() is not none { dropped.say_so() })
-
-// Turning to another tab leaves a Length field, so its entry is taken without her seeing. If none
-// of the new lengths is left by the time that she's back, that's as good as dropped.
-pub action watch_new_lengths(before: List<Scene>) {
-  restart if running
-
-  earlier = Set.of(before.map(shot => (shot.id, shot.length)))
-  given = Set.of(@scenes.map(shot => (shot.id, shot.length)).filter(it => not earlier.has(it)))
-  if given.is_empty() { return }
-  await race(
-    () => _ = await Window.wait_for_input(takes_escape: false),
-    () => {
-      await until not @scenes.any(shot => given.has((shot.id, shot.length)))
-      dropped.say_so()
-    },
-  )
 }
 
 pub fn next_place(line: Line, direction: Direction) -> Place? {

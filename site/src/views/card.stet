@@ -1,6 +1,6 @@
 // The card on which the selected act, sequence or scene is edited.
 import icons { Icon }
-import ../desk { Unentered }
+import ../desk
 import ../project
 import ../rules/audience
 import ../rules/contents { Line }
@@ -68,18 +68,16 @@ view SceneFacts(line: Line) {
   <FactField
     id="reveals"
     label="Reveals"
+    field={:reveals}
     chosen={scene.reveals}
-    typed={desk.unentered.reveals}
-    on.search={desk.set_unentered(Unentered { ..desk.unentered, reveals: value })}
     on.change={set_detail(line, :reveals(value))}
   />
   <FactField
     id="relies-on"
     label="Relies on"
+    field={:relies_on}
     chosen={scene.relies_on}
-    typed={desk.unentered.relies_on}
     untold={scene.relies_on.filter(fact => not audience.knows(desk.scenes, line.first, fact))}
-    on.search={desk.set_unentered(Unentered { ..desk.unentered, relies_on: value })}
     on.change={set_detail(line, :relies_on(value))}
   />
 }

@@ -1,5 +1,6 @@
 import widgets/combobox { Combobox }
 import ../desk
+import ../half_typed { Field }
 import ../rules/facts
 import ../rules/scene { Fact }
 import ./typing { typing }
@@ -8,19 +9,19 @@ import ./typing { typing }
 pub view FactField(
   id: HtmlName,
   label: Str,
+  field: Field,
   chosen: List<Fact>,
-  typed: Text,
   untold: List<Fact> = [],
-  on.search: Text,
   on.change: List<Fact>,
 ) {
   var announcement = ""
-  live suggested = facts.suggestions(desk.known_facts, typed, noted: chosen)
-  live run = typing(typed, on.put_back: on.search(value))
+  live typed: Text = half_typed.text_in(field) else ""
+  live suggested = facts.suggestions(desk.known_facts, @typed, noted: chosen)
+  live run = typing(@typed, on.put_back: half_typed.set(field, value))
 
   fn add(fact: Fact) {
     @run.finish()
-    on.search("")
+    half_typed.clear(field)
     on.change(chosen + [fact])
     @announcement = "Added: {fact}"
   }
@@ -52,12 +53,12 @@ pub view FactField(
 
   fn press_in_field(key: KeyEvent) {
     @run.press(key)
-    if key.key == "Escape" and not typed.is_empty() {
-      on.search("")
+    if key.key == "Escape" and not @typed.is_empty() {
+      half_typed.clear(field)
       key.stop_propagation()  // Otherwise the page would close the card.
     }
 
-    if typed.is_empty() and chosen.last() is some(last) {
+    if @typed.is_empty() and chosen.last() is some(last) {
       if key.key == "Backspace" and not key.repeat { remove(last) }
       if key.key == "ArrowLeft" { focus_chip(chosen.size - 1) }
     }
@@ -85,14 +86,14 @@ pub view FactField(
       <Combobox
         id={id}
         placeholder="Type a fact, then press Enter"
-        text={typed}
+        text={@typed}
         options={@suggested.filter(fact => not chosen.has(fact))}
-        mode={if typed.is_empty() { :suggest } else { :auto_highlight }}
-        no_options={if facts.tidy(typed).is_empty() { "" } else { "That’s already noted" }}
+        mode={if @typed.is_empty() { :suggest } else { :auto_highlight }}
+        no_options={if facts.tidy(@typed).is_empty() { "" } else { "That’s already noted" }}
         on.beforeinput={@run.before_input(event)}
         on.input={
           @run.go_on()
-          on.search(value)
+          half_typed.set(field, value)
         }
         on.pick={add(value)}
         on.keydown={press_in_field(event)}

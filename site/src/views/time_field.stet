@@ -1,6 +1,6 @@
 import browser
 import page
-import ../desk { Unentered }
+import ../half_typed
 import ../rules/timecode { Seconds }
 import ./typing { typing }
 
@@ -12,14 +12,9 @@ type Refusal = unreadable | zero
 pub view TimeField(label: Str, seconds: Int, zero_refusal: Str? = none, on.enter: Seconds) {
   var id = page.uuid()
   var refusal: Refusal? = none
-  live typed = desk.unentered.time
-  live run = typing(@typed, on.put_back: hold(value))
-
-  // The text that the field would show anyway is no entry, so the field goes on following the film.
-  fn hold(text: Text?) {
-    time = if text == timecode.write(seconds) { none } else { text }
-    desk.set_unentered(Unentered { ..desk.unentered, time })
-  }
+  live typed = half_typed.text_in(:time)
+  live resting = timecode.write(seconds)
+  live run = typing(@typed, on.put_back: half_typed.set(:time, value, resting: @resting))
 
   task clear_refusal {
     run while @typed is none
@@ -33,7 +28,7 @@ pub view TimeField(label: Str, seconds: Int, zero_refusal: Str? = none, on.enter
         none => @refusal = :unreadable
         some(0) if zero_refusal is not none => @refusal = :zero
         some(entered) => {
-          hold(none)
+          half_typed.clear(:time)
           on.enter(entered)
         }
       }
@@ -45,11 +40,13 @@ pub view TimeField(label: Str, seconds: Int, zero_refusal: Str? = none, on.enter
   fn leave() {
     @run.finish()
     if @typed is none { return }
-    before = copy desk.scenes
-    enter()
 
     // The field stays the active element if it's the whole tab that has been left.
-    if document.active_element?.id == "time-{@id}" { desk.watch_new_lengths(before) }
+    if document.active_element?.id == "time-{@id}" {
+      half_typed.take_time_unseen(() => enter())
+    } else {
+      enter()
+    }
   }
 
   <label>
@@ -60,11 +57,11 @@ pub view TimeField(label: Str, seconds: Int, zero_refusal: Str? = none, on.enter
       autocomplete="off"
       aria-invalid={@refusal is not none}
       aria-describedby="advice-{@id}"
-      value={@typed else timecode.write(seconds)}
+      value={@typed else @resting}
       on.beforeinput={@run.before_input(event)}
       on.input={
         @run.go_on()
-        hold(value)
+        half_typed.set(:time, value, resting: @resting)
       }
       on.blur={leave()}
       on.keydown={@run.press(event)}
@@ -78,7 +75,7 @@ pub view TimeField(label: Str, seconds: Int, zero_refusal: Str? = none, on.enter
     if @refusal == :zero and zero_refusal is some(advice) {
       {advice}
     } else if @refusal == :unreadable {
-      "Write it like 3:20. It’s still {timecode.write(seconds)}."
+      "Write it like 3:20. It’s still {@resting}."
     } else {
       "min:sec"
     }
