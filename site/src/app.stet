@@ -3,7 +3,7 @@ import widgets/shortcuts
 import widgets/toasts
 import widgets/tooltips
 import ./commands
-import ./project
+import ./saves
 import ./unreadable
 import ./views/bar { Bar }
 import ./views/outline { Outline }
@@ -12,7 +12,7 @@ import ./views/side { Side }
 view Page() {
   <div class="light" on.keydown={commands.press(event)}>
     <Bar/>
-    if project.is_unreadable {
+    if saves.is_unreadable {
       <p class="alert warning" role="alert">
         "The film saved in this browser couldn’t be read, so this isn’t your latest work. "
         <button class="link" on.click={unreadable.download()}>

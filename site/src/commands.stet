@@ -34,8 +34,8 @@ pub fn press(key: KeyEvent) {
   match @listener.press(key, @available) else return {
     :next_note => turn_to_next_note()
     :kept_cuts => desk.turn_to_kept_cuts()
-    :undo => project.step_back()
-    :redo => project.step_forward()
+    :undo => project.undo()
+    :redo => project.redo()
     :help => @shows_help = true
     action => act_on(desk.selected else return, action)
   }

@@ -4,6 +4,7 @@
 import widgets/dialog
 import ./dropped
 import ./half_typed
+import ./other_tabs
 import ./project
 import ./rules/audience
 import ./rules/contents { Line }
@@ -138,7 +139,7 @@ pub action delete(line: Line) {
   if project.change(it => edits.delete(edit it, seen)) {
     @selected_id = none
     Window.focus(if above is some(id) { "entry-{id}" } else { "contents" })
-  } else if project.was_changed_elsewhere {
+  } else if other_tabs.made_last_change {
     dropped.say_so()
   }
 }

@@ -8,13 +8,13 @@ pub fn say_so() {
   finish_press()
 }
 
-// A change has succeeded, so the message goes. But one press can ask for two, as a click does that
-// takes the focus from a typed length, and then she hasn't had time to see it.
-pub fn move_on() {
-  if not finish_press.running { take_away() }
-}
+pub fn hide() { show.stop() }
 
-pub fn take_away() { show.stop() }
+// The message goes when a change succeeds. But one press can ask for two, as a click does that
+// takes the focus from a typed length. If the first was dropped, she hasn't had time to see that.
+pub fn hide_unless_from_this_press() {
+  if not finish_press.running { hide() }
+}
 
 // Only a toast that has a button can be taken away again.
 action show() {

@@ -4,6 +4,7 @@ import page
 import extra/sortable/dragging
 import ./desk
 import ./dropped
+import ./other_tabs
 import ./project
 import ./rules/aiming { Row }
 import ./rules/moves
@@ -95,5 +96,5 @@ task give_up_on_change {
 
   if not @drag.is_lifted { return }
   give_up()
-  if project.was_changed_elsewhere { dropped.say_so() }
+  if other_tabs.made_last_change { dropped.say_so() }
 }

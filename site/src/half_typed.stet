@@ -5,26 +5,37 @@
 //   left. A title is taken as it's typed, and so is never here.
 // - It's dropped once the owner changes. That's in silence if it was the editor's own doing.
 // - It's dropped, with the message, whenever another tab has saved, or may have.
-import storage
 import ./desk
 import ./dropped
+import ./history
+import ./other_tabs
 import ./project
 import ./rules/edits
 import ./rules/facts
 
 pub type Field = time | reveals | relies_on
 
-// Whose fields they are. The film's own card has no id, and a heading can lose its Length field.
-data Owner { edition: Int, id: Int?, has_length: Bool }
+// Whose fields they are.
+data Owner {
+  // The film's own card has no id.
+  id: Int?,
+  // A heading can lose its Length field.
+  has_length: Bool,
+  // Ids are used again, so one only stands for the same part within an edition.
+  edition: Int,
+  // A tab that has slept may find the film just as it was, though its part is now another.
+  saves_heard: Int,
+}
 
 data Typed { owner: Owner, texts: Map<Field, Text> }
 
 var typed: Typed? = none
 
 live owner = Owner {
-  edition: project.edition,
   id: desk.selected?.id,
   has_length: desk.selected_length is not none,
+  edition: history.edition,
+  saves_heard: other_tabs.saves_heard,
 }
 
 // The owner is checked here too, since `drop_with_its_owner` doesn't run until the event is over.
@@ -67,13 +78,10 @@ pub fn take_facts() {
 task drop_with_its_owner {
   restart on @owner
 
-  lost = @typed.take() else return
-  if lost.owner.edition != project.edition and project.was_changed_elsewhere { dropped.say_so() }
+  was = @typed.take()?.owner else return
+  is_their_edition = was.edition != history.edition and other_tabs.made_last_change
+  if is_their_edition or was.saves_heard != other_tabs.saves_heard { dropped.say_so() }
 }
-
-// A tab that has slept may find the film just as it was, though its part is now another.
-live other_tabs =
-  storage.watch("film", on.outside_change: if @typed.take() is not none { dropped.say_so() })
 
 // Turning to another tab leaves a time's field, so it's taken without her seeing. If none of the
 // new lengths is left by the time that she's back, that's as good as dropped.

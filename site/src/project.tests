@@ -1,5 +1,6 @@
 import test_tabs { css, open_blank_tab, open_tab }
 import ./reading { end_time }
+import ./rules/saving
 import ./rushes { open_film }
 
 with test_tabs

@@ -1,5 +1,6 @@
 // The bar that stays at the top of the window.
 import icons { Icon }
+import ../history
 import ../project
 import ./film_menu { FilmMenu }
 import ./reel { Reel }
@@ -15,8 +16,8 @@ pub view Bar() {
         class="ghost icon"
         aria-label="Undo"
         data-tip="Undo"
-        disabled={not project.can_undo}
-        on.click={project.step_back()}
+        disabled={not history.can_undo}
+        on.click={project.undo()}
       >
         <Icon name={icons.undo_2}/>
       </button>
@@ -24,8 +25,8 @@ pub view Bar() {
         class="ghost icon"
         aria-label="Redo"
         data-tip="Redo"
-        disabled={not project.can_redo}
-        on.click={project.step_forward()}
+        disabled={not history.can_redo}
+        on.click={project.redo()}
       >
         <Icon name={icons.redo_2}/>
       </button>

@@ -33,7 +33,7 @@ pub view Card(line: Line) {
         placeholder="Untitled {line.level().name}"
         on.retitle={project.change(
           it => edits.retitle(edit it, line.id, value),
-          field: "title {line.id}",
+          in_title: "part {line.id}",
         )}
       />
       if desk.selected_length is some(seconds) {

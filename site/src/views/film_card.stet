@@ -10,7 +10,7 @@ pub view FilmCard() {
       <TitleField
         title={project.current.title}
         placeholder="Untitled film"
-        on.retitle={project.change(it => it.title = copy value, field: "film title")}
+        on.retitle={project.change(it => it.title = copy value, in_title: "film")}
       />
       <TimeField
         label="Slot"

@@ -7,10 +7,13 @@ import widgets/menus { Menu, MenuItem }
 import ../commands
 import ../desk
 import ../downloading { download }
+import ../dropped
+import ../other_tabs
 import ../project
 import ../rules/film { Film }
 import ../rules/saving
 import ../sample
+import ../saves
 import ../unreadable
 
 pub view FilmMenu() {
@@ -31,8 +34,8 @@ pub view FilmMenu() {
 // This looks in the browser's storage each time that the menu opens.
 view UnreadableSaveItem() {
   var is_there = unreadable.newest() is not none
-  live other_tabs =
-    storage.watch("film", on.outside_change: @is_there = unreadable.newest() is not none)
+  live any_save =
+    storage.watch(saves.key, on.outside_change: @is_there = unreadable.newest() is not none)
 
   if @is_there {
     <MenuItem on.click={unreadable.download()}>"Download the unreadable save"</MenuItem>
@@ -44,7 +47,9 @@ view AnotherFilm(on.close) {
 
   fn change_to(next: Film) {
     // Closing the card can be a change too, and if that's dropped, so is this.
-    if project.can_go_ahead() {
+    if other_tabs.catch_up() == :was_behind {
+      dropped.say_so()
+    } else {
       desk.deselect()
       project.replace_film(next)
     }

@@ -1,4 +1,4 @@
-import ../project
+import ../history
 import ./typing { typing }
 
 // A title is taken as it's typed.
@@ -12,7 +12,7 @@ pub view TitleField(title: Text, placeholder: Str, on.retitle: Text) {
       autocomplete="off"
       placeholder={placeholder}
       value={title}
-      on.focus={project.start_typing()}
+      on.focus={history.start_title_visit()}
       on.beforeinput={@run.before_input(event)}
       on.input={
         @run.go_on()

@@ -3,6 +3,7 @@
 import extra/undo { History }
 import widgets/shortcuts
 import ../commands { Action }
+import ../history
 import ../project
 
 // A run of typing lasts until its field is left or its entry is taken. During one, the keys take
@@ -19,7 +20,7 @@ pub helper typing<T: Copy + Equal + Owned>(held: T, on.put_back: T) {
   pub fn finish() { @run.clear() }
 
   task finish_with_the_film {
-    restart on project.edition
+    restart on history.edition
 
     finish()
   }
@@ -27,9 +28,9 @@ pub helper typing<T: Copy + Equal + Owned>(held: T, on.put_back: T) {
   pub fn press(key: KeyEvent) {
     keys = shortcuts.keys_of(key)
     if keys == Action.undo.keys {
-      if @is_under_way { take_back() } else { project.step_back() }
+      if @is_under_way { take_back() } else { project.undo() }
     } else if keys == Action.redo.keys {
-      if @is_under_way { type_again() } else { project.step_forward() }
+      if @is_under_way { type_again() } else { project.redo() }
     } else {
       return
     }
