@@ -1,7 +1,8 @@
 import test_tabs { css, open_tab }
-import ./reading { choose, end_time, notes_beside, starts, titles }
-import ./rules/saving
 import ./sample
+import ./testing/acting { choose, start_blank }
+import ./testing/reading { end_time, notes_beside, starts, titles }
+import ./testing/storing { miss_a_change }
 
 with test_tabs
 
@@ -66,16 +67,14 @@ test "a yes to deleting one part never deletes a newer one that has taken its id
   (tab, other) = (open_tab("/"), open_tab("/"))
   tab.click("Add a scene to The Pour")
   tab.click("Delete")
-  other.click("Menu")
-  other.click("Start or open another film…")
-  other.click("Start a blank outline")
+  start_blank(other)
   tab.click("Delete the scene")
   expect titles(tab, level: "act") == ["Untitled act"]
 }
 
 test "a tab that slept doesn't offer another tab's part as the one that it has just added" {
   tab = open_tab("/")
-  tab.store(:unsent, "film", saving.write(sample.blank()), is_heard: false)
+  miss_a_change(tab, sample.blank())
   tab.click("Add an act")
   expect titles(tab) == ["Untitled scene"]
   expect tab.count(css(".entry[aria-pressed=true]")) == 0 and not tab.is_focused("Title")

@@ -1,4 +1,5 @@
 import test_tabs { css, open_tab }
+import ./testing/reading { tally }
 
 with test_tabs
 
@@ -19,17 +20,15 @@ test "the sample reads like a book's contents, with start times for page numbers
 
 test "the tally follows the cut down to its slot" {
   tab = open_tab("/")
-  expect tab.texts(css(".tally p"))
+  expect tally(tab)
     == ["1:04:00 running time", "12:00 to come out", "1:50 lifted", "2 margin notes"]
   for title in ["Two Christmas dinners", "A short history of bronze", "The bank says no"] {
     tab.click("Lift {title}")
   }
 
-  expect tab.texts(css(".tally p"))
-    == ["55:55 running time", "3:55 to come out", "9:55 lifted", "1 margin note"]
+  expect tally(tab) == ["55:55 running time", "3:55 to come out", "9:55 lifted", "1 margin note"]
   for title in ["Nia does the books", "Martin calls it perfect"] { tab.click("Lift {title}") }
-  expect tab.texts(css(".tally p"))
-    == ["51:35 running time", "0:25 to spare", "14:15 lifted", "0 margin notes"]
+  expect tally(tab) == ["51:35 running time", "0:25 to spare", "14:15 lifted", "0 margin notes"]
 }
 
 test "a scene that lacks two facts counts for two notes" {

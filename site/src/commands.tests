@@ -1,5 +1,6 @@
 import test_tabs { css, open_tab }
-import ./reading { choose, end_time, notes_beside, titles }
+import ./testing/acting { choose }
+import ./testing/reading { end_time, notes_beside, titles }
 
 with test_tabs
 

@@ -1,5 +1,9 @@
 import test_tabs { css, open_tab, wait }
-import ./reading { add_scene_after, change_list, choose, keep, kept_cuts, open_screened }
+import ./testing/acting {
+  add_scene_after, choose, delete_scene, enter, keep, set_length, take_out_twelve_minutes,
+}
+import ./testing/opening { open_screened }
+import ./testing/reading { change_list, kept_cuts }
 
 with test_tabs
 
@@ -8,7 +12,7 @@ test "twelve minutes' changes are listed as they're made, and downloaded" {
   tab = open_screened()
   tab.click("Compare: Screened")
   expect change_list(tab) == ["No changes"]
-  reading.take_out_twelve_minutes(tab)
+  take_out_twelve_minutes(tab)
   expect tab.is_visible("52:00 running time") and tab.is_visible("0 margin notes")
   expected: List<Text> = [
     "Out: “Nia does the books”, was at 12:50, −2:55",
@@ -38,7 +42,7 @@ test "a scene isn't moved just because its heading or its start changed" {
   tab.click("Undo")
   choose(tab, 210)
   for _ in 0..2 { tab.click("Move later") }
-  reading.set_length(tab, 213, "2:30")
+  set_length(tab, 213, "2:30")
   expect change_list(tab) == [
     "Moved: “Col tunes a school piano”, from 15:45 to 35:50",
     "Moved: “Col’s side of it”, from 19:00 to 39:05",
@@ -53,7 +57,7 @@ test "a new scene isn't taken for the deleted one whose place it has" {
   tab = open_screened()
   add_scene_after(tab, 221, "Mixing the loam")
   keep(tab, "With loam")
-  reading.delete_scene(tab, 1)
+  delete_scene(tab, 1)
   tab.reload()
   add_scene_after(tab, 221, "Lighting the furnace")
   tab.click("Compare: With loam")
@@ -69,8 +73,7 @@ test "the list follows its cut through a renaming, and ends when it's stopped or
   tab.click("Compare: Screened")
   expect tab.is_focused(css("#changes"))
   other.click("Rename Screened")
-  other.type("Name", "Tuesday")
-  other.press("enter")
+  enter(other, "Name", "Tuesday")
   expect tab.texts(css(".change-list h2")) == ["Changes since Tuesday"]
   expect change_list(other) == []
   tab.click("Stop comparing")
@@ -88,7 +91,7 @@ test "each changed scene has a mark, which isn't a margin note and goes when com
   }
 
   tab.click("Bring it here: The hearing test")
-  reading.set_length(tab, 234, "1:00")
+  set_length(tab, 234, "1:00")
   expect tab.count(css(".changed")) == 0
   tab.click("Compare: Screened")
   expect tab.texts(css(".line:has(.changed) :is(.title, .changed)")) == [

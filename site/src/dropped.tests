@@ -1,17 +1,9 @@
-import test_tabs { BrowserTab, css, open_tab, wait }
-import ./reading { choose, end_time, says_dropped, titles }
-import ./rules/film { Film }
-import ./rules/saving
-import ./sample
+import test_tabs { css, open_tab, wait }
+import ./testing/acting { choose, delete_scene, enter }
+import ./testing/reading { end_time, says_dropped, titles }
+import ./testing/storing { has_saved, miss_a_change, sample_titled }
 
 with test_tabs
-
-// Another tab retitles the film while this one is asleep. Returns what it saved.
-fn miss_a_change(tab: BrowserTab, title: Str = "Newer") -> Text {
-  newer = saving.write(Film { ..sample.harrow_and_sons(), title })
-  tab.store(:unsent, "film", newer, is_heard: false)
-  newer
-}
 
 test "a delete that's dropped is reported in that tab alone, until its next change" {
   set_time_limit(120s)
@@ -47,9 +39,10 @@ test "whichever button a tab that slept is given, nothing is done and it says so
   choose(tab, 221)
   tab.type("Reveals", "bronze rings")
   tab.press("tab")
-  newer = miss_a_change(tab)
+  newer = sample_titled("Newer")
+  miss_a_change(tab, newer)
   for button in buttons { tab.click(button) }
-  expect says_dropped(tab) and tab.stored(:unsent, "film") == newer
+  expect says_dropped(tab) and has_saved(tab, newer)
 }
 
 test "the same goes for whichever field is typed in" {
@@ -58,10 +51,10 @@ test "the same goes for whichever field is typed in" {
   tab = open_tab("/")
   if field != "Slot" { choose(tab, 221) }
   if field == "Wording" { tab.click("Reword: Martin is going deaf") }
-  newer = miss_a_change(tab)
-  tab.type(field, "7")
-  tab.press("enter")
-  expect says_dropped(tab) and tab.stored(:unsent, "film") == newer
+  newer = sample_titled("Newer")
+  miss_a_change(tab, newer)
+  enter(tab, field, "7")
+  expect says_dropped(tab) and has_saved(tab, newer)
 }
 
 test "the press that drops a length doesn't take the message away by a second change" {
@@ -70,18 +63,19 @@ test "the press that drops a length doesn't take the message away by a second ch
   choose(tab, 222)
   tab.type("Reveals", "bronze rings")
   tab.type("Length", "7")
-  newer = miss_a_change(tab)
+  newer = sample_titled("Newer")
+  miss_a_change(tab, newer)
   if by_click { tab.click("Lift this scene") } else { tab.press("escape") }
 
   // Escape closes the card, but its words were typed before the other tab's change.
-  expect says_dropped(tab) and (tab.stored(:unsent, "film") != newer) == by_click
+  expect says_dropped(tab) and has_saved(tab, newer) != by_click
   if by_click { tab.press("ctrl+z") } else { tab.click("Lift The hearing test") }
   expect not says_dropped(tab)
 }
 
 test "a change that comes with no press takes the message away too" {
   tab = open_tab("/")
-  _ = miss_a_change(tab)
+  miss_a_change(tab, sample_titled("Newer"))
   tab.click("Lift The hearing test")
   expect says_dropped(tab)
   tab.paste("Title", "Dictated")
@@ -108,8 +102,7 @@ test "a rewording is reported if another tab has taken its fact away, and is oth
   tab.click("Reword: Martin is going deaf")
   tab.type("Wording", "Martin is deaf")
   other.click("Reword: {taken}")
-  other.type("Wording", "something else")
-  other.press("enter")
+  enter(other, "Wording", "something else")
   expect not says_dropped(tab)
   tab.press("enter")
   expect says_dropped(tab) == (taken == "Martin is going deaf")
@@ -122,8 +115,7 @@ test "a card that another tab takes away is reported only if it had words to not
   (tab, other) = (open_tab("/"), open_tab("/"))
   choose(tab, 222)
   if has_words { tab.type("Reveals", "bronze rings") }
-  choose(other, 222)
-  for button in ["Delete", "Delete the scene"] { other.click(button) }
+  delete_scene(other, 222)
   expect tab.count(css(".selection")) == 0 and says_dropped(tab) == has_words
 }
 
@@ -143,7 +135,7 @@ test "there's one message, which stays in sight until it's dismissed" {
   tab = open_tab("/")
   tab.resize(width, 800)
   for title in ["Newer", "Newest"] {
-    _ = miss_a_change(tab, title)
+    miss_a_change(tab, sample_titled(title))
     tab.click("Lift A hand on the bronze")
   }
 

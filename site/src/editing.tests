@@ -1,5 +1,6 @@
 import test_tabs { css, open_tab }
-import ./reading { choose, end_time, notes_beside, starts, titles }
+import ./testing/acting { choose, enter }
+import ./testing/reading { end_time, notes_beside, starts, titles }
 
 with test_tabs
 
@@ -15,11 +16,9 @@ test "a new length moves every later start, even if the field is only left" {
 test "a length that can't be read changes nothing, and says so" {
   tab = open_tab("/")
   choose(tab, 111)
-  tab.type("Length", "2:75")
-  tab.press("enter")
+  enter(tab, "Length", "2:75")
   expect tab.has_text(css(".refusal"), "still 2:10") and end_time(tab) == "1:04:00"
-  tab.type("Length", "3")
-  tab.press("enter")
+  enter(tab, "Length", "3")
   expect tab.count(css(".refusal")) == 0
   expect tab.value("Length") == "3:00" and end_time(tab) == "1:04:50"
 }
@@ -53,8 +52,7 @@ test "the buttons move a whole act, and stop at the top" {
 test "the film's title and slot can be changed" {
   tab = open_tab("/")
   tab.type("Title", "The Bell")
-  tab.type("Slot", "60")
-  tab.press("enter")
+  enter(tab, "Slot", "60")
   expect tab.texts(css("h1")) == ["The Bell"] and tab.is_visible("4:00 to come out")
 }
 

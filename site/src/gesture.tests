@@ -1,15 +1,9 @@
-import test_tabs { BrowserTab, css, open_blank_tab, open_tab, wait }
-import ./reading { choose, end_time, notes_beside, says_dropped, starts, titles }
+import test_tabs { BrowserTab, css, open_tab, wait }
+import ./testing/acting { choose, enter, hold, hold_by_finger }
+import ./testing/opening { open_touch_screen }
+import ./testing/reading { end_time, notes_beside, says_dropped, starts, titles }
 
 with test_tabs
-
-// Takes hold of a line, and moves it this many pixels down without letting go.
-fn hold(tab: BrowserTab, id: Int, down: F64) {
-  tab.point_at(css("#line-{id} .entry"), 100.0, 10.0)
-  tab.pointer_down()
-  tab.point_at(css("#line-{id} .entry"), 100.0, 10.0 + down)
-  wait(50ms)
-}
 
 test "notes and start times follow a scene while it's still being dragged" {
   tab = open_tab("/")
@@ -64,11 +58,8 @@ test "a scene held at the bottom of the window is scrolled to the end of the fil
 
 test "a finger drags by the grip, and a touch that's interrupted moves nothing" {
   is_interrupted = each(false, true)
-  tab = open_blank_tab()
-  tab.add_touch_screen()
-  tab.visit("/")
-  tab.finger_down(css("#line-111 .grip"), 10.0, 10.0)
-  tab.finger_move(css("#line-111 .grip"), 10.0, 60.0)
+  tab = open_touch_screen()
+  hold_by_finger(tab, 111, 50.0)
   expect titles(tab)[1] == "Sunday, and no bell"
   if is_interrupted { tab.cancel_touch() } else { tab.finger_up() }
   expect titles(tab)[if is_interrupted { 0 } else { 1 }] == "Sunday, and no bell"
@@ -155,8 +146,7 @@ test "a heading shows the length that's entered while one of its scenes is held 
   choose(tab, 110)
   hold(tab, 113, 150.0)
   expect tab.value("Length") == "5:15"
-  tab.type("Length", length)
-  tab.press("enter")
+  enter(tab, "Length", length)
   expect tab.texts(css("#line-110 .length")) == [length]
   tab.pointer_up()
   expect tab.texts(css("#line-110 .length")) == [length]

@@ -1,6 +1,12 @@
 // Going back to a kept cut on the page, and how kept cuts are saved.
 import test_tabs { css, open_tab }
-import ./reading { drop_file, end_time, kept_cuts, open_screened, says_dropped, titles }
+import ./testing/acting {
+  add_scene_after, ask_for_another, delete_scene, download_film, drop_file, enter,
+  take_out_twelve_minutes,
+}
+import ./testing/opening { open_screened }
+import ./testing/reading { end_time, kept_cuts, says_dropped, titles }
+import ./testing/storing { save_text_elsewhere, saved_text }
 
 with test_tabs
 
@@ -10,7 +16,7 @@ test "going back is one step, and both cuts outlast a reload and travel in a fil
   set_time_limit(120s)
   tab = open_screened()
   sample = tab.texts(css(".line"))
-  reading.take_out_twelve_minutes(tab)
+  take_out_twelve_minutes(tab)
   tab.reload()
   tab.click("Go back to it: Screened")
   expect tab.texts(css(".line")) == sample
@@ -19,7 +25,8 @@ test "going back is one step, and both cuts outlast a reload and travel in a fil
   tab.click("Undo")
   expect end_time(tab) == "52:00" and kept_cuts(tab) == [screened]
 
-  for button in ["Redo", "Menu", "Download this film"] { tab.click(button) }
+  tab.click("Redo")
+  download_film(tab)
   other = open_tab("/", browser: "other")
   drop_file(other, tab.downloads()[0].body)
   other.click("Go back to it: Before going back")
@@ -29,11 +36,10 @@ test "going back is one step, and both cuts outlast a reload and travel in a fil
 test "going back brings a deleted scene with its facts reworded, and lifts a new one" {
   set_time_limit(120s)
   tab = open_screened()
-  reading.add_scene_after(tab, 221, "Mixing the loam")
-  reading.delete_scene(tab, 234)
+  add_scene_after(tab, 221, "Mixing the loam")
+  delete_scene(tab, 234)
   tab.click("Reword: Martin is going deaf")
-  tab.type("Wording", "Martin is deaf")
-  tab.press("enter")
+  enter(tab, "Wording", "Martin is deaf")
   tab.click("Go back to it: Screened")
   expect tab.texts(css(".tally b")) == ["1:04:00", "12:00", "2:50", "2"]
   expect tab.texts(css("#line-234 :is(.title, .start, .gloss)"))
@@ -61,23 +67,20 @@ test "a tab that slept doesn't go back, keep, rename or remove, and says so" {
 
   // The second tab is in another browser, so that the first can be kept from hearing of its save.
   other = open_tab("/", browser: "other")
-  other.store(:unsent, "film", tab.stored(:unsent, "film"))
+  save_text_elsewhere(other, saved_text(tab))
   expect kept_cuts(other) == [screened]
   other.click("Lift A short history of bronze")
-  tab.store(:unsent, "film", other.stored(:unsent, "film"), is_heard: false)
+  save_text_elsewhere(tab, saved_text(other), is_heard: false)
 
   tab.click(button)
-  if tab.is_visible("Name") {
-    tab.type("Name", "Tuesday")
-    tab.press("enter")
-  }
+  if tab.is_visible("Name") { enter(tab, "Name", "Tuesday") }
 
   expect says_dropped(tab) and end_time(tab) == "57:45" and kept_cuts(tab) == [screened]
 }
 
 test "another film takes the place of the kept cuts too, until Undo" {
   tab = open_screened()
-  reading.ask_for_another(tab)
+  ask_for_another(tab)
   expect tab.has_text(css("dialog"), "“Harrow & Sons” and its kept cuts. To keep that")
   tab.click("Cancel")
   drop_file(tab, `{"title":"Older","slot":600,"acts":[{"id":1}]}`)

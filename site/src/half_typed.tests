@@ -1,20 +1,19 @@
 // Words and times that are still in their fields when their part goes.
 import test_tabs { BrowserTab, css, open_tab }
-import ./reading {
-  ask_for_another, choose, drop_file, facts_of, lengths, notes_beside, says_dropped, titles,
-}
-import ./rules/edits
 import ./rules/film { Film }
-import ./rules/saving
-import ./rushes { open_film }
 import ./sample
+import ./testing/acting { choose, download_film, drop_file, enter, start_blank }
+import ./testing/opening { open_after_twin, twin }
+import ./testing/reading { facts_of, lengths, notes_beside, says_dropped, titles }
+import ./testing/storing {
+  has_saved, miss_a_change, save_elsewhere, save_text_elsewhere, saved_text,
+}
 
 with test_tabs
 
 // Its one scene is left open on its card.
-fn start_blank(tab: BrowserTab, scene_title: Str) {
-  ask_for_another(tab)
-  tab.click("Start a blank outline")
+fn start_blank_with(tab: BrowserTab, scene_title: Str) {
+  start_blank(tab)
   choose(tab, 3)
   if not scene_title.is_empty() { tab.type("Title", scene_title) }
 }
@@ -27,9 +26,9 @@ test "what's left on a card doesn't go to a scene of the film that another tab o
   set_time_limit(120s)
   (field, text) = each(("Reveals", "the dog is dead"), ("Length", "5:00"))
   tab = open_tab("/")
-  start_blank(tab, "Harbour")
-  for button in ["Menu", "Download this film"] { tab.click(button) }
-  start_blank(tab, "Kennel")
+  start_blank_with(tab, "Harbour")
+  download_film(tab)
+  start_blank_with(tab, "Kennel")
   tab.type(field, text)
   drop_file(open_tab("/"), tab.downloads()[0].body)
   close_any_card(tab)
@@ -40,8 +39,8 @@ test "what's left on a card doesn't go to a scene of the film that another tab o
 test "nor to a scene of the film that Undo brings back, and Redo still works" {
   set_time_limit(120s)
   tab = open_tab("/")
-  start_blank(tab, "Harbour")
-  start_blank(tab, "")
+  start_blank_with(tab, "Harbour")
+  start_blank_with(tab, "")
   tab.type("Reveals", "the dog is dead")
   tab.click("Undo")
   close_any_card(tab)
@@ -61,9 +60,9 @@ test "nor to a scene that another tab added, in place of a new one, while this t
   id = edits.unused_id(theirs)
   edits.add_blank(edit theirs, :scene(2, 1, 2), id)
   edits.retitle(edit theirs, id, "Theirs")
-  tab.store(:unsent, "film", saving.write(theirs), is_heard: is_heard)
+  save_elsewhere(tab, theirs, is_heard: is_heard)
   close_any_card(tab)
-  expect tab.stored(:unsent, "film") == saving.write(theirs) and says_dropped(tab)
+  expect has_saved(tab, theirs) and says_dropped(tab)
 }
 
 // Each field that holds its text back, on the card of the film, an act, a sequence and a scene. A
@@ -77,19 +76,6 @@ const drafts: List<(Int?, Text, Text)> = [
   (some(3), "Relies on", "the dog is dead"),
 ]
 
-// A film whose parts have the ids of a blank outline's.
-fn twin() -> Film { Film { ..sample.blank(), title: "Twin" } }
-
-// A blank outline that has taken the place of its twin, with a card open.
-fn open_after_twin(card: Int?) -> BrowserTab {
-  tab = open_film([])
-  tab.store(:unsent, "film", saving.write(twin()))
-  ask_for_another(tab)
-  tab.click("Start a blank outline")
-  if card is some(id) { tab.press_in(css("#entry-{id}"), "enter") }
-  tab
-}
-
 type Upset = replaced | emptied | replaced_unheard | undone
 
 test "whatever takes a part away, nothing that was typed for it is taken by another" {
@@ -102,13 +88,13 @@ test "whatever takes a part away, nothing that was typed for it is taken by anot
   if upset == :undone {
     tab.fire_event("Undo", "click")  // A finger on a button may leave the focus in the field.
   } else {
-    tab.store(:unsent, "film", saving.write(next), is_heard: upset != :replaced_unheard)
+    save_elsewhere(tab, next, is_heard: upset != :replaced_unheard)
   }
 
   if upset != :replaced_unheard { expect not tab.is_visible(field) or tab.value(field) != text }
   tab.press(way_out)
   tab.press_in("Menu", "k")
-  expect tab.stored(:unsent, "film") == saving.write(next)
+  expect has_saved(tab, next)
 
   // A tab that's asleep isn't asked to take a time that's refused, or words that Escape rubs out.
   is_asked = text == "5:00" or (text != "5:0" and way_out != "escape")
@@ -123,9 +109,9 @@ test "Ctrl+Z doesn't carry what a field held over to the film that replaces its 
   tab.type(field, "5:0")
   tab.press("tab")
   tab.press_in(field, "x")
-  tab.store(:unsent, "film", saving.write(twin()))
+  save_elsewhere(tab, twin())
   for key in ["ctrl+z", "escape"] { tab.press(key) }
-  expect tab.stored(:unsent, "film") == saving.write(twin())
+  expect has_saved(tab, twin())
 }
 
 test "an Undo or a Redo that leaves a part in its film leaves what was typed for it too" {
@@ -145,11 +131,11 @@ test "words are dropped even if another tab replaces their scene with one that's
   tab.type("Reveals", "the dog is dead")
 
   // A tab that wakes hears of both saves at once, and finds the same film.
-  same = tab.stored(:unsent, "film")
-  tab.store(:unsent, "film", saving.write(sample.harrow_and_sons()), is_heard: false)
-  tab.store(:unsent, "film", same)
+  same = saved_text(tab)
+  miss_a_change(tab, sample.harrow_and_sons())
+  save_text_elsewhere(tab, same)
   close_any_card(tab)
-  expect tab.stored(:unsent, "film") == same and says_dropped(tab)
+  expect saved_text(tab) == same and says_dropped(tab)
 }
 
 test "a length that's taken by turning to another tab is reported if that tab does away with it" {
@@ -163,7 +149,7 @@ test "a length that's taken by turning to another tab is reported if that tab do
   if way_out == "tab" { tab.press("tab") } else { tab.fire_event("Length", "blur") }
   expect lengths(tab, [3]) == ["5:00"]
   if way_out == "away and back" { tab.press("end") }
-  tab.store(:unsent, "film", saving.write(next))
+  save_elsewhere(tab, next)
   expect says_dropped(tab) == (is_lost and way_out == "away")
 }
 
@@ -182,8 +168,7 @@ test "another tab's change to another scene drops the words, which can then be t
   other.click("Lift The parish votes")
   expect tab.value("Title") == "A short history of bronze" and tab.value("Reveals") == ""
   expect says_dropped(tab) and other.count(css(".toast")) == 0
-  tab.type("Reveals", "bronze rings")
-  tab.press("enter")
+  enter(tab, "Reveals", "bronze rings")
   expect not says_dropped(tab)
   for either in [tab, other] { expect facts_of(either, 222) == ["reveals bronze rings"] }
 }

@@ -1,24 +1,19 @@
-import test_tabs { BrowserTab, css, open_blank_tab, open_tab }
-import ./reading {
-  change_list, choose, end_time, kept_cuts, lengths, says_dropped, set_length, starts,
-}
+import test_tabs { css, open_tab }
 import ./rules/edits
-import ./rules/saving
 import ./sample
+import ./testing/acting { choose, enter, hold_by_finger, set_length }
+import ./testing/opening { open_screened, open_touch_screen }
+import ./testing/reading { change_list, end_time, kept_cuts, lengths, says_dropped, starts }
+import ./testing/storing { has_saved, miss_a_change }
 
 with test_tabs
-
-fn enter(tab: BrowserTab, length: Str) {
-  tab.type("Length", length)
-  tab.press("enter")
-}
 
 test "a sequence is trimmed in proportion, as one step to undo" {
   set_time_limit(120s)
   tab = open_tab("/")
   choose(tab, 230)
   expect tab.value("Length") == "10:40"
-  enter(tab, "8:00")
+  enter(tab, "Length", "8:00")
   expect lengths(tab, [230, 231, 232, 233, 234]) == ["8:00", "2:53", "1:56", "1:04", "2:07"]
   expect starts(tab, level: "act")[2] == "42:40" and end_time(tab) == "1:01:20"
   expect tab.is_visible("2 margin notes")
@@ -31,7 +26,7 @@ test "an act's length goes straight to its scenes, and outlasts a reload" {
   set_time_limit(120s)
   tab = open_tab("/")
   choose(tab, 300)
-  enter(tab, "15")
+  enter(tab, "Length", "15")
   expect lengths(tab, [311, 312, 321, 322, 331, 332, 333])
     == ["2:25", "2:41", "1:20", "3:33", "1:44", "2:17", "1:00"]
   expect lengths(tab, [300, 310, 320, 330]) == ["15:00", "5:06", "4:53", "5:01"]
@@ -76,12 +71,12 @@ test "0:00 and a slip are refused, and the same length leaves nothing to undo" {
     ("0", "To take it all out, lift it."),
     ("100:00:00", "Write it like 3:20. It’s still 10:40."),
   ] {
-    enter(tab, typed)
+    enter(tab, "Length", typed)
     expect tab.texts(css(".refusal")) == [refusal]
     expect tab.attribute("Length", "aria-invalid") == "true"
   }
 
-  enter(tab, "10:40")
+  enter(tab, "Length", "10:40")
   expect tab.count(css(".refusal")) == 0
   expect end_time(tab) == "1:04:00" and tab.is_disabled("Undo")
 }
@@ -93,7 +88,7 @@ test "a heading has no Length field while it's empty, lifted or all at 0:00" {
   expect tab.is_visible("Title") and not tab.is_visible("Length")
 
   choose(tab, 100)
-  enter(tab, "0:00")
+  enter(tab, "Length", "0:00")
   tab.click("Lift all its scenes")
   expect not tab.is_visible("Length")
   tab.click(css(".cost .restore"))
@@ -109,7 +104,7 @@ test "a lifted scene has no share, and comes back as long as it was" {
   tab = open_tab("/")
   choose(tab, 120)
   expect tab.value("Length") == "7:45"
-  enter(tab, "6:00")
+  enter(tab, "Length", "6:00")
   expect lengths(tab, [120, 121, 122, 123, 124]) == ["6:00", "1:56", "1:50", "1:48", "2:16"]
   tab.click("Restore A name painted out")
   expect tab.value("Length") == "7:50"
@@ -121,13 +116,13 @@ test "a heading that's longer than can be typed shows its length, and can be tri
   for id in [321, 322] { set_length(tab, id, "99:59:59") }
   choose(tab, 320)
   expect tab.value("Length") == "199:59:58"
-  enter(tab, "99:59:59")
+  enter(tab, "Length", "99:59:59")
   expect lengths(tab, [320, 321, 322]) == ["99:59:59", "50:00:00", "49:59:59"]
 }
 
 test "a kept cut keeps its lengths, and the change list has each scene's" {
   set_time_limit(120s)
-  tab = reading.open_screened()
+  tab = open_screened()
   tab.click("Compare: Screened")
   set_length(tab, 220, "7:00")
   expect kept_cuts(tab) == ["Screened, 1:04:00, 2 margin notes"]
@@ -145,9 +140,9 @@ test "a tab that slept through another's change drops the length, and says so" {
   choose(tab, 230)
   var newer = sample.harrow_and_sons()
   edits.set_detail(edit newer, 232, :length(120))
-  tab.store(:unsent, "film", saving.write(newer), is_heard: false)
-  enter(tab, "8:00")
-  expect says_dropped(tab) and tab.stored(:unsent, "film") == saving.write(newer)
+  miss_a_change(tab, newer)
+  enter(tab, "Length", "8:00")
+  expect says_dropped(tab) and has_saved(tab, newer)
   expect lengths(tab, [230]) == ["10:05"] and tab.value("Length") == "10:05"
 }
 
@@ -167,13 +162,10 @@ test "a heading's length can be given by keys alone" {
 
 test "on a phone the field and its refusal are in sight, and a tap on Close takes the length" {
   set_time_limit(120s)
-  tab = open_blank_tab()
-  tab.add_touch_screen()
-  tab.resize(360, 740)
-  tab.visit("/")
+  tab = open_touch_screen(size: (360, 740))
   tab.tap(css("#entry-100"))
   below = tab.bounding_box(css(".cost")).y
-  enter(tab, "0:00")
+  enter(tab, "Length", "0:00")
   for box in [tab.bounding_box("Length"), tab.bounding_box(css(".refusal"))] {
     expect box.x >= 0.0 and box.x + box.width <= 360.0
     expect box.y >= 0.0 and box.y + box.height <= 740.0
@@ -190,7 +182,7 @@ test "Ctrl+Z takes back a heading's length at once and exactly, however the card
   (field, way_out) = (each("Length", "Title"), each("escape", "tab", "Close"))
   tab = open_tab("/")
   choose(tab, 230)
-  enter(tab, "8:00")
+  enter(tab, "Length", "8:00")
   tab.press_in(field, "ctrl+z")
   as_it_was: List<Text> = ["10:40", "3:50", "2:35", "1:25", "2:50"]
   expect lengths(tab, [230, 231, 232, 233, 234]) == as_it_was and tab.value("Length") == "10:40"
@@ -202,10 +194,10 @@ test "Ctrl+Z takes back a heading's length at once and exactly, however the card
 
 test "an act's length that Ctrl+Z took back leaves nothing in the change list" {
   set_time_limit(120s)
-  tab = reading.open_screened()
+  tab = open_screened()
   tab.click("Compare: Screened")
   choose(tab, 300)
-  enter(tab, "15:00")
+  enter(tab, "Length", "15:00")
   tab.press("ctrl+z")
   tab.click("Close")
   expect lengths(tab, [311, 312, 321, 322, 331, 332, 333])
@@ -216,14 +208,10 @@ test "an act's length that Ctrl+Z took back leaves nothing in the change list" {
 test "on a phone, entering the same length doesn't stretch or trim the scenes after a drag" {
   set_time_limit(120s)
   (dragged, down, length) = each((113, 90.0, "5:15"), (121, -60.0, "10:30"))
-  tab = open_blank_tab()
-  tab.add_touch_screen()
-  tab.resize(390, 1200)
-  tab.visit("/")
+  tab = open_touch_screen(size: (390, 1200))
   tab.tap(css("#entry-110"))
-  enter(tab, "8:00")
-  tab.finger_down(css("#line-{dragged} .grip"), 10.0, 10.0)
-  tab.finger_move(css("#line-{dragged} .grip"), 10.0, 10.0 + down)
+  enter(tab, "Length", "8:00")
+  hold_by_finger(tab, dragged, down)
   tab.finger_up()
   expect lengths(tab, [110]) == [length] and tab.value("Length") == length
   tab.tap("Close")

@@ -1,6 +1,8 @@
 // Keeping, renaming and removing cuts on the page.
 import test_tabs { css, open_tab }
-import ./reading { choose, delete_scene, keep, kept_cuts, open_screened, says_dropped }
+import ./testing/acting { choose, delete_scene, enter, keep }
+import ./testing/opening { open_screened }
+import ./testing/reading { change_list, kept_cuts, says_dropped }
 
 with test_tabs
 
@@ -29,10 +31,7 @@ test "cuts are listed oldest first, and renaming and removing are each one step 
 
   tab.press_in("Rename Screened", "enter")
   expect tab.value("Name") == "Screened"
-  for name in ["a SHORTER one", "Tuesday"] {
-    tab.type("Name", name)
-    tab.press("enter")
-  }
+  for name in ["a SHORTER one", "Tuesday"] { enter(tab, "Name", name) }
 
   expect tab.texts(css(".cut-name")) == ["Tuesday", "A shorter one"]
   expect tab.is_focused("Rename Tuesday")
@@ -52,7 +51,7 @@ test "a title and a fact are the film's, so they show in a kept cut" {
   tab.click("Close")
   expect kept_cuts(tab) == ["Screened, 1:04:00, 1 margin note, on the paper"]
   tab.click("Compare: Screened")
-  expect reading.change_list(tab) == ["No changes"]
+  expect change_list(tab) == ["No changes"]
 }
 
 test "a fact that only deleted scenes have is still the film's, in whatever case it's typed" {
@@ -101,9 +100,9 @@ test "the keys alone can keep a cut, compare with it and go back to it" {
   tab = open_tab("/")
   for key in ["n", "k", "enter", "a", "enter", "n", "l", "k"] { tab.press(key) }
   for key in ["shift+tab", "shift+tab", "shift+tab", "enter"] { tab.press(key) }
-  expect reading.change_list(tab)[0] == "Out: “Two Christmas dinners”, was at 10:30, −2:20"
+  expect change_list(tab)[0] == "Out: “Two Christmas dinners”, was at 10:30, −2:20"
   for key in ["k", "shift+tab", "shift+tab", "shift+tab", "shift+tab", "enter"] { tab.press(key) }
-  expect reading.change_list(tab) == ["No changes"] and tab.is_focused("Go back to it: a")
+  expect change_list(tab) == ["No changes"] and tab.is_focused("Go back to it: a")
 }
 
 test "on a phone the menu leads to the kept cuts, which fit even with a long name" {

@@ -1,5 +1,6 @@
 import test_tabs { css, open_tab }
-import ./reading { choose, end_time, notes_beside, starts, titles }
+import ./testing/acting { choose, enter }
+import ./testing/reading { end_time, notes_beside, starts, titles }
 
 with test_tabs
 
@@ -126,8 +127,7 @@ test "a link's warning names just the notes that its scene then has" {
   tab = open_tab("/")
   for (id, field) in [(322, "Reveals"), (232, "Relies on")] {
     choose(tab, id)
-    tab.type(field, "the bell rings true")
-    tab.press("enter")
+    enter(tab, field, "the bell rings true")
   }
 
   expect tab.texts(css("#line-232 .supplier > *")) == [
@@ -144,8 +144,7 @@ test "a link's warning names just the notes that its scene then has" {
 test "a warning includes what the scene lacks already, and like its link it isn't printed" {
   tab = open_tab("/")
   choose(tab, 234)
-  tab.type("Relies on", "Martin hates doctors")
-  tab.press("enter")
+  enter(tab, "Relies on", "Martin hates doctors")
   expect tab.texts(css("#line-233 .caveat")) == ["It would itself lack: Martin hates doctors"]
   tab.set_printing(true)
   expect not tab.is_visible(css(".caveat"))
@@ -160,8 +159,7 @@ test "a card names all that a lift would strand, and follows a lifted scene's ne
   expect tab.texts(css(".cost p")) == ["Lifting it saves 2:45, but adds a note to {stranded}."]
   choose(tab, 122)
   expect tab.is_visible("Lifted scene")
-  tab.type("Length", "2:30")
-  tab.press("enter")
+  enter(tab, "Length", "2:30")
   expect tab.texts(css(".cost p")) == ["Restoring it adds 2:30."]
   expect end_time(tab) == "1:04:00" and tab.is_visible("2:30 lifted")
 }

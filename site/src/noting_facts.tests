@@ -1,15 +1,11 @@
 import random
-import test_tabs { BrowserTab, css, open_tab, role }
-import ./reading { choose, notes_beside }
-import ./rushes { Shot, open_film, rows_of }
-import ./viewer { choose_row }
+import test_tabs { css, open_tab, role }
+import ./testing/acting { choose, enter }
+import ./testing/opening { open_small_film }
+import ./testing/reading { chips, facts_of, notes_beside }
+import ./testing/viewer { choose_row }
 
 with test_tabs
-
-fn enter(tab: BrowserTab, field: Str, words: Str) {
-  tab.type(field, words)
-  tab.press("enter")
-}
 
 test "a new fact has a note until an earlier scene reveals it" {
   tab = open_tab("/")
@@ -96,8 +92,7 @@ test "however a card closes, its scene gets what was left in each field, and no 
   }
 
   choose(tab, 221)
-  expect tab.texts(css("#line-222 .gloss > span"))
-    == ["reveals bronze rings", "relies on Col has come back"]
+  expect facts_of(tab, 222) == ["reveals bronze rings", "relies on Col has come back"]
   expect tab.texts(others) == before
 }
 
@@ -109,7 +104,7 @@ test "words that only served to find a fact, or were rubbed out, aren't noted" {
   tab.type("Relies on", "debt")
   tab.click(role(:option, "the foundry is in debt"))
   choose(tab, 221)
-  expect tab.texts(css("#line-222 .gloss > span")) == ["relies on the foundry is in debt"]
+  expect facts_of(tab, 222) == ["relies on the foundry is in debt"]
 }
 
 test "words that were left on a scene that has gone don't pass to a new one with its id" {
@@ -173,15 +168,14 @@ fn phrases(most_words: Int) -> List<Text> {
 
 test "Enter notes the words that were typed, and never any others" {
   set_time_limit(5m)
-  only = Shot { opens: :nothing, length: 60, is_lifted: false, reveals: 1, needs: 0 }
-  tab = open_film(rows_of([only]))
+  tab = open_small_film(reveals: [1])
   choose_row(tab, 2)
   var dice = random.new(1), session = phrases(3).repeat(2), noted = List<Text>()
   dice.shuffle(edit session)
   for phrase in session {
     if not phrase.is_blank() { noted.push_unique(phrase.trim()) }
     enter(tab, "Relies on", phrase)
-    expect tab.texts(css(".fact-field:has(#relies-on) .chip i")) == noted
+    expect chips(tab) == noted
   }
 }
 
@@ -192,9 +186,9 @@ test "Enter in an empty field notes nothing, until the arrows have moved to a fa
   for key in ["backspace", "enter"] { tab.press(key) }
   tab.click("Relies on")
   tab.press("enter")
-  expect tab.texts(css("#line-222 .gloss > span")) == [] and tab.is_disabled("Undo")
+  expect facts_of(tab, 222) == [] and tab.is_disabled("Undo")
   for key in ["down", "down", "down", "down", "enter"] { tab.press(key) }
-  expect tab.texts(css("#line-222 .gloss > span")) == ["relies on the foundry is in debt"]
+  expect facts_of(tab, 222) == ["relies on the foundry is in debt"]
 }
 
 test "Escape gives up a search, and leaves the card open with what's in its other field" {
@@ -206,6 +200,6 @@ test "Escape gives up a search, and leaves the card open with what's in its othe
   tab.press("escape")
   expect (tab.value("Reveals"), tab.value("Relies on")) == ("bronze rings", "")
   if closes_by_escape { tab.press("escape") } else { tab.click("Close") }
-  expect tab.texts(css("#line-222 .gloss > span")) == ["reveals bronze rings"]
+  expect facts_of(tab, 222) == ["reveals bronze rings"]
   expect tab.is_visible("2 margin notes") and tab.count(css(".selection")) == 0
 }

@@ -1,7 +1,8 @@
-import test_tabs { css, open_blank_tab, open_tab }
-import ./reading { end_time }
-import ./rules/saving
-import ./rushes { open_film }
+import test_tabs { css, open_tab }
+import ./testing/acting { enter }
+import ./testing/opening { open_film, open_older_save }
+import ./testing/reading { end_time }
+import ./testing/storing { empty_film, has_saved, miss_a_change, save_text_elsewhere }
 
 with test_tabs
 
@@ -29,17 +30,17 @@ test "two tabs share the film, and neither can undo the other's work" {
 test "a tab that slept through another's change doesn't write over it" {
   tab = open_tab("/")
   tab.click("Lift The parish votes")
-  newer = saving.write(Film { title: "Newer", slot: 60, acts: [] })
-  tab.store(:unsent, "film", newer, is_heard: false)
+  newer = empty_film("Newer")
+  miss_a_change(tab, newer)
   tab.click(each("Undo", "Lift The hearing test"))
   expect tab.texts(css("h1")) == ["Newer"]
-  expect tab.stored(:unsent, "film") == newer
+  expect has_saved(tab, newer)
   expect tab.is_disabled("Undo")
 }
 
 test "a saved film that can't be read is reported, and kept aside" {
   tab = open_tab("/")
-  tab.store(:unsent, "film", "torn")
+  save_text_elsewhere(tab, "torn")
   tab.reload()
   expect tab.has_text(css(".alert"), "couldn’t be read")
   tab.click("Lift The parish votes")
@@ -61,10 +62,7 @@ test "work goes on while the storage is full, and is saved once there's room" {
 test "Undo goes back 200 steps, and no further" {
   set_time_limit(120s)
   tab = open_film([])
-  for minutes in 1..=201 {
-    tab.type("Slot", "{minutes}")
-    tab.press("enter")
-  }
+  for minutes in 1..=201 { enter(tab, "Slot", "{minutes}") }
 
   for _ in 0..200 { tab.click("Undo") }
   expect tab.value("Slot") == "1:00" and tab.is_disabled("Undo")
@@ -80,11 +78,9 @@ test "a change outlasts a crash, which loses the latest writes to the local area
 }
 
 test "a film that an earlier version saved is carried on" {
-  tab = open_blank_tab()
   scenes = `[{"id":3,"title":"Dawn","length":90,"is_lifted":true},{"id":4,"length":60}]`
   acts = `[{"id":1,"sequences":[{"id":2,"scenes":` + scenes + `}]}]`
-  tab.store(:local, "film", `{"title":"Older","slot":600,"acts":` + acts + `}`)
-  tab.visit("/")
+  tab = open_older_save(`{"title":"Older","slot":600,"acts":` + acts + `}`)
   expect end_time(tab) == "1:00" and tab.count(css(".alert")) == 0
   tab.click("Restore Dawn")
   tab.reload()
@@ -92,9 +88,7 @@ test "a film that an earlier version saved is carried on" {
 }
 
 test "an earlier version's film that can't be read is reported, and left where it is" {
-  tab = open_blank_tab()
-  tab.store(:local, "film", "torn")
-  tab.visit("/")
+  tab = open_older_save("torn")
   expect tab.has_text(css(".alert"), "couldn’t be read")
   tab.click("Lift The parish votes")
   expect tab.stored(:local, "film") == "torn" and tab.count(css(".alert")) == 0

@@ -1,6 +1,7 @@
 // The example in README.md, step by step.
 import test_tabs { css, open_tab }
-import ./reading { choose, end_time, lengths, notes_beside, tally }
+import ./testing/acting { choose, enter }
+import ./testing/reading { end_time, lengths, notes_beside, tally }
 
 with test_tabs
 
@@ -22,8 +23,7 @@ test "the sample comes down to its slot, with no notes left" {
   expect tally(tab)[..2] == ["57:10 running time", "5:10 to come out"]
 
   choose(tab, 300)
-  tab.type("Length", "13:30")
-  tab.press("enter")
+  enter(tab, "Length", "13:30")
   expect lengths(tab, [311, 312, 321, 322, 331, 332, 333])
     == ["2:10", "2:25", "1:12", "3:12", "1:34", "2:03", "0:54"]
   expect tally(tab) == ["52:00 running time", "0:00 to spare", "8:40 lifted", "0 margin notes"]

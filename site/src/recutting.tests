@@ -1,8 +1,10 @@
 // Recuts a film on the page and in a plain list of rows, and has the viewer watch after each step.
 import random
 import test_tabs { BrowserTab, css, wait }
-import ./rushes { Opening, Shot, open_film, rows_of }
-import ./viewer { Row, check_cards, check_paper, choose_row, end_of, entry, rows_where }
+import ./testing/acting { enter }
+import ./testing/opening { open_film }
+import ./testing/rushes { Opening, Shot, rows_of }
+import ./testing/viewer { Row, check_cards, check_paper, choose_row, end_of, entry, rows_where }
 
 with test_tabs
 
@@ -41,11 +43,6 @@ fn landings(rows: [Row], at: Int) -> List<Int> {
     above = if to == 0 { -1 } else { Int(after[to - 1].depth) }
     above >= Int(rows[at].depth) - 1 and end_of(after, to) == to + size
   })
-}
-
-fn enter(tab: BrowserTab, field: Str, words: Str) {
-  tab.type(field, words)
-  tab.press("enter")
 }
 
 fn reworded(was: [Text], from: Str, to: Str) -> List<Text> {

@@ -1,7 +1,8 @@
 // Compares the page with a viewer who simply watches the film from the start.
 import test_tabs { open_tab }
-import ./rushes { Shots, open_film, rows_of }
-import ./viewer { check_cards, check_paper, choose_row }
+import ./testing/opening { open_film }
+import ./testing/rushes { Shots, rows_of }
+import ./testing/viewer { check_cards, check_paper, choose_row }
 
 with test_tabs
 

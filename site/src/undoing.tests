@@ -1,6 +1,6 @@
 // Ctrl+Z in a card's fields. They're found on the page, so one that's added later is tried too.
 import test_tabs { BrowserTab, css, open_tab }
-import ./reading { choose }
+import ./testing/acting { choose, enter }
 
 with test_tabs
 
@@ -28,10 +28,7 @@ fn in_sight(tab: BrowserTab) -> List<Text> {
 
 // Takes something from each field, and leaves words in a scene's last.
 fn fill_in(tab: BrowserTab) {
-  for field in fields(tab) {
-    tab.type(field, "7:00")
-    tab.press("enter")
-  }
+  for field in fields(tab) { enter(tab, field, "7:00") }
 
   if tab.is_visible("Relies on") { tab.type("Relies on", "half a") }
   tab.focus("Add an act")

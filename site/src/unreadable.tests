@@ -1,6 +1,7 @@
 import test_tabs { BrowserTab, css, open_blank_tab, open_tab, role }
-import ./reading { end_time }
 import ./sample
+import ./testing/reading { end_time }
+import ./testing/storing { save_text_elsewhere }
 
 with test_tabs
 
@@ -31,7 +32,7 @@ test "a save that can't be read is given exactly, by its warning and then by the
   text = each("torn", "", "\u{feff} \{\"title\":  \"Café’s\"}\r\n")
   tab = open_tab("/")
   expect from_menu(tab) is none
-  tab.store(:unsent, "film", text)
+  save_text_elsewhere(tab, text)
   tab.reload()
   expect from_warning(tab) == text and from_menu(tab) == text
   tab.click("Lift The parish votes")
@@ -50,7 +51,7 @@ test "of several, the newest is given, starting with an earlier version's" {
     expect from_warning(tab) == "torn {number}"
     tab.click("Lift The parish votes")
     expect from_menu(tab) == "torn {number}"
-    tab.store(:unsent, "film", "torn {number + 1}")
+    save_text_elsewhere(tab, "torn {number + 1}")
     tab.reload()
   }
 }

@@ -1,10 +1,13 @@
 // Several tabs, when saves can fail.
 import random
 import test_tabs { BrowserTab, css, open_tab, wait }
-import ./reading { choose, drop_file, end_time, facts_of, says_dropped, titles }
-import ./rules/film { Film }
 import ./rules/saving
-import ./rushes { open_film }
+import ./testing/acting { choose, drop_file }
+import ./testing/opening { open_film }
+import ./testing/reading { end_time, facts_of, says_dropped, titles }
+import ./testing/storing {
+  click_unsaved, empty_film, has_saved, miss_a_change, save_text_elsewhere, saved_text,
+}
 
 with test_tabs
 
@@ -16,9 +19,7 @@ const offer = "Download"
 test "the saved film wins, and the tab that couldn't save offers its own as a download" {
   set_time_limit(120s)
   tab = open_tab("/")
-  tab.set_storage_full(true)
-  tab.click("Add a scene to Easter")
-  tab.set_storage_full(false)
+  click_unsaved(tab, "Add a scene to Easter")
   other = open_tab("/")
   choose(other, 222)
   other.type("Title", "Theirs")
@@ -43,9 +44,7 @@ test "the saved film wins, and the tab that couldn't save offers its own as a do
 // Otherwise a title's first letter would bring in their film, and the rest would go to their scene.
 test "a tab that's awake shows the other's film before anything more is typed" {
   tab = open_tab("/")
-  tab.set_storage_full(true)
-  tab.click("Add a scene to Easter")
-  tab.set_storage_full(false)
+  click_unsaved(tab, "Add a scene to Easter")
   other = open_tab("/")
   other.click("Add a scene to Holy Week")
   other.type("Title", "Theirs")
@@ -55,13 +54,11 @@ test "a tab that's awake shows the other's film before anything more is typed" {
 
 test "one that slept through the save gives way at its next change, or at Undo" {
   tab = open_tab("/")
-  tab.set_storage_full(true)
-  tab.click("Add a scene to Easter")
-  tab.set_storage_full(false)
-  theirs = saving.write(Film { title: "Theirs", slot: 60, acts: [] })
-  tab.store(:unsent, "film", theirs, is_heard: false)
+  click_unsaved(tab, "Add a scene to Easter")
+  theirs = empty_film("Theirs")
+  miss_a_change(tab, theirs)
   tab.click(each("Lift Nia tells Col", "Undo"))
-  expect shown(tab) == "Theirs" and tab.stored(:unsent, "film") == theirs and says_dropped(tab)
+  expect shown(tab) == "Theirs" and has_saved(tab, theirs) and says_dropped(tab)
   expect rescued(tab) == "Harrow & Sons"
 }
 
@@ -88,9 +85,7 @@ test "the offer stays in sight on a phone, through later changes and a download"
   set_time_limit(120s)
   (tab, other) = (open_tab("/"), open_tab("/"))
   tab.resize(360, 740)
-  tab.set_storage_full(true)
-  tab.click("Lift The parish votes")
-  tab.set_storage_full(false)
+  click_unsaved(tab, "Lift The parish votes")
   other.click("Lift The bank says no")
   tab.press_in("Lift Nia tells Col", "enter")
   expect end_time(tab) == "58:25" and end_time(other) == "58:25" and not says_dropped(tab)
@@ -105,10 +100,8 @@ test "work goes on if the save has been cleared, or can't be read and so is set 
   text: Text? = each(none, some("torn"))
   tab = open_tab("/")
   tab.click("Lift The parish votes")
-  tab.set_storage_full(true)
-  tab.click("Lift A short history of bronze")
-  tab.set_storage_full(false)
-  tab.store(:unsent, "film", text)
+  click_unsaved(tab, "Lift A short history of bronze")
+  save_text_elsewhere(tab, text)
   tab.click("Lift The bank says no")
   expect not tab.is_visible(warning) and tab.stored(:unsent, "film.unread") == text
   tab.reload()
@@ -119,7 +112,7 @@ test "work goes on if the save has been cleared, or can't be read and so is set 
 fn shown(tab: BrowserTab) -> Text { tab.value("Title") }
 
 fn saved(tab: BrowserTab) -> Text {
-  saving.parse(tab.stored(:unsent, "film") else return "Rushes")?.title else "unreadable"
+  saving.parse(saved_text(tab) else return "Rushes")?.title else "unreadable"
 }
 
 // Takes the download that's offered, if there is one.
@@ -155,12 +148,7 @@ test "no tab writes over a save that it hasn't shown, or drops unsaved work with
         for any_tab in tabs { any_tab.set_storage_full(is_full) }
       }
       :unheard_save if is_full => {}
-      :unheard_save => tab.store(
-        :unsent,
-        "film",
-        saving.write(Film { title, slot: 60, acts: [] }),
-        is_heard: false,
-      )
+      :unheard_save => miss_a_change(tab, empty_film(title))
     }
 
     is_request = step is :retitle | :undo | :redo

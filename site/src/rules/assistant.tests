@@ -14,7 +14,7 @@ import ./outlines { sketched }
 import ./saving
 import ./scene { running_time }
 import ./sharing
-import ../viewer { clock, share }
+import ../testing/viewer { clock, share }
 
 // A line of the paper. `lift` is none while a scene plays, and for a heading.
 data Row { id: Int, under: Int?, length: Int? = none, lift: Int? = none }

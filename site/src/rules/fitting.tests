@@ -1,5 +1,5 @@
 import ./outlines { sketched }
-import ../viewer { share }
+import ../testing/viewer { share }
 
 fn lengths_after(sketch: Str, id: Int, length: Seconds) -> List<Int> {
   var outline = sketched(sketch)

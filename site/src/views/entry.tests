@@ -1,5 +1,5 @@
 import test_tabs { BrowserTab, css, open_tab }
-import ../reading { choose }
+import ../testing/acting { choose }
 
 with test_tabs
 

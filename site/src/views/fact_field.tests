@@ -1,11 +1,10 @@
 import test_tabs { BrowserTab, css, open_tab, role }
-import ../reading { choose }
-import ../rushes { Shot, open_film, rows_of }
-import ../viewer { choose_row }
+import ../testing/acting { choose }
+import ../testing/opening { open_small_film }
+import ../testing/reading { chips }
+import ../testing/viewer { choose_row }
 
 with test_tabs
-
-fn chips(tab: BrowserTab) -> List<Text> { tab.texts(css(".fact-field:has(#relies-on) .chip i")) }
 
 type Stroke = letter | backspace | click | down | up | enter | escape | leave_and_return
 
@@ -66,8 +65,7 @@ fn highlighted(tab: BrowserTab) -> Text {
 test "after any three strokes and Enter, the scene has just the facts that were typed or picked" {
   set_time_limit(5m)
   first = each(Stroke.all)
-  only = Shot { opens: :nothing, length: 60, is_lifted: false, reveals: 7, needs: 0 }
-  var editor = Editor { tab: open_film(rows_of([only])) }
+  var editor = Editor { tab: open_small_film(reveals: [7]) }
   editor.open_card()
   for second in Stroke.all {
     for third in Stroke.all {

@@ -1,5 +1,6 @@
 import test_tabs { css, open_tab }
-import ../reading { ask_for_another, drop_file, end_time, tally, titles }
+import ../testing/acting { ask_for_another, download_film, drop_file, enter, start_blank }
+import ../testing/reading { end_time, tally, titles }
 
 with test_tabs
 
@@ -7,8 +8,7 @@ test "a downloaded film opens the same in another browser" {
   set_time_limit(120s)
   tab = open_tab("/")
   tab.click("Lift The parish votes")
-  tab.click("Menu")
-  tab.click("Download this film")
+  download_film(tab)
   expect tab.downloads().map(file => file.name) == ["Harrow & Sons.json"]
   other = open_tab("/", browser: "other")
   drop_file(other, tab.downloads()[0].body)
@@ -25,8 +25,7 @@ test "a file that isn't an outline changes nothing" {
 
 test "a blank outline can be emptied altogether, and the sample brought back" {
   tab = open_tab("/")
-  ask_for_another(tab)
-  tab.click("Start a blank outline")
+  start_blank(tab)
   expect titles(tab) == ["Untitled scene"]
   expect tab.has_text(css("aside"), "There are no facts yet.")
   tab.click(css(".is-act .entry"))
@@ -67,14 +66,12 @@ test "a file's two spellings of a fact stay apart, until they're merged in the i
 test "a blank outline can come down to a slot of 0:00, and is downloaded with no title" {
   set_time_limit(120s)
   tab = open_tab("/")
-  ask_for_another(tab)
-  tab.click("Start a blank outline")
-  tab.type("Slot", "0")
-  tab.press("enter")
+  start_blank(tab)
+  enter(tab, "Slot", "0")
   expect tally(tab)[1] == "1:00 to come out" and tab.count(css(".clip")) == 1
   tab.click("Lift Untitled scene")
   expect tally(tab)[..3] == ["0:00 running time", "0:00 to spare", "1:00 lifted"]
   expect tab.count(css(".clip")) == 0 and tab.texts(css(".reel .slot")) == ["0:00 slot"]
-  for button in ["Menu", "Download this film"] { tab.click(button) }
+  download_film(tab)
   expect tab.downloads().map(file => file.name) == ["Untitled film.json"]
 }

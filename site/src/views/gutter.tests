@@ -1,5 +1,6 @@
 import test_tabs { BrowserTab, css, open_tab }
-import ../reading { choose, titles }
+import ../testing/acting { choose }
+import ../testing/reading { titles }
 
 with test_tabs
 

@@ -1,5 +1,5 @@
 import test_tabs { css, open_tab, role }
-import ../reading { choose }
+import ../testing/acting { choose }
 
 with test_tabs
 

@@ -1,13 +1,13 @@
 import test_tabs { BrowserTab, open_tab }
-import ../rushes { Shot, open_film, rows_of }
-import ../viewer { choose_row }
+import ../testing/acting { enter }
+import ../testing/opening { open_small_film }
+import ../testing/viewer { choose_row }
 
 with test_tabs
 
 fn reword_by_keys(tab: BrowserTab, from: Str, to: Str) {
   tab.press_in("Reword: {from}", "enter")
-  tab.type("Wording", to)
-  tab.press("enter")
+  enter(tab, "Wording", to)
 }
 
 test "the focus stays on a fact that's reworded, and then follows it into a merge" {
@@ -22,8 +22,7 @@ test "the focus stays on a fact that's reworded, and then follows it into a merg
 test "from any list, the focus goes to whatever fact a rewording leaves" {
   set_time_limit(120s)
   (chosen, from) = (each(none, some(2), some(3)), each("fact 1", "fact 4"))
-  first = Shot { opens: :nothing, length: 60, is_lifted: false, reveals: 3, needs: 0 }
-  tab = open_film(rows_of([first, Shot { ..first, reveals: 4 }]))
+  tab = open_small_film(reveals: [3, 4])
   if chosen is some(row) { choose_row(tab, row) }
   for to in ["fact 1", "fact 2", "fact 4", "a new fact"] {
     reword_by_keys(tab, from, to)

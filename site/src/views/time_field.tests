@@ -1,5 +1,8 @@
-import test_tabs { css, open_blank_tab, open_tab }
-import ../reading { choose, lengths, says_dropped }
+import test_tabs { css, open_tab }
+import ../testing/acting { choose, enter, hold_by_finger }
+import ../testing/opening { open_touch_screen }
+import ../testing/reading { lengths, says_dropped }
+import ../testing/storing { saved_text }
 
 with test_tabs
 
@@ -18,17 +21,14 @@ const finished: List<Text> = [
 test "unless it's being typed in, the field follows its heading, and leaving it changes nothing" {
   set_time_limit(120s)
   (keys, is_dragged) = (each(finished), each(false, true))
-  tab = open_blank_tab()
-  if is_dragged { tab.add_touch_screen() }
-  tab.visit("/")
+  tab = if is_dragged { open_touch_screen() } else { open_tab("/") }
   tab.press_in(css("#entry-110"), "enter")
   for key in keys.words() { tab.press_in("Length", key) }
   entered = tab.value("Length")
 
   // Neither of these takes the focus from the field.
   if is_dragged {
-    tab.finger_down(css("#line-113 .grip"), 10.0, 10.0)
-    tab.finger_move(css("#line-113 .grip"), 10.0, 100.0)
+    hold_by_finger(tab, 113, 90.0)
     tab.finger_up()
   } else {
     open_tab("/").click("Lift The parish votes")
@@ -36,16 +36,15 @@ test "unless it's being typed in, the field follows its heading, and leaving it 
 
   expect tab.is_focused("Length") and tab.value("Length") != entered
   expect lengths(tab, [110]) == [tab.value("Length")] and tab.count(css(".refusal")) == 0
-  saved = tab.stored(:unsent, "film")
+  saved = saved_text(tab)
   tab.press("escape")
-  expect tab.stored(:unsent, "film") == saved and not says_dropped(tab)
+  expect saved_text(tab) == saved and not says_dropped(tab)
 }
 
 test "a slot that's refused doesn't pass to a scene's Length, or come back with its card" {
   set_time_limit(120s)
   tab = open_tab("/")
-  tab.type("Slot", "4:5")
-  tab.press("enter")
+  enter(tab, "Slot", "4:5")
   expect tab.texts(css(".refusal")) == ["Write it like 3:20. It’s still 52:00."]
   choose(tab, 111)
   expect tab.value("Length") == "2:10" and tab.count(css(".refusal")) == 0

@@ -1,8 +1,6 @@
 // Generated films, for the tests that compare the page with the plain viewer.
-import test_tabs { BrowserTab, open_blank_tab }
-import ./rules/film { Act, Film, Sequence }
-import ./rules/saving
-import ./rules/scene { Scene }
+import ../rules/film { Act, Film, Sequence }
+import ../rules/scene { Scene }
 import ./viewer { Row }
 
 // There are only three facts, so that scenes often share them.
@@ -39,7 +37,7 @@ pub fn rows_of(shots: [Shot]) -> List<Row> {
   rows
 }
 
-fn assembled(rows: [Row]) -> Film {
+pub fn assembled(rows: [Row]) -> Film {
   var acts = List<Act>()
   for id, row in rows {
     if row.depth == :act {
@@ -64,12 +62,4 @@ fn assembled(rows: [Row]) -> Film {
   }
 
   Film { title: "Rushes", slot: 600, acts }
-}
-
-// A test can't write to :unsent before the page opens, so the film comes as an earlier version's.
-pub fn open_film(rows: [Row]) -> BrowserTab {
-  tab = open_blank_tab()
-  tab.store(:local, "film", saving.write(assembled(rows)))
-  tab.visit("/")
-  tab
 }
