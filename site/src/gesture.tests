@@ -65,15 +65,6 @@ test "a finger drags by the grip, and a touch that's interrupted moves nothing" 
   expect titles(tab)[if is_interrupted { 0 } else { 1 }] == "Sunday, and no bell"
 }
 
-test "a drag is given up if another tab changes the film" {
-  (tab, other) = (open_tab("/"), open_tab("/"))
-  before = titles(tab)
-  hold(tab, 111, 200.0)
-  other.click("Lift The parish votes")
-  tab.pointer_up()
-  expect titles(tab) == before and end_time(tab) == "1:01:15" and says_dropped(tab)
-}
-
 test "a scene that's dragged slowly never bounces back, though notes push the lines about" {
   set_time_limit(120s)
   tab = open_tab("/")

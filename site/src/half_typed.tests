@@ -1,8 +1,8 @@
-// Words and times that are still in their fields when their part goes.
-import test_tabs { BrowserTab, css, open_tab }
+// Words and times that are still in their fields, when their card closes or their part goes.
+import test_tabs { BrowserTab, css, open_tab, role }
 import ./rules/film { Film }
 import ./sample
-import ./testing/acting { choose, download_film, drop_file, enter, start_blank }
+import ./testing/acting { choose, delete_scene, download_film, drop_file, enter, start_blank }
 import ./testing/opening { open_after_twin, twin }
 import ./testing/reading { facts_of, lengths, notes_beside, says_dropped, titles }
 import ./testing/storing {
@@ -102,18 +102,6 @@ test "whatever takes a part away, nothing that was typed for it is taken by anot
   expect tab.is_enabled("Redo") == (upset == :undone)
 }
 
-test "Ctrl+Z doesn't carry what a field held over to the film that replaces its own" {
-  set_time_limit(120s)
-  field = each("Title", "Length", "Reveals")
-  tab = open_after_twin(3)
-  tab.type(field, "5:0")
-  tab.press("tab")
-  tab.press_in(field, "x")
-  save_elsewhere(tab, twin())
-  for key in ["ctrl+z", "escape"] { tab.press(key) }
-  expect has_saved(tab, twin())
-}
-
 test "an Undo or a Redo that leaves a part in its film leaves what was typed for it too" {
   set_time_limit(120s)
   ((card, field, text), buttons) = (each(drafts), each("Undo", "Undo Redo"))
@@ -185,4 +173,99 @@ test "one new fact that's left in both fields is noted in one spelling, as one s
   expect tab.is_visible("3 margin notes")
   tab.click("Undo")
   expect facts_of(tab, 222) == [] and tab.is_disabled("Undo")
+}
+
+test "a card that another tab takes away is reported only if it had words to note" {
+  set_time_limit(120s)
+  has_words = each(false, true)
+  (tab, other) = (open_tab("/"), open_tab("/"))
+  choose(tab, 222)
+  if has_words { tab.type("Reveals", "bronze rings") }
+  delete_scene(other, 222)
+  expect tab.count(css(".selection")) == 0 and says_dropped(tab) == has_words
+}
+
+test "what the editor's own change cuts short isn't blamed on another tab" {
+  set_time_limit(120s)
+  (tab, other) = (open_tab("/"), open_tab("/"))
+  other.click("Lift The parish votes")
+  tab.click("Add a scene to The Pour")
+  tab.type("Reveals", "bronze rings")
+  tab.click("Undo")
+  expect not says_dropped(tab)
+}
+
+test "words that were left on a scene that has gone don't pass to a new one with its id" {
+  tab = open_tab("/")
+  tab.click("Add a scene to The Pour")
+  tab.type("Reveals", "bronze rings")
+  tab.click("Undo")
+  tab.click("Add a scene to The Pour")
+  tab.click("Close")
+  expect tab.count(css(".index li")) == 12
+}
+
+test "half a fact doesn't follow the editor to another scene" {
+  tab = open_tab("/")
+  choose(tab, 111)
+  tab.type("Reveals", "the verger")
+  choose(tab, 112)
+  expect tab.value("Reveals") == ""
+}
+
+test "a fact that's left in its field isn't lost when the editor goes on to the next scene" {
+  tab = open_tab("/")
+  choose(tab, 221)
+  tab.type("Relies on", "Col has come back")
+  tab.press("tab")
+  choose(tab, 222)
+  expect notes_beside(tab, 221).first() == "Not yet told: Col has come back"
+}
+
+type WayOut = close | escape | another_line | next_note | add_a_scene
+
+test "however a card closes, its scene gets what was left in each field, and no other does" {
+  set_time_limit(120s)
+  way_out = each(WayOut.close, :escape, :another_line, :next_note, :add_a_scene)
+  tab = open_tab("/")
+  others = css(".line:not(#line-222) .gloss > span")
+  before = tab.texts(others)
+  choose(tab, 222)
+  tab.type("Reveals", "bronze rings.")
+  tab.type("Relies on", "COL has come back")
+  match way_out {
+    :close => tab.click("Close")
+    :escape => tab.press_in("Title", "escape")
+    :another_line => choose(tab, 223)
+    :next_note => tab.press_in("Delete", "n")
+    :add_a_scene => tab.press_in("Add a scene after", "enter")
+  }
+
+  choose(tab, 221)
+  expect facts_of(tab, 222) == ["reveals bronze rings", "relies on Col has come back"]
+  expect tab.texts(others) == before
+}
+
+test "words that only served to find a fact, or were rubbed out, aren't noted" {
+  tab = open_tab("/")
+  choose(tab, 222)
+  tab.type("Reveals", "x")
+  tab.press("backspace")
+  tab.type("Relies on", "debt")
+  tab.click(role(:option, "the foundry is in debt"))
+  choose(tab, 221)
+  expect facts_of(tab, 222) == ["relies on the foundry is in debt"]
+}
+
+test "Escape gives up a search, and leaves the card open with what's in its other field" {
+  closes_by_escape = each(false, true)
+  tab = open_tab("/")
+  choose(tab, 222)
+  tab.type("Reveals", "bronze rings")
+  tab.type("Relies on", "debt")
+  tab.press("escape")
+  expect (tab.value("Reveals"), tab.value("Relies on")) == ("bronze rings", "")
+  if closes_by_escape { tab.press("escape") } else { tab.click("Close") }
+  expect facts_of(tab, 222) == ["reveals bronze rings"]
+  expect tab.is_visible("2 margin notes") and tab.count(css(".selection")) == 0
 }

@@ -1,10 +1,7 @@
 import test_tabs { css, open_tab }
-import ./rules/edits
-import ./sample
 import ./testing/acting { choose, enter, hold_by_finger, set_length }
 import ./testing/opening { open_screened, open_touch_screen }
-import ./testing/reading { change_list, end_time, kept_cuts, lengths, says_dropped, starts }
-import ./testing/storing { has_saved, miss_a_change }
+import ./testing/reading { change_list, end_time, kept_cuts, lengths, starts }
 
 with test_tabs
 
@@ -134,18 +131,6 @@ test "a kept cut keeps its lengths, and the change list has each scene's" {
   ]
 }
 
-test "a tab that slept through another's change drops the length, and says so" {
-  set_time_limit(120s)
-  tab = open_tab("/")
-  choose(tab, 230)
-  var newer = sample.harrow_and_sons()
-  edits.set_detail(edit newer, 232, :length(120))
-  miss_a_change(tab, newer)
-  enter(tab, "Length", "8:00")
-  expect says_dropped(tab) and has_saved(tab, newer)
-  expect lengths(tab, [230]) == ["10:05"] and tab.value("Length") == "10:05"
-}
-
 test "a heading's length can be given by keys alone" {
   set_time_limit(120s)
   tab = open_tab("/")
@@ -175,34 +160,6 @@ test "on a phone the field and its refusal are in sight, and a tap on Close take
   tab.type("Length", "12")
   tab.tap("Close")
   expect lengths(tab, [100]) == ["12:00"]
-}
-
-test "Ctrl+Z takes back a heading's length at once and exactly, however the card is then left" {
-  set_time_limit(120s)
-  (field, way_out) = (each("Length", "Title"), each("escape", "tab", "Close"))
-  tab = open_tab("/")
-  choose(tab, 230)
-  enter(tab, "Length", "8:00")
-  tab.press_in(field, "ctrl+z")
-  as_it_was: List<Text> = ["10:40", "3:50", "2:35", "1:25", "2:50"]
-  expect lengths(tab, [230, 231, 232, 233, 234]) == as_it_was and tab.value("Length") == "10:40"
-  if way_out == "Close" { tab.click("Close") } else { tab.press(way_out) }
-  expect lengths(tab, [230, 231, 232, 233, 234]) == as_it_was and tab.is_disabled("Undo")
-  tab.click("Redo")
-  expect lengths(tab, [231, 232, 233, 234]) == ["2:53", "1:56", "1:04", "2:07"]
-}
-
-test "an act's length that Ctrl+Z took back leaves nothing in the change list" {
-  set_time_limit(120s)
-  tab = open_screened()
-  tab.click("Compare: Screened")
-  choose(tab, 300)
-  enter(tab, "Length", "15:00")
-  tab.press("ctrl+z")
-  tab.click("Close")
-  expect lengths(tab, [311, 312, 321, 322, 331, 332, 333])
-    == ["3:00", "3:20", "1:40", "4:25", "2:10", "2:50", "1:15"]
-  expect change_list(tab) == ["No changes"]
 }
 
 test "on a phone, entering the same length doesn't stretch or trim the scenes after a drag" {

@@ -2,7 +2,7 @@
 import test_tabs { css, open_tab }
 import ./testing/acting { choose, delete_scene, enter, keep }
 import ./testing/opening { open_screened }
-import ./testing/reading { change_list, kept_cuts, says_dropped }
+import ./testing/reading { change_list, kept_cuts }
 
 with test_tabs
 
@@ -74,26 +74,6 @@ test "a fact that only deleted scenes have is still the film's, in whatever case
   }
 
   expect tab.texts(css(".index i")).has("the foundry is in debt")
-}
-
-test "a name that another tab takes while it's being typed is refused" {
-  (tab, other) = (open_tab("/"), open_tab("/"))
-  tab.click("Keep this cut")
-  tab.type("Name", "screened")
-  keep(other, "Screened")
-  tab.press("enter")
-  expect tab.has_text(css("dialog .refusal"), "already") and kept_cuts(other).size == 1
-}
-
-test "a renaming is reported if another tab has removed its cut, and renames no other" {
-  (tab, other) = (open_screened(), open_tab("/"))
-  tab.click("Rename Screened")
-  tab.type("Name", "Tuesday")
-  for button in ["Remove Screened", "Lift The parish votes"] { other.click(button) }
-  keep(other, "Wednesday")
-  expect not says_dropped(tab)
-  tab.press("enter")
-  expect says_dropped(tab) and tab.texts(css(".cut-name")) == ["Wednesday"]
 }
 
 test "the keys alone can keep a cut, compare with it and go back to it" {

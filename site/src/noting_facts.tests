@@ -55,88 +55,6 @@ test "taking a fact off the scene that reveals it brings notes to those that nee
   expect notes_beside(tab, 223) == ["Not yet told: the foundry is in debt", "No scene reveals it."]
 }
 
-test "half a fact doesn't follow the editor to another scene" {
-  tab = open_tab("/")
-  choose(tab, 111)
-  tab.type("Reveals", "the verger")
-  choose(tab, 112)
-  expect tab.value("Reveals") == ""
-}
-
-test "a fact that's left in its field isn't lost when the editor goes on to the next scene" {
-  tab = open_tab("/")
-  choose(tab, 221)
-  tab.type("Relies on", "Col has come back")
-  tab.press("tab")
-  choose(tab, 222)
-  expect notes_beside(tab, 221).first() == "Not yet told: Col has come back"
-}
-
-type WayOut = close | escape | another_line | next_note | add_a_scene
-
-test "however a card closes, its scene gets what was left in each field, and no other does" {
-  set_time_limit(120s)
-  way_out = each(WayOut.close, :escape, :another_line, :next_note, :add_a_scene)
-  tab = open_tab("/")
-  others = css(".line:not(#line-222) .gloss > span")
-  before = tab.texts(others)
-  choose(tab, 222)
-  tab.type("Reveals", "bronze rings.")
-  tab.type("Relies on", "COL has come back")
-  match way_out {
-    :close => tab.click("Close")
-    :escape => tab.press_in("Title", "escape")
-    :another_line => choose(tab, 223)
-    :next_note => tab.press_in("Delete", "n")
-    :add_a_scene => tab.press_in("Add a scene after", "enter")
-  }
-
-  choose(tab, 221)
-  expect facts_of(tab, 222) == ["reveals bronze rings", "relies on Col has come back"]
-  expect tab.texts(others) == before
-}
-
-test "words that only served to find a fact, or were rubbed out, aren't noted" {
-  tab = open_tab("/")
-  choose(tab, 222)
-  tab.type("Reveals", "x")
-  tab.press("backspace")
-  tab.type("Relies on", "debt")
-  tab.click(role(:option, "the foundry is in debt"))
-  choose(tab, 221)
-  expect facts_of(tab, 222) == ["relies on the foundry is in debt"]
-}
-
-test "words that were left on a scene that has gone don't pass to a new one with its id" {
-  tab = open_tab("/")
-  tab.click("Add a scene to The Pour")
-  tab.type("Reveals", "bronze rings")
-  tab.click("Undo")
-  tab.click("Add a scene to The Pour")
-  tab.click("Close")
-  expect tab.count(css(".index li")) == 12
-}
-
-test "a fact is reworded in every scene at once, but never to nothing" {
-  tab = open_tab("/")
-  tab.click("Reword: Martin is going deaf")
-  enter(tab, "Wording", " ")
-  expect tab.is_disabled(css("dialog .primary"))
-  enter(tab, "Wording", "Martin can’t hear")
-  expect notes_beside(tab, 233)
-    == ["Not yet told: Martin can’t hear", "“The hearing test” comes later, at 42:30."]
-  expect tab.count(css(".note")) == 2 and tab.count(css("dialog")) == 0
-}
-
-test "rewording a fact as another merges the two" {
-  tab = open_tab("/")
-  tab.click("Reword: Martin is going deaf")
-  tab.type("Wording", "The new bell is out of tune")
-  tab.click("Merge")
-  expect tab.texts(css("#line-233 .gloss")) == ["relies on the new bell is out of tune"]
-  expect notes_beside(tab, 233) == [] and tab.count(css(".index li")) == 11
-}
-
 test "a new fact isn't mistaken for an old one that has the same words in it" {
   tab = open_tab("/")
   choose(tab, 222)
@@ -189,17 +107,4 @@ test "Enter in an empty field notes nothing, until the arrows have moved to a fa
   expect facts_of(tab, 222) == [] and tab.is_disabled("Undo")
   for key in ["down", "down", "down", "down", "enter"] { tab.press(key) }
   expect facts_of(tab, 222) == ["relies on the foundry is in debt"]
-}
-
-test "Escape gives up a search, and leaves the card open with what's in its other field" {
-  closes_by_escape = each(false, true)
-  tab = open_tab("/")
-  choose(tab, 222)
-  tab.type("Reveals", "bronze rings")
-  tab.type("Relies on", "debt")
-  tab.press("escape")
-  expect (tab.value("Reveals"), tab.value("Relies on")) == ("bronze rings", "")
-  if closes_by_escape { tab.press("escape") } else { tab.click("Close") }
-  expect facts_of(tab, 222) == ["reveals bronze rings"]
-  expect tab.is_visible("2 margin notes") and tab.count(css(".selection")) == 0
 }

@@ -1,5 +1,6 @@
 import test_tabs { BrowserTab, css, open_blank_tab, open_tab, role }
 import ./sample
+import ./testing/opening { open_older_save }
 import ./testing/reading { end_time }
 import ./testing/storing { save_text_elsewhere }
 
@@ -73,4 +74,20 @@ test "an open menu follows what another tab does to the text" {
   expect tab.is_visible(offer)
   tab.store(:unsent, "film.unread", none)
   expect not tab.is_visible(offer)
+}
+
+test "a saved film that can't be read is reported, and kept aside" {
+  tab = open_tab("/")
+  save_text_elsewhere(tab, "torn")
+  tab.reload()
+  expect tab.has_text(css(".alert"), "couldn’t be read")
+  tab.click("Lift The parish votes")
+  expect tab.stored(:unsent, "film.unread") == "torn"
+}
+
+test "an earlier version's film that can't be read is reported, and left where it is" {
+  tab = open_older_save("torn")
+  expect tab.has_text(css(".alert"), "couldn’t be read")
+  tab.click("Lift The parish votes")
+  expect tab.stored(:local, "film") == "torn" and tab.count(css(".alert")) == 0
 }

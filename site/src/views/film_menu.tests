@@ -1,6 +1,7 @@
 import test_tabs { css, open_tab }
 import ../testing/acting { ask_for_another, download_film, drop_file, enter, start_blank }
-import ../testing/reading { end_time, tally, titles }
+import ../testing/opening { open_screened }
+import ../testing/reading { end_time, kept_cuts, tally, titles }
 
 with test_tabs
 
@@ -74,4 +75,24 @@ test "a blank outline can come down to a slot of 0:00, and is downloaded with no
   expect tab.count(css(".clip")) == 0 and tab.texts(css(".reel .slot")) == ["0:00 slot"]
   download_film(tab)
   expect tab.downloads().map(file => file.name) == ["Untitled film.json"]
+}
+
+test "another film takes the place of the kept cuts too, until Undo" {
+  tab = open_screened()
+  ask_for_another(tab)
+  expect tab.has_text(css("dialog"), "“Harrow & Sons” and its kept cuts. To keep that")
+  tab.click("Cancel")
+  drop_file(tab, `{"title":"Older","slot":600,"acts":[{"id":1}]}`)
+  expect tab.texts(css("h1")) == ["Older"] and kept_cuts(tab) == []
+  tab.click("Undo")
+  expect kept_cuts(tab).size == 1
+}
+
+test "a file with a kept cut that can't be read changes nothing" {
+  tab = open_screened()
+  cuts = `[{"id":1,"name":"Torn","acts":[{"id":9,"sequences":[]}]}]`
+  drop_file(tab, `{"title":"Other","slot":600,"acts":[{"id":1}],"cuts":` + cuts + `}`)
+  expect tab.has_text(css(".refusal"), "film.json couldn’t be read")
+  tab.click("Cancel")
+  expect kept_cuts(tab) == ["Screened, 1:04:00, 2 margin notes, on the paper"]
 }

@@ -1,6 +1,7 @@
-import test_tabs { BrowserTab, open_tab }
+import test_tabs { BrowserTab, css, open_tab }
 import ../testing/acting { enter }
 import ../testing/opening { open_small_film }
+import ../testing/reading { notes_beside }
 import ../testing/viewer { choose_row }
 
 with test_tabs
@@ -31,4 +32,24 @@ test "from any list, the focus goes to whatever fact a rewording leaves" {
     expect tab.is_focused("Reword: {to}")
     tab.press("ctrl+z")
   }
+}
+
+test "a fact is reworded in every scene at once, but never to nothing" {
+  tab = open_tab("/")
+  tab.click("Reword: Martin is going deaf")
+  enter(tab, "Wording", " ")
+  expect tab.is_disabled(css("dialog .primary"))
+  enter(tab, "Wording", "Martin can’t hear")
+  expect notes_beside(tab, 233)
+    == ["Not yet told: Martin can’t hear", "“The hearing test” comes later, at 42:30."]
+  expect tab.count(css(".note")) == 2 and tab.count(css("dialog")) == 0
+}
+
+test "rewording a fact as another merges the two" {
+  tab = open_tab("/")
+  tab.click("Reword: Martin is going deaf")
+  tab.type("Wording", "The new bell is out of tune")
+  tab.click("Merge")
+  expect tab.texts(css("#line-233 .gloss")) == ["relies on the new bell is out of tune"]
+  expect notes_beside(tab, 233) == [] and tab.count(css(".index li")) == 11
 }

@@ -1,7 +1,7 @@
 import test_tabs { css, open_tab }
 import ../testing/acting { choose, enter, hold_by_finger }
 import ../testing/opening { open_touch_screen }
-import ../testing/reading { lengths, says_dropped }
+import ../testing/reading { end_time, lengths, says_dropped, titles }
 import ../testing/storing { saved_text }
 
 with test_tabs
@@ -51,4 +51,53 @@ test "a slot that's refused doesn't pass to a scene's Length, or come back with 
   tab.click("Close")
   expect tab.value("Slot") == "52:00" and tab.count(css(".refusal, .toast")) == 0
   expect tab.is_disabled("Undo")
+}
+
+test "a length that can't be read changes nothing, and says so" {
+  tab = open_tab("/")
+  choose(tab, 111)
+  enter(tab, "Length", "2:75")
+  expect tab.has_text(css(".refusal"), "still 2:10") and end_time(tab) == "1:04:00"
+  enter(tab, "Length", "3")
+  expect tab.count(css(".refusal")) == 0
+  expect tab.value("Length") == "3:00" and end_time(tab) == "1:04:50"
+}
+
+test "Escape closes the card with the length that was typed, as it does with the title" {
+  tab = open_tab("/")
+  choose(tab, 111)
+  tab.type("Title", "Silence")
+  tab.type("Length", "3:10")
+  tab.press("escape")
+  expect titles(tab)[0] == "Silence" and end_time(tab) == "1:05:00"
+}
+
+test "the length on the card follows Undo, though a slip was typed and rubbed out" {
+  tab = open_tab("/")
+  choose(tab, 111)
+  tab.type("Length", "3:00")
+  for key in ["enter", "5", "backspace"] { tab.press(key) }
+  tab.click("Undo")
+  expect tab.value("Length") == "2:10"
+}
+
+test "a time is taken however its field is left, and the field then follows the film" {
+  set_time_limit(120s)
+  (field, way_out, has_slip) =
+    (each("Length", "Slot"), each("enter", "tab", "shift+tab", "escape"), each(false, true))
+  tab = open_tab("/")
+  if field == "Length" { tab.press_in(css("#entry-111"), "enter") }
+  before = tab.value(field)
+  tab.type(field, "7")
+  tab.press(way_out)
+  expect tab.is_visible(if field == "Length" { "16:50 to come out" } else { "57:00 to come out" })
+
+  if not tab.is_visible(field) { tab.press_in(css("#entry-111"), "enter") }
+  expect tab.value(field) == "7:00"
+  if has_slip {
+    for key in ["end", "5", "backspace"] { tab.press_in(field, key) }
+  }
+
+  tab.click("Undo")
+  expect tab.value(field) == before and tab.is_visible("12:00 to come out")
 }

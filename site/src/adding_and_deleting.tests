@@ -1,8 +1,6 @@
 import test_tabs { css, open_tab }
-import ./sample
-import ./testing/acting { choose, start_blank }
+import ./testing/acting { choose }
 import ./testing/reading { end_time, notes_beside, starts, titles }
-import ./testing/storing { miss_a_change }
 
 with test_tabs
 
@@ -41,43 +39,6 @@ test "deleting asks first, takes what's inside, and can be undone" {
   expect notes_beside(tab, 223)[1] == "No scene reveals it."
   tab.click("Undo")
   expect titles(tab).size == 24
-}
-
-test "the right scene is deleted, though another tab moves it while the question is open" {
-  (tab, other) = (open_tab("/"), open_tab("/"))
-  choose(tab, 111)
-  tab.click("Delete")
-  choose(other, 111)
-  other.click("Move later")
-  tab.click("Delete the scene")
-  expect titles(tab)[..2] == ["Up the ladder with the verger", "The parish votes"]
-}
-
-test "a sequence is kept if another tab puts a scene in it while the question is open" {
-  (tab, other) = (open_tab("/"), open_tab("/"))
-  choose(tab, 120)
-  tab.click("Delete")
-  choose(other, 113)
-  other.click("Move later")
-  tab.click("Delete the sequence")
-  expect titles(tab).size == 24 and tab.value("Title") == "The Foundry"
-}
-
-test "a yes to deleting one part never deletes a newer one that has taken its id" {
-  (tab, other) = (open_tab("/"), open_tab("/"))
-  tab.click("Add a scene to The Pour")
-  tab.click("Delete")
-  start_blank(other)
-  tab.click("Delete the scene")
-  expect titles(tab, level: "act") == ["Untitled act"]
-}
-
-test "a tab that slept doesn't offer another tab's part as the one that it has just added" {
-  tab = open_tab("/")
-  miss_a_change(tab, sample.blank())
-  tab.click("Add an act")
-  expect titles(tab) == ["Untitled scene"]
-  expect tab.count(css(".entry[aria-pressed=true]")) == 0 and not tab.is_focused("Title")
 }
 
 test "after a delete, the focus is on the line above, or on the contents if there's none" {

@@ -1,4 +1,4 @@
-// Several tabs, when saves can fail.
+// What happens when the storage is full, in one tab and in several.
 import random
 import test_tabs { BrowserTab, css, open_tab, wait }
 import ./rules/saving
@@ -167,4 +167,16 @@ test "no tab writes over a save that it hasn't shown, or drops unsaved work with
       if shown(each_tab) == saved(tab) { last_save_shown[each_at] = saved(tab) }
     }
   }
+}
+
+test "work goes on while the storage is full, and is saved once there's room" {
+  tab = open_tab("/")
+  tab.set_storage_full(true)
+  tab.click("Lift The parish votes")
+  tab.click("Lift A short history of bronze")
+  expect end_time(tab) == "57:45"
+  tab.set_storage_full(false)
+  tab.click("Lift The bank says no")
+  tab.reload()
+  expect end_time(tab) == "55:30"
 }

@@ -1,6 +1,9 @@
-// Ctrl+Z in a card's fields. They're found on the page, so one that's added later is tried too.
+// Ctrl+Z in a card's fields.
 import test_tabs { BrowserTab, css, open_tab }
 import ./testing/acting { choose, enter }
+import ./testing/opening { open_after_twin, open_screened, twin }
+import ./testing/reading { change_list, lengths }
+import ./testing/storing { has_saved, save_elsewhere }
 
 with test_tabs
 
@@ -13,6 +16,7 @@ fn open_card(id: Int?) -> BrowserTab {
   tab
 }
 
+// They're found on the page, so one that's added later is tried too.
 fn fields(tab: BrowserTab) -> List<Text> {
   tab.texts(css("aside :is(label.small-caps, label > .small-caps)"))
 }
@@ -73,4 +77,44 @@ test "while typing, Ctrl+Z takes back that typing and no more, however often it'
     tab.focus("Add an act")
     expect in_sight(tab) == before
   }
+}
+
+test "Ctrl+Z takes back a heading's length at once and exactly, however the card is then left" {
+  set_time_limit(120s)
+  (field, way_out) = (each("Length", "Title"), each("escape", "tab", "Close"))
+  tab = open_tab("/")
+  choose(tab, 230)
+  enter(tab, "Length", "8:00")
+  tab.press_in(field, "ctrl+z")
+  as_it_was: List<Text> = ["10:40", "3:50", "2:35", "1:25", "2:50"]
+  expect lengths(tab, [230, 231, 232, 233, 234]) == as_it_was and tab.value("Length") == "10:40"
+  if way_out == "Close" { tab.click("Close") } else { tab.press(way_out) }
+  expect lengths(tab, [230, 231, 232, 233, 234]) == as_it_was and tab.is_disabled("Undo")
+  tab.click("Redo")
+  expect lengths(tab, [231, 232, 233, 234]) == ["2:53", "1:56", "1:04", "2:07"]
+}
+
+test "an act's length that Ctrl+Z took back leaves nothing in the change list" {
+  set_time_limit(120s)
+  tab = open_screened()
+  tab.click("Compare: Screened")
+  choose(tab, 300)
+  enter(tab, "Length", "15:00")
+  tab.press("ctrl+z")
+  tab.click("Close")
+  expect lengths(tab, [311, 312, 321, 322, 331, 332, 333])
+    == ["3:00", "3:20", "1:40", "4:25", "2:10", "2:50", "1:15"]
+  expect change_list(tab) == ["No changes"]
+}
+
+test "Ctrl+Z doesn't carry what a field held over to the film that replaces its own" {
+  set_time_limit(120s)
+  field = each("Title", "Length", "Reveals")
+  tab = open_after_twin(3)
+  tab.type(field, "5:0")
+  tab.press("tab")
+  tab.press_in(field, "x")
+  save_elsewhere(tab, twin())
+  for key in ["ctrl+z", "escape"] { tab.press(key) }
+  expect has_saved(tab, twin())
 }
