@@ -107,7 +107,7 @@ test "an act's length that Ctrl+Z took back leaves nothing in the change list" {
   expect change_list(tab) == ["No changes"]
 }
 
-test "Ctrl+Z doesn't carry what a field held over to the film that replaces its own" {
+test "Ctrl+Z doesn't carry a field's old text over to the film that replaces its own" {
   set_time_limit(120s)
   field = each("Title", "Length", "Reveals")
   tab = open_after_twin(3)

@@ -87,7 +87,7 @@ pub fn step(line: Line, direction: Direction) {
 
 // A held part goes back even if the film doesn't change, or the heading could show another length.
 pub fn fit(heading: Line, length: Seconds) {
-  put_back()
+  cancel_drag()
   project.change(it => fitting.set_length(edit it, heading.id, length))
 }
 
@@ -166,4 +166,4 @@ pub fn put_down() {
   if @held.take() is some(part) { project.move(part.from, part.to) }
 }
 
-pub fn put_back() { @held = none }
+pub fn cancel_drag() { @held = none }

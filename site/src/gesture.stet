@@ -13,10 +13,10 @@ import ./rules/moves
 const least_travel = 4.0
 
 pub live drag = dragging.drag<Int>(
-  on.lift: lift(value),
+  on.lift: pick_up(value),
   on.follow: aim(),
   on.drop: desk.put_down(),
-  on.cancel: desk.put_back(),
+  on.cancel: desk.cancel_drag(),
 )
 
 // How far below the top of its line the pointer took hold.
@@ -33,7 +33,7 @@ pub fn press(id: Int, press: PointerEvent, on_handle: Bool) {
   @last_top = line.y - list.y
 }
 
-fn lift(id: Int) {
+fn pick_up(id: Int) {
   desk.pick_up(id)
   if list_element() is some(list) { @drag.capture_in(list) }
 }
@@ -80,7 +80,7 @@ task scroll_near_edges {
 
 fn give_up() {
   @drag.stop()
-  desk.put_back()
+  desk.cancel_drag()
 }
 
 task give_up_on_escape {

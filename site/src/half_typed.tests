@@ -67,7 +67,7 @@ test "nor to a scene that another tab added, in place of a new one, while this t
 
 // Each field that holds its text back, on the card of the film, an act, a sequence and a scene. A
 // time that's refused stays in its field even when that's left.
-const drafts: List<(Int?, Text, Text)> = [
+const half_typed_texts: List<(Int?, Text, Text)> = [
   (none, "Slot", "5:00"),
   (some(1), "Length", "5:00"),
   (some(2), "Length", "5:0"),
@@ -80,7 +80,7 @@ type Upset = replaced | emptied | replaced_unheard | undone
 
 test "whatever takes a part away, nothing that was typed for it is taken by another" {
   set_time_limit(120s)
-  ((card, field, text), upset) = (each(drafts), each(Upset.all))
+  ((card, field, text), upset) = (each(half_typed_texts), each(Upset.all))
   way_out = each("enter", "escape", "tab")
   tab = open_after_twin(card)
   tab.type(field, text)
@@ -104,7 +104,7 @@ test "whatever takes a part away, nothing that was typed for it is taken by anot
 
 test "an Undo or a Redo that leaves a part in its film leaves what was typed for it too" {
   set_time_limit(120s)
-  ((card, field, text), buttons) = (each(drafts), each("Undo", "Undo Redo"))
+  ((card, field, text), buttons) = (each(half_typed_texts), each("Undo", "Undo Redo"))
   tab = open_after_twin(card)
   tab.type("Title", "Kennel")
   tab.type(field, text)

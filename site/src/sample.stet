@@ -1,12 +1,12 @@
 // Films to start from. The page opens with one that's made up, and is twelve minutes too long.
 import ./rules/film { Act, Film, Sequence }
 import ./rules/saving
-import ./rules/scene { Fact, Scene }
+import ./rules/scene { Fact, Scene, running_time }
 import ./rules/timecode
 
 const television_hour = 52 * 60
 
-const cracked = "the town’s bell is cracked"
+const crack = "the town’s bell is cracked"
 const father = "their father cast the old bell"
 const easter = "the new bell must ring by Easter"
 const rift = "the brothers no longer speak"
@@ -42,19 +42,19 @@ fn first_act() -> List<Sequence> {
       id: 110,
       title: "A Silent Tower",
       scenes: [
-        shot(111, "Sunday, and no bell", "2:10", reveals: [cracked]),
-        shot(112, "Up the ladder with the verger", "3:05", reveals: [father], needs: [cracked]),
-        shot(113, "The parish votes", "2:45", reveals: [easter], needs: [cracked]),
+        scene(111, "Sunday, and no bell", "2:10", reveals: [crack]),
+        scene(112, "Up the ladder with the verger", "3:05", reveals: [father], relies_on: [crack]),
+        scene(113, "The parish votes", "2:45", reveals: [easter], relies_on: [crack]),
       ],
     },
     Sequence {
       id: 120,
       title: "The Foundry",
       scenes: [
-        shot(121, "Martin opens the yard", "2:30", needs: [father]),
-        Scene { ..shot(122, "A name painted out", "1:50", reveals: [rift]), is_lifted: true },
-        shot(123, "Two Christmas dinners", "2:20", needs: [rift]),
-        shot(124, "Nia does the books", "2:55", reveals: [debt]),
+        scene(121, "Martin opens the yard", "2:30", relies_on: [father]),
+        Scene { ..scene(122, "A name painted out", "1:50", reveals: [rift]), is_lifted: true },
+        scene(123, "Two Christmas dinners", "2:20", relies_on: [rift]),
+        scene(124, "Nia does the books", "2:55", reveals: [debt]),
       ],
     },
   ]
@@ -66,28 +66,28 @@ fn second_act() -> List<Sequence> {
       id: 210,
       title: "The Other Brother",
       scenes: [
-        shot(211, "Col tunes a school piano", "3:15", reveals: [ear]),
-        shot(212, "Col’s side of it", "4:10", reveals: [rift, forks]),
-        shot(213, "The long way home", "2:05", reveals: [visits], needs: [rift]),
+        scene(211, "Col tunes a school piano", "3:15", reveals: [ear]),
+        scene(212, "Col’s side of it", "4:10", reveals: [rift, forks]),
+        scene(213, "The long way home", "2:05", reveals: [visits], relies_on: [rift]),
       ],
     },
     Sequence {
       id: 220,
       title: "Loam and Horsehair",
       scenes: [
-        shot(221, "Building the core", "3:40", needs: [easter]),
-        shot(222, "A short history of bronze", "3:30"),
-        shot(223, "The bank says no", "2:15", needs: [debt]),
+        scene(221, "Building the core", "3:40", relies_on: [easter]),
+        scene(222, "A short history of bronze", "3:30"),
+        scene(223, "The bank says no", "2:15", relies_on: [debt]),
       ],
     },
     Sequence {
       id: 230,
       title: "The Pour",
       scenes: [
-        shot(231, "Eleven hundred degrees", "3:50", needs: [easter]),
-        shot(232, "The first strike", "2:35", reveals: [flat]),
-        shot(233, "Martin calls it perfect", "1:25", needs: [flat, deaf]),
-        shot(234, "The hearing test", "2:50", reveals: [deaf]),
+        scene(231, "Eleven hundred degrees", "3:50", relies_on: [easter]),
+        scene(232, "The first strike", "2:35", reveals: [flat]),
+        scene(233, "Martin calls it perfect", "1:25", relies_on: [flat, deaf]),
+        scene(234, "The hearing test", "2:50", reveals: [deaf]),
       ],
     },
   ]
@@ -99,44 +99,44 @@ fn third_act() -> List<Sequence> {
       id: 310,
       title: "What the Forks Paid For",
       scenes: [
-        shot(311, "A shoebox of receipts", "3:00", reveals: [care], needs: [forks]),
-        shot(312, "Nia tells Col", "3:20", needs: [care, visits]),
+        scene(311, "A shoebox of receipts", "3:00", reveals: [care], relies_on: [forks]),
+        scene(312, "Nia tells Col", "3:20", relies_on: [care, visits]),
       ],
     },
     Sequence {
       id: 320,
       title: "Holy Week",
       scenes: [
-        shot(321, "Col at the gate", "1:40", reveals: [back], needs: [rift]),
-        shot(322, "Tuning through the night", "4:25", needs: [back, ear, flat]),
+        scene(321, "Col at the gate", "1:40", reveals: [back], relies_on: [rift]),
+        scene(322, "Tuning through the night", "4:25", relies_on: [back, ear, flat]),
       ],
     },
     Sequence {
       id: 330,
       title: "Easter",
       scenes: [
-        shot(331, "The bell goes through town", "2:10", needs: [easter]),
-        shot(332, "A hand on the bronze", "2:50", needs: [deaf, father]),
-        shot(333, "Credits, and a pot of paint", "1:15", needs: [back]),
+        scene(331, "The bell goes through town", "2:10", relies_on: [easter]),
+        scene(332, "A hand on the bronze", "2:50", relies_on: [deaf, father]),
+        scene(333, "Credits, and a pot of paint", "1:15", relies_on: [back]),
       ],
     },
   ]
 }
 
-fn shot(
+fn scene(
   id: Int,
   title: Str,
   length: Str,
   reveals: List<Fact> = [],
-  needs: List<Fact> = [],
+  relies_on: List<Fact> = [],
 ) -> Scene {
   seconds = timecode.parse(length) else panic("the sample's lengths are all times")
-  Scene { id, title, length: seconds, reveals, relies_on: needs }
+  Scene { id, title, length: seconds, reveals, relies_on }
 }
 
 test "twelve minutes have to come out" {
   sample = harrow_and_sons()
-  expect scene.running_time(sample.scenes()) - sample.slot == 12 * 60
+  expect running_time(sample.scenes()) - sample.slot == 12 * 60
 }
 
 test "the films to start from are sound, as one that's opened has to be" {

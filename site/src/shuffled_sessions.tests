@@ -3,7 +3,7 @@ import random
 import test_tabs { BrowserTab, css, wait }
 import ./testing/acting { enter }
 import ./testing/opening { open_film }
-import ./testing/rushes { Opening, Shot, rows_of }
+import ./testing/rushes { Opening, RoughScene, rows_of }
 import ./testing/viewer { Row, check_cards, check_paper, choose_row, end_of, entry, rows_where }
 
 with test_tabs
@@ -18,7 +18,7 @@ type Step =
   | retime
   | retime_heading
   | reveal_fact
-  | need_fact
+  | rely_on_fact
   | drop_fact
   | reword
   | add
@@ -69,8 +69,8 @@ fn can_take(step: Step, rows: [Row], at: Int) -> Bool {
     :retime => row.depth == :scene
     :retime_heading => row.depth != :scene and viewer.time_to_watch(rows[at..end_of(rows, at)]) > 0
     :reveal_fact => row.depth == :scene and row.reveals.size < facts.size
-    :need_fact => row.depth == :scene and row.needs.size < facts.size
-    :drop_fact | :reword => not (row.reveals + row.needs).is_empty()
+    :rely_on_fact => row.depth == :scene and row.relies_on.size < facts.size
+    :drop_fact | :reword => not (row.reveals + row.relies_on).is_empty()
     else => true
   }
 }
@@ -131,30 +131,31 @@ fn recut(
       lengths = sharers.map(it => rows[it].length)
       for number, sharer in sharers { rows[sharer].length = viewer.share(lengths, number, total) }
     }
-    :reveal_fact | :need_fact => {
-      edit noted = if step == :need_fact { rows[at].needs } else { rows[at].reveals }
+    :reveal_fact | :rely_on_fact => {
+      edit noted = if step == :rely_on_fact { rows[at].relies_on } else { rows[at].reveals }
       others = facts.filter(fact => not noted.has(fact))
       noted.push(others[pick % others.size])
       enter(
         tab,
-        if step == :need_fact { "Relies on" } else { "Reveals" },
+        if step == :rely_on_fact { "Relies on" } else { "Reveals" },
         others[pick % others.size],
       )
     }
     :drop_fact => {
-      is_need = rows[at].reveals.is_empty() or (pick % 2 == 0 and not rows[at].needs.is_empty())
-      edit noted = if is_need { rows[at].needs } else { rows[at].reveals }
+      is_relied_on =
+        rows[at].reveals.is_empty() or (pick % 2 == 0 and not rows[at].relies_on.is_empty())
+      edit noted = if is_relied_on { rows[at].relies_on } else { rows[at].reveals }
       fact = noted.remove(pick / 2 % noted.size)
-      field = if is_need { "relies-on" } else { "reveals" }
+      field = if is_relied_on { "relies-on" } else { "reveals" }
       tab.click(css(".fact-field:has(#{field}) .chip-remove[aria-label*='{fact}']"))
     }
     :reword => {
-      (from, to) = ((rows[at].reveals + rows[at].needs)[0], facts[pick % facts.size])
+      (from, to) = ((rows[at].reveals + rows[at].relies_on)[0], facts[pick % facts.size])
       tab.click("Reword: {from}")
       enter(tab, "Wording", to)
       for edit row in rows {
         row.reveals = reworded(row.reveals, from, to)
-        row.needs = reworded(row.needs, from, to)
+        row.relies_on = reworded(row.relies_on, from, to)
       }
     }
     :add => {
@@ -177,10 +178,10 @@ fn recut(
   rows
 }
 
-// `cuts[now]` is the outline as it stands. `typing_at` is the row whose title was changed last.
+// `versions[now]` is the outline as it stands. `typing_at` is the row that was retitled last.
 type Session {
   tab: BrowserTab,
-  cuts: List<List<Row>>,
+  versions: List<List<Row>>,
   now: Int = 0,
   typing_at: Int? = none,
   titles_given: Int = 0,
@@ -188,26 +189,26 @@ type Session {
 
 fn Session.change(edit self, step: Step, at: Int, pick: Int) {
   choose_row(@tab, at)
-  check_cards(@tab, @cuts[@now], at)
+  check_cards(@tab, @versions[@now], at)
   @titles_given += 1
-  rows = recut(@tab, @cuts[@now], step, at, pick, "T{@titles_given}")
+  rows = recut(@tab, @versions[@now], step, at, pick, "T{@titles_given}")
 
   // Typing in a title is a single step to undo, until the field is left.
-  is_same_run = step == :retitle and @typing_at == at
+  is_same_visit = step == :retitle and @typing_at == at
   @typing_at = if step == :retitle { at } else { none }
 
   // Rewording a fact as itself leaves nothing to undo.
-  if rows == @cuts[@now] { return }
-  if not is_same_run { @now += 1 }
-  @cuts.truncate(@now)
-  @cuts.push(rows)
+  if rows == @versions[@now] { return }
+  if not is_same_visit { @now += 1 }
+  @versions.truncate(@now)
+  @versions.push(rows)
 }
 
 fn Session.run(edit self, step: Step, pick: Int) {
-  rows = copy @cuts[@now]
+  rows = copy @versions[@now]
   if step is :undo | :redo {
     (button, next) = if step == :undo { ("Undo", @now - 1) } else { ("Redo", @now + 1) }
-    expect @tab.is_enabled(button) == (0 <= next < @cuts.size)
+    expect @tab.is_enabled(button) == (0 <= next < @versions.size)
     if @tab.is_disabled(button) { return }
     @tab.click(button)
     (@now, @typing_at) = (next, none)
@@ -221,18 +222,18 @@ fn Session.run(edit self, step: Step, pick: Int) {
     if step == :add { @change(:retitle, end_of(rows, at), 0) }
   }
 
-  check_paper(@tab, @cuts[@now])
+  check_paper(@tab, @versions[@now])
 }
 
 fn rushes_from(seed: Int) -> List<Row> {
   var dice = random.new(seed)
   openings: List<Opening> = [:nothing, :nothing, :nothing, :sequence, :act]
-  rows_of(List.filled_by(8, _ => Shot {
+  rows_of(List.filled_by(8, _ => RoughScene {
     opens: openings[dice.below(openings.size)],
     length: u8(dice.below(256)),
     is_lifted: dice.below(4) == 0,
     reveals: dice.below(8) & dice.below(8),
-    needs: dice.below(8),
+    relies_on: dice.below(8),
   }))
 }
 
@@ -244,11 +245,11 @@ test "the page agrees with the viewer after every move, lift, edit and undo" {
   dice.shuffle(edit steps)
 
   rows = rushes_from(seed)
-  var session = Session { tab: open_film(rows), cuts: [rows] }
+  var session = Session { tab: open_film(rows), versions: [rows] }
   for step in steps { session.run(step, dice.below(10_000)) }
 
   session.tab.reload()
-  check_paper(session.tab, session.cuts[session.now])
+  check_paper(session.tab, session.versions[session.now])
 }
 
 test "the page agrees with the viewer during a drag, after the drop and after undoing it" {

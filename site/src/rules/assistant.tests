@@ -27,10 +27,10 @@ fn read_off(outline: Film) -> List<(Row, Card)> {
     found.push((Row { id: act.id, under: none }, Card { title: act.title }))
     for sequence in act.sequences {
       found.push((Row { id: sequence.id, under: act.id }, Card { title: sequence.title }))
-      for shot in sequence.scenes {
-        lift: Int? = if shot.is_lifted { shot.lift_number } else { none }
-        row = Row { id: shot.id, under: sequence.id, length: shot.length, lift }
-        found.push((row, Card { title: shot.title, reveals: shot.reveals }))
+      for scene in sequence.scenes {
+        lift: Int? = if scene.is_lifted { scene.lift_number } else { none }
+        row = Row { id: scene.id, under: sequence.id, length: scene.length, lift }
+        found.push((row, Card { title: scene.title, reveals: scene.reveals }))
       }
     }
   }

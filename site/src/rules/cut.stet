@@ -30,8 +30,8 @@ pub fn Cut.parts(self) -> List<KeptPart> {
       invariant lists_all_above(@acts, found, :sequence(a, q))
 
       found.push(KeptPart { id: sequence.id, place: :sequence(a, q) })
-      for s, shot in sequence.scenes {
-        found.push(KeptPart { id: shot.id, place: :scene(a, q, s) })
+      for s, scene in sequence.scenes {
+        found.push(KeptPart { id: scene.id, place: :scene(a, q, s) })
       }
     }
   }

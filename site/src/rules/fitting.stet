@@ -72,7 +72,7 @@ pub fn set_length(edit film: Film, id: Int, length: Seconds) {
   match film.place_of(id) else return {
     :act(a) => {
       scenes = fitted(film.acts[a].scenes(), length)
-      put_back(edit film.acts[a].sequences, scenes)
+      deal_out(edit film.acts[a].sequences, scenes)
     }
     :sequence(a, q) => {
       edit chosen = film.acts[a].sequences[q]
@@ -88,7 +88,7 @@ pub fn with_length(take film: Film, id: Int, length: Seconds) -> Film {
 }
 
 // Each sequence takes as many of the scenes as it had.
-fn put_back(edit sequences: List<Sequence>, scenes: [Scene]) {
+fn deal_out(edit sequences: List<Sequence>, scenes: [Scene]) {
   proved require scenes.size == count_in_sequences(sequences)
   claim sequences.flat_map(sequence => sequence.scenes) == scenes
   claim sequences.size == old sequences.size and every q, was in old sequences {

@@ -141,7 +141,7 @@ fn laid_over(paper: Film, kept: Cut) -> Film {
 
   var laid = sharing.outline_of(paper, kept)
   lifting.make_room(edit laid)
-  (last_kept, shots) = (lifting.highest_in(laid), paper.scenes())
+  (last_kept, scenes) = (lifting.highest_in(laid), paper.scenes())
   for a, act in paper.acts {
     invariant is_laid_up_to(paper, kept, laid, :act(a))
 
@@ -153,14 +153,14 @@ fn laid_over(paper: Film, kept: Cut) -> Film {
         append(edit laid, :sequence(Sequence { ..sequence, scenes: [] }), laid.place_of(act.id))
       }
 
-      for s, shot in sequence.scenes {
+      for s, scene in sequence.scenes {
         invariant is_laid_up_to(paper, kept, laid, :scene(a, q, s))
 
-        if laid.place_of(shot.id) is not none { continue }
+        if laid.place_of(scene.id) is not none { continue }
 
         // These count as lifted after the cut's own, in the order that they went or are going now.
-        earlier = shots.count(other => went_before(other, shot))
-        lifted = Scene { ..shot, is_lifted: true, lift_number: last_kept + 1 + earlier }
+        earlier = scenes.count(other => went_before(other, scene))
+        lifted = Scene { ..scene, is_lifted: true, lift_number: last_kept + 1 + earlier }
         append(edit laid, :scene(lifted), laid.place_of(sequence.id))
       }
     }
@@ -186,7 +186,7 @@ fn append(edit film: Film, take part: Part, outer: Place?) {
   proved require not has_part(film, part.id()) and match part {
     :act(act) => act.sequences.is_empty()
     :sequence(sequence) => sequence.scenes.is_empty()
-    :scene(shot) => shot.is_lifted
+    :scene(scene) => scene.is_lifted
   }
 
   claim every id: Int {
@@ -203,7 +203,7 @@ fn append(edit film: Film, take part: Part, outer: Place?) {
   match (part, outer) {
     (:act(act), none) => film.acts.push(act)
     (:sequence(sequence), some(:act(a))) => film.acts[a].sequences.push(sequence)
-    (:scene(shot), some(:sequence(a, q))) => film.acts[a].sequences[q].scenes.push(shot)
+    (:scene(scene), some(:sequence(a, q))) => film.acts[a].sequences[q].scenes.push(scene)
     else => panic("a part has the same level in every cut")
   }
 

@@ -71,10 +71,10 @@ test "any film that repeats no id or fact reads back whole" (drawn: Film) {
     act.id = replace(edit id, id + 1)
     for edit sequence in act.sequences {
       sequence.id = replace(edit id, id + 1)
-      for edit shot in sequence.scenes {
-        shot.id = replace(edit id, id + 1)
-        shot.reveals = once_each(shot.reveals)
-        shot.relies_on = once_each(shot.relies_on)
+      for edit scene in sequence.scenes {
+        scene.id = replace(edit id, id + 1)
+        scene.reveals = once_each(scene.reveals)
+        scene.relies_on = once_each(scene.relies_on)
       }
     }
   }
@@ -82,7 +82,7 @@ test "any film that repeats no id or fact reads back whole" (drawn: Film) {
   keeping.keep(edit outline, "Kept")
   opened = try parse(write(outline))
   expect parse(json.pretty(write(outline))) == opened
-  if outline.scenes().all(shot => shot.lift_number <= 1 << 55) {
+  if outline.scenes().all(scene => scene.lift_number <= 1 << 55) {
     expect opened == outline
   } else {
     expect without_lift_numbers(opened) == without_lift_numbers(outline)
@@ -93,7 +93,7 @@ test "any film that repeats no id or fact reads back whole" (drawn: Film) {
 fn without_lift_numbers(take outline: Film) -> Film {
   for edit act in outline.acts {
     for edit sequence in act.sequences {
-      for edit shot in sequence.scenes { shot.lift_number = 0 }
+      for edit scene in sequence.scenes { scene.lift_number = 0 }
     }
   }
 
@@ -102,8 +102,8 @@ fn without_lift_numbers(take outline: Film) -> Film {
 
 // For each pair of scenes, whether the first went out before the second.
 fn order_of_lifts(outline: Film) -> List<Bool> {
-  shots = outline.scenes()
-  shots.flat_map(one => shots.map(other => one.lift_number < other.lift_number))
+  scenes = outline.scenes()
+  scenes.flat_map(one => scenes.map(other => one.lift_number < other.lift_number))
 }
 
 test "whatever its lifts' numbers, a film opens, takes more lifts and restores them all in order" {

@@ -1,4 +1,4 @@
-// What cuts share. A part's title and facts are held once: on the paper, or else among the film's
+// What cuts share. A part's title and facts are stored once: on the paper, or else among the film's
 // deleted parts. So no edit can reach one cut and miss another.
 import ./cut { Cut, KeptScene }
 import ./film { Act, Film, Place, Sequence, Words }
@@ -14,13 +14,13 @@ fn on_paper(film: Film) -> List<Words> {
     found.push(Words { id: act.id, level: :act, title: act.title })
     for sequence in act.sequences {
       found.push(Words { id: sequence.id, level: :sequence, title: sequence.title })
-      for shot in sequence.scenes {
+      for scene in sequence.scenes {
         found.push(Words {
-          id: shot.id,
+          id: scene.id,
           level: :scene,
-          title: shot.title,
-          reveals: shot.reveals,
-          relies_on: shot.relies_on,
+          title: scene.title,
+          reveals: scene.reveals,
+          relies_on: scene.relies_on,
         })
       }
     }
@@ -51,7 +51,7 @@ pub fn outline_of(film: Film, kept: Cut) -> Film {
     sequences: act.sequences.map(sequence => Sequence {
       id: sequence.id,
       title: words[sequence.id].title,
-      scenes: sequence.scenes.map(shot => worded(shot, words[shot.id])),
+      scenes: sequence.scenes.map(scene => worded(scene, words[scene.id])),
     }),
   })
 

@@ -74,11 +74,13 @@ proof fn no_scene_plays_twice(film: Film) {
 
 // `now` has the scenes of `was`, as they play, and then only lifted ones.
 spec fn extends_scenes(was: [Scene], now: [Scene]) -> Bool {
-  was.size <= now.size and every s, shot in now {
+  was.size <= now.size and every s, scene in now {
     if s < was.size {
-      shot.id == was[s].id and shot.length == was[s].length and shot.is_lifted == was[s].is_lifted
+      scene.id == was[s].id
+        and scene.length == was[s].length
+        and scene.is_lifted == was[s].is_lifted
     } else {
-      shot.is_lifted
+      scene.is_lifted
     }
   }
 }
@@ -112,8 +114,8 @@ proof fn showing_a_cut_plays_it(then: Film, now: Film) {
       extends_scenes(if q < was.size { was[q].scenes[..] } else { [] }, sequence.scenes)
     } by {
       prove id_at(then, :scene(a, q, sequence.scenes.size)) is none
-      prove every s, shot in sequence.scenes {
-        found_at(now, :scene(a, q, s)) == film.Part.scene(shot)
+      prove every s, scene in sequence.scenes {
+        found_at(now, :scene(a, q, s)) == film.Part.scene(scene)
       }
     }
   }

@@ -4,7 +4,7 @@ import ../rules/film { Film }
 import ../rules/saving
 import ../sample
 import ./acting { keep, start_blank }
-import ./rushes { FactBits, Shot, assembled, rows_of }
+import ./rushes { FactBits, RoughScene, assembled, rows_of }
 import ./storing { save_elsewhere }
 import ./viewer { Row }
 
@@ -36,12 +36,12 @@ pub fn open_film(rows: [Row]) -> BrowserTab { open_older_save(saving.write(assem
 
 // One sequence, with a scene of 1:00 for each item, which says what that scene reveals.
 pub fn open_small_film(reveals: [FactBits]) -> BrowserTab {
-  open_film(rows_of(reveals.map(bits => Shot {
+  open_film(rows_of(reveals.map(bits => RoughScene {
     opens: :nothing,
     length: 60,
     is_lifted: false,
     reveals: bits,
-    needs: 0,
+    relies_on: 0,
   })))
 }
 

@@ -6,31 +6,39 @@ import ./viewer { Row }
 // There are only three facts, so that scenes often share them.
 pub type FactBits = Int where 0 <= it < 8
 pub type Opening = nothing | sequence | act
-pub data Shot { opens: Opening, length: u8, is_lifted: Bool, reveals: FactBits, needs: FactBits }
-pub type Shots = List<Shot> where it.size <= 10
+
+pub data RoughScene {
+  opens: Opening,
+  length: u8,
+  is_lifted: Bool,
+  reveals: FactBits,
+  relies_on: FactBits,
+}
+
+pub type RoughScenes = List<RoughScene> where it.size <= 10
 
 fn facts_in(bits: FactBits) -> List<Text> {
   [1, 2, 4].filter(bit => (bits & bit) != 0).map(bit => "fact {bit}")
 }
 
-pub fn rows_of(shots: [Shot]) -> List<Row> {
+pub fn rows_of(scenes: [RoughScene]) -> List<Row> {
   var rows: List<Row> = [
     Row { depth: :act, title: "First act" },
     Row { depth: :sequence, title: "First sequence" },
   ]
-  for number, shot in shots {
-    if shot.opens == :act { rows.push(Row { depth: :act, title: "Act {number}" }) }
-    if shot.opens != :nothing {
+  for number, scene in scenes {
+    if scene.opens == :act { rows.push(Row { depth: :act, title: "Act {number}" }) }
+    if scene.opens != :nothing {
       rows.push(Row { depth: :sequence, title: "Sequence {number}" })
     }
 
     rows.push(Row {
       depth: :scene,
       title: "Scene {number}",
-      length: shot.length,
-      is_lifted: shot.is_lifted,
-      reveals: facts_in(shot.reveals),
-      needs: facts_in(shot.needs),
+      length: scene.length,
+      is_lifted: scene.is_lifted,
+      reveals: facts_in(scene.reveals),
+      relies_on: facts_in(scene.relies_on),
     })
   }
 
@@ -57,7 +65,7 @@ pub fn assembled(rows: [Row]) -> Film {
       length: row.length,
       is_lifted: row.is_lifted,
       reveals: row.reveals,
-      relies_on: row.needs,
+      relies_on: row.relies_on,
     })
   }
 

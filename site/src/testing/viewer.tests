@@ -13,7 +13,7 @@ pub data Row {
   // Rows that went out together have the same turn.
   turn: Int = 0,
   reveals: List<Text> = [],
-  needs: List<Text> = [],
+  relies_on: List<Text> = [],
 }
 
 pub fn end_of(rows: [Row], at: Int) -> Int {
@@ -33,7 +33,7 @@ fn learned(rows: [Row]) -> List<Text> { watched(rows).flat_map(row => row.reveal
 
 pub fn puzzles(rows: [Row], at: Int) -> List<Text> {
   if rows[at].is_lifted { return [] }
-  rows[at].needs.filter(fact => not learned(rows[..at]).has(fact))
+  rows[at].relies_on.filter(fact => not learned(rows[..at]).has(fact))
 }
 
 pub fn rows_where(rows: [Row], is_wanted: fn(Int) -> Bool) -> List<Int> {
@@ -91,7 +91,7 @@ fn line(rows: [Row], at: Int) -> List<Text> {
   start = if looks_lifted(rows, at) { "lifted" } else { clock(time_to_watch(rows[..at])) }
   var said: List<Text> = [row.title, clock(length), start]
   if not row.reveals.is_empty() { said.push("reveals {row.reveals.join("; ")}") }
-  if not row.needs.is_empty() { said.push("relies on {row.needs.join("; ")}") }
+  if not row.relies_on.is_empty() { said.push("relies on {row.relies_on.join("; ")}") }
   said + margin(rows, at)
 }
 

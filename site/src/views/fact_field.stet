@@ -17,7 +17,7 @@ pub view FactField(
   var announcement = ""
   live typed: Text = half_typed.text_in(field) else ""
   live suggested = facts.suggestions(desk.known_facts, @typed, noted: chosen)
-  live run = typing(@typed, on.put_back: half_typed.set(field, value))
+  live run = typing(@typed, on.set_text: half_typed.set(field, value))
 
   fn add(fact: Fact) {
     @run.finish()

@@ -14,7 +14,7 @@ pub view TimeField(label: Str, seconds: Int, zero_refusal: Str? = none, on.enter
   var refusal: Refusal? = none
   live typed = half_typed.text_in(:time)
   live resting = timecode.write(seconds)
-  live run = typing(@typed, on.put_back: half_typed.set(:time, value, resting: @resting))
+  live run = typing(@typed, on.set_text: half_typed.set(:time, value, resting: @resting))
 
   task clear_refusal {
     run while @typed is none

@@ -3,7 +3,7 @@ import ./typing { typing }
 
 // A title is taken as it's typed.
 pub view TitleField(title: Text, placeholder: Str, on.retitle: Text) {
-  live run = typing(title, on.put_back: on.retitle(value))
+  live run = typing(title, on.set_text: on.retitle(value))
 
   <label>
     <span class="small-caps">"Title"</span>

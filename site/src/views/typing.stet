@@ -7,14 +7,14 @@ import ../history
 import ../project
 
 // A run of typing lasts until its field is left or its entry is taken. During one, the keys take
-// back just that run. Otherwise they do what the buttons do. `held` is what the field holds.
-pub helper typing<T: Copy + Equal + Owned>(held: T, on.put_back: T) {
+// back just that run. Otherwise they do what the buttons do. `text` is what's in the field.
+pub helper typing<T: Copy + Equal + Owned>(text: T, on.set_text: T) {
   var run = History<T>.new()
   live is_under_way = @run.can_undo() or @run.can_redo()
 
-  // Call this as something is typed, before `held` changes.
+  // Call this as something is typed, before `text` changes.
   pub fn go_on() {
-    if not @run.can_undo() { @run.record(held) }
+    if not @run.can_undo() { @run.record(text) }
   }
 
   pub fn finish() { @run.clear() }
@@ -45,12 +45,12 @@ pub helper typing<T: Copy + Equal + Owned>(held: T, on.put_back: T) {
   }
 
   fn take_back() {
-    var earlier = copy held
-    if @run.undo(edit earlier) { on.put_back(earlier) }
+    var earlier = copy text
+    if @run.undo(edit earlier) { on.set_text(earlier) }
   }
 
   fn type_again() {
-    var later = copy held
-    if @run.redo(edit later) { on.put_back(later) }
+    var later = copy text
+    if @run.redo(edit later) { on.set_text(later) }
   }
 }
