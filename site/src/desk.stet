@@ -100,7 +100,7 @@ pub fn lift_or_restore(line: Line) {
 
 // The scenes that would come back if this line were restored.
 pub fn brought_back_by(line: Line) -> List<Scene> {
-  restored = lifting.with_restored(@shown, line.id).scenes()
+  restored = lifting.after_restore(@shown, line.id).scenes()
   var back = List<Scene>()
   for at in line.first..line.end {
     if @scenes[at].is_lifted and not restored[at].is_lifted { back.push(restored[at]) }

@@ -3,6 +3,7 @@ import ./differences {
   are_distinct, is_due, is_due_on_paper, is_due_out, length_in, sharing_one_more, time_shared,
   total,
 }
+import ./film { Level }
 import ./reordering
 import ./scene { Scene, start_time }
 import ./timecode { Seconds }
@@ -165,7 +166,7 @@ pub fn lines(changes: [Change], was: Int, now: Int) -> List<Text> {
 }
 
 fn line(change: Change) -> Text {
-  name = if change.title.is_blank() { "Untitled scene" } else { change.title }
+  name = Level.scene.name_for(change.title)
   amount = signed(change.difference.amount())
   details = match change.difference {
     :taken_out(was_at, _) => "was at {timecode.write(was_at)}, {amount}"

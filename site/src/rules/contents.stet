@@ -17,9 +17,7 @@ pub data Line {
 
 pub fn Line.level(self) -> Level { @place.level() }
 
-pub fn Line.name(self) -> Text {
-  if @title.is_blank() { "Untitled {@level().name}" } else { @title }
-}
+pub fn Line.name(self) -> Text { @level().name_for(@title) }
 
 pub fn Line.name_with_count(self) -> Text {
   if @level() == :scene or @first == @end { return "“{@name()}”" }

@@ -108,7 +108,7 @@ pub proof fn unchanged_cuts_are_alike(
 
 pub proof fn alike_cuts_can_stay(was: [Scene], now: [Scene], places: [Size?], unmoved: [Size]) {
   require are_distinct(was) and are_distinct(now) and are_places(was, now, places)
-  require are_alike(was, now) and can_stay(places, unmoved) and was.size <= 1 << 48
+  require are_alike(was, now) and can_stay(places, unmoved)
   require every other: List<Size> {
     if can_stay(places, other) { other.size <= unmoved.size }
   }

@@ -1,7 +1,7 @@
 // Entering facts. A fact is just its words, so these steer the editor to the words she used before.
 import unicode
 import ./audience
-import ./film { Act, Film, Place, Sequence, Words }
+import ./film { Film, Place, Words }
 import ./meaning { found_at, has_same_outline, is_told_above, written_at }
 import ./scene { Fact, Scene, has_no_repeats, once_each }
 
@@ -110,14 +110,7 @@ pub fn reword(edit film: Film, from: Fact, to: Fact) {
     }
   }
 
-  film.acts = film.acts.map(act => Act {
-    ..act,
-    sequences: act.sequences.map(sequence => Sequence {
-      ..sequence,
-      scenes: sequence.scenes.map(was => reworded_scene(was, from, to)),
-    }),
-  })
-
+  film.change_each_scene(was => reworded_scene(was, from, to))
   film.deleted = film.deleted.map(was => Words {
     ..was,
     reveals: reworded(was.reveals, from, to),

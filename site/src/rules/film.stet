@@ -2,7 +2,7 @@
 // without what's inside it.
 import json { Json }
 import ./cut { Cut }
-import ./meaning { found_at, id_at, is_above }
+import ./meaning { found_at, id_at, is_above, written_at }
 import ./positions { count_in_sequences, lays_flat }
 import ./scene { Fact, Scene }
 import ./timecode { Seconds }
@@ -37,6 +37,13 @@ pub table Level | with_article: Str {
   act           | "an act"
   sequence      | "a sequence"
   scene         | "a scene"
+}
+
+pub fn Level.untitled(self) -> Text { "Untitled {@name}" }
+
+// What a part of this level is called on the page.
+pub fn Level.name_for(self, title: Str) -> Text {
+  if title.is_blank() { @untitled() } else { title }
 }
 
 pub type Part = act(Act) | sequence(Sequence) | scene(Scene)
@@ -116,6 +123,25 @@ pub fn Act.scenes(self) -> List<Scene> {
   }
 
   @sequences.flat_map(sequence => sequence.scenes)
+}
+
+// Puts `changed(scene)` in the place of every scene on the paper.
+pub fn Film.change_each_scene(edit self, changed: pure fn(Scene) -> Scene) {
+  claim every place: Place {
+    if found_at(old self, place) is some(:scene(was)) {
+      found_at(self, place) == Part.scene(changed(was))
+    } else {
+      written_at(self, place) == written_at(old self, place)
+    }
+  }
+
+  @acts = @acts.map(act => Act {
+    ..act,
+    sequences: act.sequences.map(sequence => Sequence {
+      ..sequence,
+      scenes: sequence.scenes.map(changed),
+    }),
+  })
 }
 
 pub fn Film.has(self, place: Place) -> Bool {

@@ -82,7 +82,8 @@ pub fn set_length(edit film: Film, id: Int, length: Seconds) {
   }
 }
 
-pub fn with_length(take film: Film, id: Int, length: Seconds) -> Film {
+// For lemmas, which can't call a function that edits its argument. The page calls `set_length`.
+pub fn after_set_length(take film: Film, id: Int, length: Seconds) -> Film {
   set_length(edit film, id, length)
   film
 }

@@ -117,7 +117,8 @@ pub fn go_back(edit film: Film, kept: Cut) {
   sharing.set_aside(edit film, words)
 }
 
-pub fn gone_back(take film: Film, kept: Cut) -> Film {
+// For lemmas, which can't call a function that edits its argument. The page calls `go_back`.
+pub fn after_go_back(take film: Film, kept: Cut) -> Film {
   go_back(edit film, kept)
   film
 }

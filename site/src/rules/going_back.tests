@@ -71,7 +71,7 @@ test "the order of lifts counts and comes back, though their numbers don't count
     lifting.restore(edit outline, id)
     lifting.lift(edit outline, id)
     expect is_on_paper(outline, outline.cuts[0]) == is_on
-    expect sketch_of(lifting.with_restored(gone_back_to(outline, 0), 101)) == "aBc"
+    expect sketch_of(lifting.after_restore(gone_back_to(outline, 0), 101)) == "aBc"
   }
 }
 

@@ -119,13 +119,7 @@ pub fn make_room(edit film: Film) {
 
   if highest_in(film) + lifts_to_spare <= Size.largest() { return }
   numbers = film.scenes().map(scene => scene.lift_number)
-  film.acts = film.acts.map(act => Act {
-    ..act,
-    sequences: act.sequences.map(sequence => Sequence {
-      ..sequence,
-      scenes: sequence.scenes.map(was => renumbered(was, numbers)),
-    }),
-  })
+  film.change_each_scene(was => renumbered(was, numbers))
 }
 
 fn renumbered(was: Scene, numbers: [Size]) -> Scene {
@@ -200,7 +194,11 @@ fn mark_scenes(edit scenes: List<Scene>, mark: Mark) {
   for edit scene in scenes { scene = marked(scene, mark) }
 }
 
-pub fn with_lifted(take film: Film, id: Int) -> Film {
+// For lemmas, which can't call a function that edits its argument. The page calls `lift`.
+//
+// These two claims about `lift` are here because they rest on a number's being left. If `lift`
+// required that, the page would have to prove it at each call, and it's only known as a film opens.
+pub fn after_lift(take film: Film, id: Int) -> Film {
   proved require has_lifts_left(film, 1)
   claim never panics
   claim every count in 1..=lifts_to_spare {
@@ -211,7 +209,8 @@ pub fn with_lifted(take film: Film, id: Int) -> Film {
   film
 }
 
-pub fn with_restored(take film: Film, id: Int) -> Film {
+// For lemmas too, and for the card that says what restoring would bring back.
+pub fn after_restore(take film: Film, id: Int) -> Film {
   restore(edit film, id)
   film
 }
@@ -223,8 +222,8 @@ pub proof fn restoring_loses_nothing(film: Film, id: Int) {
     scene_in(film, chosen, place) is some(found) and not found.is_lifted
   }
 
-  spec lifted = with_lifted(film, id)
-  spec restored = with_restored(lifted, id)
+  spec lifted = after_lift(film, id)
+  spec restored = after_restore(lifted, id)
   claim restored == film
 
   prove lifted.place_of(id) == film.place_of(id)
@@ -236,7 +235,7 @@ pub proof fn restoring_brings_a_scene_back(film: Film, id: Int, chosen: Place, o
   require film.place_of(id) == chosen
   require scene_in(film, chosen, out) is some(found) and found.is_lifted
 
-  spec restored = with_restored(film, id)
+  spec restored = after_restore(film, id)
   claim any place: Place {
     scene_in(film, chosen, place)?.is_lifted == true
       and scene_in(restored, chosen, place)?.is_lifted == false

@@ -21,6 +21,6 @@ test "each restoring takes back one lift, in whichever order they're made" {
 }
 
 test "an act or a sequence is lifted whole, and lifts that were saved with no numbers end together" {
-  expect sketch_of(with_lifted(sketched("aB,c|d"), 100)) == "AB,C|d"
-  expect sketch_of(with_restored(sketched("AB,C|d"), 101)) == "ab,C|d"
+  expect sketch_of(after_lift(sketched("aB,c|d"), 100)) == "AB,C|d"
+  expect sketch_of(after_restore(sketched("AB,C|d"), 101)) == "ab,C|d"
 }

@@ -38,7 +38,8 @@ pub fn would_lack(scenes: [Scene], supplier: Size, noted: Size) -> List<Fact> {
   scenes[supplier].relies_on.filter(fact => not audience.knows(scenes, min(supplier, noted), fact))
 }
 
-pub fn answered(take film: Film, supplier: Scene, noted: Scene) -> Film {
+// For lemmas, which can't call a function that edits its argument. The page calls `tell_first`.
+pub fn after_tell_first(take film: Film, supplier: Scene, noted: Scene) -> Film {
   tell_first(edit film, supplier.id, noted.id)
   film
 }
@@ -47,7 +48,7 @@ pub proof fn an_answer_works(film: Film, supplier: Scene, from: Place, noted: Sc
   require has_distinct_ids(film) and from != at
   require found_at(film, from) == Part.scene(supplier) and found_at(film, at) == Part.scene(noted)
 
-  spec after = answered(film, supplier, noted)
+  spec after = after_tell_first(film, supplier, noted)
   spec to = if is_above(from, at) { from } else { at }
 
   // The supplier is in the cut, and nothing else has moved or changed.
@@ -62,7 +63,7 @@ pub proof fn an_answer_works(film: Film, supplier: Scene, from: Place, noted: Sc
     }
   }
 
-  spec restored = lifting.with_restored(film, supplier.id)
+  spec restored = lifting.after_restore(film, supplier.id)
   prove id_at(film, from) == supplier.id and id_at(film, at) == noted.id
   prove film.place_of(supplier.id) == from and film.place_of(noted.id) == at
   prove found_at(restored, from)
@@ -111,7 +112,7 @@ pub proof fn what_the_supplier_lacks(
   require has_distinct_ids(film) and from != at
   require found_at(film, from) == Part.scene(supplier) and found_at(film, at) == Part.scene(noted)
 
-  spec after = answered(film, supplier, noted)
+  spec after = after_tell_first(film, supplier, noted)
   spec to = if is_above(from, at) { from } else { at }
   claim has_note(after, supplier.id, fact)
     == (supplier.relies_on.has(fact) and not is_told_above(film, to, fact))

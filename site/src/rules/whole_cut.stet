@@ -33,9 +33,9 @@ pub proof fn the_page_reads_those_scenes(film: Film) {
 // `then` is the film as it was when the cut was kept, and `now` is any film that has that cut.
 pub proof fn going_back_plays_what_was_kept(then: Film, now: Film, kept: Cut) {
   require kept.acts == kept_acts(then.acts) and now.cuts.has(kept)
-  claim if going_back.gone_back(now, kept) returns after { plays_the_same(then, after) }
+  claim if going_back.after_go_back(now, kept) returns after { plays_the_same(then, after) }
 
-  if going_back.gone_back(now, kept) returns after { showing_a_cut_plays_it(then, after) }
+  if going_back.after_go_back(now, kept) returns after { showing_a_cut_plays_it(then, after) }
 }
 
 // So a cut's running time, and one side of its change list, are those of the film that was kept.

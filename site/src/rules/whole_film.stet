@@ -59,7 +59,7 @@ pub proof fn a_warning_comes_true(
   require contents.lines(film).has(from) and found_at(film, from.place) == Part.scene(supplier)
   require contents.lines(film).has(at) and found_at(film, at.place) == Part.scene(noted)
   claim remedies.would_lack(film.scenes(), from.first, at.first).has(fact)
-    == remedies.has_note(remedies.answered(film, supplier, noted), supplier.id, fact)
+    == remedies.has_note(remedies.after_tell_first(film, supplier, noted), supplier.id, fact)
 
   remedies.what_the_supplier_lacks(film, supplier, from.place, noted, at.place, fact)
   positions.follow_the_outline(film, from.place, at.place)
@@ -73,7 +73,7 @@ pub proof fn a_lift_costs_what_was_said(film: Film, line: Line) {
   require lifting.has_lifts_left(film, 1)
 
   spec flat = film.scenes()
-  spec lifted = lifting.with_lifted(film, line.id)
+  spec lifted = lifting.after_lift(film, line.id)
   spec after = lifted.scenes()
   claim if line.length(flat) returns saved { time_in_cut(after) == time_in_cut(flat) - saved }
   claim if audience.stranded_by_lifting(flat, line.first, line.end) returns named {
@@ -156,9 +156,9 @@ pub proof fn times_follow_the_outline(film: Film, line: Line) {
 pub proof fn a_heading_shows_its_length(film: Film, line: Line, length: Seconds, redrawn: Line) {
   require has_distinct_ids(film) and contents.lines(film).has(line) and line.level() != :scene
   require line.length(film.scenes()) returns _ and line.length(film.scenes()) > 0
-  require fitting.with_length(film, line.id, length) returns _
+  require fitting.after_set_length(film, line.id, length) returns _
 
-  spec fitted = fitting.with_length(film, line.id, length)
+  spec fitted = fitting.after_set_length(film, line.id, length)
 
   require contents.lines(fitted).has(redrawn) and redrawn.id == line.id
 

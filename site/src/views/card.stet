@@ -30,7 +30,7 @@ pub view Card(line: Line) {
     <div class="fields">
       <TitleField
         title={line.title}
-        placeholder="Untitled {line.level().name}"
+        placeholder={line.level().untitled()}
         on.retitle={project.change(
           it => edits.retitle(edit it, line.id, value),
           in_title: "part {line.id}",
